@@ -1,0 +1,3 @@
+# Drawings by Serial Number
+
+An HTTP store of mechanism drawings. SPEC.md says what it's for.
