@@ -5,6 +5,7 @@ import server/attachments
 import server/http { Created, Reply, Request, SignedIn }
 import server/rules
 import server/verbs { Verbs }
+import ./access { Designer }
 import ./catalog { Drawing, FileName }
 import ./state { database }
 
@@ -26,10 +27,10 @@ pub fn DrawingView.new(id: Str, drawing: Drawing) -> DrawingView {
 
 data Upload is http.Query { name: FileName }
 
-fn upload(caller: SignedIn<Text>, edit out: http.Stream, request: Request, given: Upload) {
+fn upload(designer: Designer, edit out: http.Stream, request: Request, given: Upload) {
   attachments.receive(
     request,
-    rules.caller(caller),
+    rules.caller(designer.caller),
     database.upload_folder(),
     max_drawing_bytes,
     edit out,

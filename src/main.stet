@@ -10,7 +10,8 @@ import server/config
 import server/http
 import server/members
 import server/saved_state
-import ./accounts
+import ./access { Role }
+import ./account_routes
 import ./drawing_routes
 import ./state { database }
 
@@ -19,7 +20,7 @@ const store_options = saved_state.Options {
 }
 
 fn add_routes(edit router: http.Router<Text>) {
-  accounts.add_routes(edit router)
+  account_routes.add_routes(edit router)
   drawing_routes.add_routes(edit router)
   router.health("/healthz", () => true)
 }
@@ -36,12 +37,14 @@ fn main() {
 
   http_config = http.Config {
     max_body: 65_536,
+    staff_role: Role.admin.level,
     logged_params: ["id"],  // The log shows each write's :id, so it mustn't be a secret.
   }
 
   // Check the settings first, since opening the data may upgrade it, and that can't be undone.
   http_config.validate(host)
   with saved_state.Store = database.open(store_options) {
+    members.add_admin_from_env("OWNER_NAME", "OWNER_PASSWORD", database, role: Role.owner.level)
     cores.each(config.core_count(port), _ => {
       http.serve(
         host,
