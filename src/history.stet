@@ -1,0 +1,74 @@
+// One part's revisions, and which of them is in effect for a serial number.
+import server/store
+
+// Fifteen digits, which any JSON reader keeps exactly.
+pub type Serial = Int where 0 <= it <= 999_999_999_999_999
+
+const name_bytes = ascii_set_where(c => c is 'A'..='Z' | 'a'..='z' | '0'..='9' | '-' | '_' | '.')
+
+// A part number, a revision's label or a line of an assembly list. These go in paths.
+pub type Name = Text
+  where is_name(it),
+    "must be 1 to 40 letters, digits, dashes, underscores or dots, with no leading dot"
+
+fn is_name(text: Str) -> Bool {
+  1 <= text.size <= 40 and text[0] != '.' and text.bytes.all(byte => name_bytes.has(byte))
+}
+
+// A revision is in effect from `from_serial` until the next one is. `replaces` names the revision
+// that it's interchangeable with. It isn't a flag, because that would come to mean another revision
+// if one were later added just before this one.
+pub data Revision { label: Name, from_serial: Serial, replaces: Name? = none }
+
+pub const max_revisions = 500
+
+pub type History { pub readonly revisions: List<Revision> = [] }
+  claim every i in 1..@revisions.size { @revisions[i - 1].from_serial < @revisions[i].from_serial }
+
+pub History is store.Row
+
+pub type Refusal = label_taken | serial_taken | not_the_previous_revision | too_many_revisions
+
+pub fn History.new() -> History { History {} }
+
+pub fn History.find(self, label: Str) -> Size? {
+  @revisions.find_where(revision => revision.label == label)
+}
+
+// Returns none if the serial number is earlier than every revision.
+pub fn History.in_effect(self, serial: Serial) -> Revision? {
+  claim (result is none) == @revisions.all(revision => revision.from_serial > serial)
+
+  // Every other revision has either been superseded, or hasn't taken effect yet.
+  claim if result is some(found) {
+    @revisions.has(found) and found.from_serial <= serial and every other in @revisions {
+      other == found or other.from_serial < found.from_serial or other.from_serial > serial
+    }
+  }
+
+  @revisions.last_where(revision => revision.from_serial <= serial)
+}
+
+// A revision may go anywhere in the order, so that older drawings can be filed late. For the same
+// reason, the earliest one may say that it replaces a revision that isn't on file yet.
+pub fn History.add(edit self, take new: Revision) {
+  claim if succeeds { is_permutation(@revisions, old @revisions + [new]) }
+
+  if @find(new.label) is not none { fail Refusal.label_taken }
+  if @revisions.size >= max_revisions { fail Refusal.too_many_revisions }
+
+  at = @revisions.find_where(next => next.from_serial >= new.from_serial) else @revisions.size
+  if @revisions.get(at)?.from_serial == new.from_serial { fail Refusal.serial_taken }
+
+  if new.replaces is some(replaced) {
+    is_previous = if at > 0 {
+      @revisions[at - 1].label == replaced
+    } else {
+      replaced != new.label and @find(replaced) is none
+    }
+
+    if not is_previous { fail Refusal.not_the_previous_revision }
+  }
+
+  @revisions.insert(at, new)
+}
