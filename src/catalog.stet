@@ -1,6 +1,8 @@
 // What the designers have published.
 import server/attachments
 import server/store
+import ./history { History, Name, Revision }
+import ./refusal { Refusal }
 
 // People save a drawing under this name, so it can't lead to another folder.
 pub type FileName = Text
@@ -14,14 +16,51 @@ fn is_file_name(name: Str) -> Bool {
 
 pub data Drawing { name: FileName, file: attachments.File }
 
+pub type Quantity = Int where 1 <= it <= 1_000
+
+// A line of an assembly list. It names no revision, since that depends on the serial number.
+pub data Component { name: Name, part: Name, quantity: Quantity = 1 }
+
+pub type Components = List<Component>
+  where it.size <= 500 and Set.of(it.map(line => line.name)).size == it.size,
+    "must be at most 500 lines, with different names"
+
+pub type DrawingIds = List<Text>
+  where it.size <= 10 and Set.of(it).size == it.size, "must be at most 10 different drawings"
+
+// What a revision consists of. It's kept apart from the History, which is read whole.
+pub data Contents { drawings: DrawingIds, components: Components }
+
 pub type Catalog {
-  pub readonly drawings: store.Table<Text, Drawing> = store.Table(),  // by id
+  pub readonly drawings: store.Table<Text, Drawing> = store.Table(),           // by id
+  pub readonly parts: store.Table<Text, History> = store.Table(),              // by part number
+  pub readonly contents: store.Table<(Text, Text), Contents> = store.Table(),  // by part and label
 }
 
 pub Catalog is store.Tables
 
 pub fn Catalog.new() -> Catalog { Catalog {} }
 
+// An assembly may list a part before it has any revisions.
+pub fn Catalog.history(self, part: Str) -> History { @parts.get(part) else History() }
+
+pub fn Catalog.contents_of(self, part: Str, label: Str) -> Contents {
+  @contents.get((part, label)) else panic("a revision that's in use has contents")
+}
+
+pub fn Catalog.drawing(self, id: Str) -> Drawing {
+  @drawings.get(id) else panic("a revision's drawings are kept")
+}
+
 pub fn Catalog.add_drawing(edit self, id: Str, take drawing: Drawing) {
   @drawings.insert(id, drawing)
+}
+
+pub fn Catalog.publish(edit self, part: Name, revision: Revision, take contents: Contents) {
+  if not contents.drawings.all(id => @drawings.has(id)) { fail Refusal.no_such_drawing }
+
+  var history = @history(part)
+  history.add(revision)
+  @parts.put(part, history)
+  @contents.insert((part, revision.label), contents)
 }

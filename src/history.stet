@@ -1,5 +1,6 @@
 // One part's revisions, and which of them is in effect for a serial number.
 import server/store
+import ./refusal { Refusal }
 
 // Fifteen digits, which any JSON reader keeps exactly.
 pub type Serial = Int where 0 <= it <= 999_999_999_999_999
@@ -27,13 +28,13 @@ pub type History { pub readonly revisions: List<Revision> = [] }
 
 pub History is store.Row
 
-pub type Refusal = label_taken | serial_taken | not_the_previous_revision | too_many_revisions
-
 pub fn History.new() -> History { History {} }
 
 pub fn History.find(self, label: Str) -> Size? {
   @revisions.find_where(revision => revision.label == label)
 }
+
+pub fn History.get(self, label: Str) -> Revision? { @revisions[try @find(label)] }
 
 // Returns none if the serial number is earlier than every revision.
 pub fn History.in_effect(self, serial: Serial) -> Revision? {

@@ -13,6 +13,7 @@ import server/saved_state
 import ./access { Role }
 import ./account_routes
 import ./drawing_routes
+import ./part_routes
 import ./state { database }
 
 const store_options = saved_state.Options {
@@ -22,6 +23,7 @@ const store_options = saved_state.Options {
 fn add_routes(edit router: http.Router<Text>) {
   account_routes.add_routes(edit router)
   drawing_routes.add_routes(edit router)
+  part_routes.add_routes(edit router)
   router.health("/healthz", () => true)
 }
 
@@ -36,9 +38,9 @@ fn main() {
   port = settings.port("PORT") else 8080
 
   http_config = http.Config {
-    max_body: 65_536,
+    max_body: 256 << 10,
     staff_role: Role.admin.level,
-    logged_params: ["id"],  // The log shows each write's :id, so it mustn't be a secret.
+    logged_params: ["id", "part", "label"],
   }
 
   // Check the settings first, since opening the data may upgrade it, and that can't be undone.

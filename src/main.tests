@@ -1,6 +1,8 @@
 // These tests run the real server on a simulated network, disk and clock.
 import json
+import tasks
 import server/scenarios { Reply, TestClient, anonymous, as_user, kill, start }
+import ./catalog { Component }
 
 with scenarios
 
@@ -91,5 +93,87 @@ test "an empty drawing or an unsafe name is refused" {
     for name in ["", "..", "a%2Fb", "a%5Cb", "a%0Ab", "a".repeat(201)] {
       expect dana.post("/drawings?name={name}", "lines", :text).status() == 400
     }
+  })
+}
+
+// ## Revisions
+
+fn upload(designer: TestClient, name: Str) -> Text {
+  designer.post("/drawings?name={name}", "drawing of {name}", :text).text_at("id")
+}
+
+// Publishes a revision that has one drawing, called PART-LABEL.pdf.
+fn publish(
+  designer: TestClient,
+  part: Str,
+  label: Str,
+  from_serial: Int,
+  replaces: Str? = none,
+  components: List<Component> = [],
+) -> Reply {
+  ids: List<Text> = [upload(designer, "{part}-{label}.pdf")]
+  body = SentRevision { label, from_serial, replaces, drawings: ids, components }
+  designer.post("/parts/{part}/revisions", json.encode(body))
+}
+
+data SentRevision is json.Json {
+  label: Text,
+  from_serial: Int,
+  replaces: Text?,
+  drawings: List<Text>,
+  components: List<Component>,
+}
+
+test "revisions are listed in the order that they take effect, each with its own drawing" {
+  with_server(() => {
+    dana = hire("dana", :designer)
+    expect publish(dana, "link", "B", 200, "A").status() == 201
+    expect publish(dana, "link", "A", 100).status() == 201
+    lines: List<Component> = [Component { name: "front", part: "link", quantity: 2 }]
+    expect publish(dana, "side", "A", 100, components: lines).status() == 201
+
+    expect dana.get("/parts/link").json_at("revisions")
+      == `[{"label":"A","from_serial":100},{"label":"B","from_serial":200,"replaces":"A"}]`
+
+    url = dana.get("/parts/link/revisions/B").text_at("drawings.0.url")
+    expect dana.get(url).body == "drawing of link-B.pdf"
+    expect dana.get("/parts/side/revisions/A").int_at("components.0.quantity") == 2
+    expect dana.get("/parts/link/revisions/C").status() == 404
+    expect dana.get("/parts/rivet").status() == 404
+
+    first_page = dana.get("/parts?limit=1")
+    expect first_page.json_at("parts") == `["link"]`
+    expect dana.get("/parts?from={first_page.text_at("next")}").body == `{"parts":["side"]}`
+  })
+}
+
+test "a malformed revision is refused, and nothing is saved" {
+  with_server(() => {
+    dana = hire("dana", :designer)
+    for body in [
+      `{"label":"A","from_serial":1}`,
+      `{"label":"A","from_serial":-1,"components":[{"name":"a","part":"p"}]}`,
+      `{"label":"A","from_serial":1,"components":[{"name":"a/b","part":"p"}]}`,
+      `{"label":"A","from_serial":1,"components":[{"name":"a","part":"p","quantity":0}]}`,
+      `{"label":"A","from_serial":1,"components":[{"name":"a","part":"p"},{"name":"a","part":"q"}]}`,
+    ] {
+      expect dana.post("/parts/side/revisions", body).status() == 400
+    }
+
+    missing = dana.post("/parts/side/revisions", `{"label":"A","from_serial":1,"drawings":["x"]}`)
+    expect missing.status() == 409 and missing.text_at("error") == "no_such_drawing"
+    expect dana.get("/parts").int_at("parts.size") == 0
+  })
+}
+
+test "when two designers pick the same serial number, only one succeeds" {
+  with_server(() => {
+    designers = [hire("dana", :designer), hire("dev", :designer)]
+    statuses = simulate(
+      only: [],
+      () => tasks.map_index(2, i => publish(designers[i], "link", "r{i}", 100).status()),
+    )
+    expect statuses.has(201) and statuses.has(409)
+    expect designers[0].get("/parts/link").int_at("revisions.size") == 1
   })
 }

@@ -1,0 +1,7 @@
+import server/http
+
+pub type PageSize = Int where 1 <= it <= 1_000
+
+// `from` is the previous page's `next`.
+pub data Paging { from: Text = "", limit: PageSize = 100 }
+pub Paging is http.Query
