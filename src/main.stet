@@ -14,6 +14,7 @@ import ./access { Role }
 import ./account_routes
 import ./drawing_routes
 import ./part_routes
+import ./run_routes
 import ./state { database }
 
 const store_options = saved_state.Options {
@@ -24,6 +25,7 @@ fn add_routes(edit router: http.Router<Text>) {
   account_routes.add_routes(edit router)
   drawing_routes.add_routes(edit router)
   part_routes.add_routes(edit router)
+  run_routes.add_routes(edit router)
   router.health("/healthz", () => true)
 }
 

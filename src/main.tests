@@ -177,3 +177,23 @@ test "when two designers pick the same serial number, only one succeeds" {
     expect designers[0].get("/parts/link").int_at("revisions.size") == 1
   })
 }
+
+// ## Runs
+
+fn add_run(designer: TestClient, first: Int, last: Int, mechanism: Str) -> Reply {
+  body =
+    json.object().put("first_serial", first).put("last_serial", last).put("mechanism", mechanism)
+  designer.post("/runs", body.finish())
+}
+
+test "runs can touch, but can't overlap or go backward" {
+  with_server(() => {
+    dana = hire("dana", :designer)
+    expect add_run(dana, 200, 299, "rocker").status() == 201
+    expect add_run(dana, 100, 200, "glider").text_at("error") == "runs_overlap"
+    expect add_run(dana, 199, 100, "glider").status() == 400
+    expect add_run(dana, 100, 199, "glider").status() == 201
+    expect dana.get("/runs").json_at("runs.0")
+      == `{"first_serial":100,"last_serial":199,"mechanism":"glider"}`
+  })
+}

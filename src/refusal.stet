@@ -7,6 +7,7 @@ pub type Refusal =
   | not_the_previous_revision
   | too_many_revisions
   | no_such_drawing
+  | runs_overlap
 
 // The case's name is the error's code.
 pub fn Refusal.to_error(self) -> error.Error { error.new(409, message(self), code: "{self}") }
@@ -17,4 +18,5 @@ table message(refusal: Refusal) -> error.Sentence {
   :not_the_previous_revision => "A revision can only replace the one just before it."
   :too_many_revisions        => "The part has too many revisions."
   :no_such_drawing           => "One of the drawings hasn't been uploaded."
+  :runs_overlap              => "Another run has some of those serial numbers."
 }

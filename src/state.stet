@@ -3,8 +3,9 @@ import server/saved_state { Tx }
 import server/store
 import ./access
 import ./catalog { Catalog }
+import ./production { Production }
 
-pub type State { pub catalog: Catalog = Catalog() }
+pub type State { pub catalog: Catalog = Catalog(), pub production: Production = Production() }
 pub State is store.Tables
 
 pub const database = saved_state.Database<State>.new()
@@ -15,7 +16,8 @@ pub State is saved_state.Stored {
 
   fn rules(before: State, after: State, edit tx: Tx) {
     // A new table won't compile until it's listed here.
-    State { catalog: Catalog { drawings, parts, contents } } = after
+    State { catalog: Catalog { drawings, parts, contents }, production: Production { runs } } =
+      after
 
     drawings_are_fixed =
       drawings.all_changes(before.catalog.drawings, (_, was, now) => { was is none or now is none })
@@ -32,6 +34,7 @@ pub State is saved_state.Stored {
     design_is_unchanged = drawings.all_changes(before.catalog.drawings, (_, _, _) => false)
       and parts.all_changes(before.catalog.parts, (_, _, _) => false)
       and contents.all_changes(before.catalog.contents, (_, _, _) => false)
+      and runs.all_changes(before.production.runs, (_, _, _) => false)
 
     tx.guard_rule(
       "only a designer changes the design",

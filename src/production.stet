@@ -1,0 +1,68 @@
+// Which mechanism the line built at each serial number.
+import server/store
+import ./history { Name, Serial }
+import ./refusal { Refusal }
+
+// `mechanism` is the part number of the top assembly.
+pub data Run { last_serial: Serial, mechanism: Name }
+
+pub type Production {
+  pub readonly runs: store.Table<Int, Run> = store.Table(),  // by first serial number
+}
+
+pub Production is store.Tables
+
+pub fn Production.new() -> Production {
+  claim result.has_no_overlap()
+
+  Production {}
+}
+
+// Each run ends at or after its start, and before any later run starts.
+spec fn Production.has_no_overlap(self) -> Bool {
+  every first: Int {
+    if @runs.row(first) is some(run) {
+      first <= run.last_serial and every later: Int {
+        if first < later and @runs.row(later) is not none { run.last_serial < later }
+      }
+    }
+  }
+}
+
+// Runs don't overlap, so this is the only one that could reach as far as `serial`.
+fn Production.last_started_by(self, serial: Serial) -> (Int, Run)? {
+  claim if result is some((first, run)) { first <= serial and @runs.row(first) == run }
+  claim every other: Int {
+    if other <= serial and @runs.row(other) is not none {
+      result is some((first, _)) and other <= first
+    }
+  }
+
+  for row in @runs.all().through(serial).reversed() { return (row.key(), row.value()) }
+
+  none
+}
+
+pub fn Production.mechanism_of(self, serial: Serial) -> Name? {
+  claim if @has_no_overlap() {
+    every first: Int {
+      if @runs.row(first) is some(run) and first <= serial <= run.last_serial {
+        result == run.mechanism
+      }
+    }
+  }
+
+  (_, run) = try @last_started_by(serial)
+  if serial <= run.last_serial { run.mechanism } else { none }
+}
+
+pub fn Production.add_run(edit self, first_serial: Serial, take run: Run) {
+  require first_serial <= run.last_serial
+  claim if (old self).has_no_overlap() { @has_no_overlap() }
+
+  if @last_started_by(run.last_serial) is some((_, other)) and other.last_serial >= first_serial {
+    fail Refusal.runs_overlap
+  }
+
+  @runs.insert(first_serial, run)
+}
