@@ -21,9 +21,17 @@ pub type Quantity = Int where 1 <= it <= 1_000
 // A line of an assembly list. It names no revision, since that depends on the serial number.
 pub data Component { name: Name, part: Name, quantity: Quantity = 1 }
 
+// The most pieces in a whole mechanism, and so in any one list.
+pub const max_pieces = 10_000
+
 pub type Components = List<Component>
-  where it.size <= 500 and Set.of(it.map(line => line.name)).size == it.size,
-    "must be at most 500 lines, with different names"
+  where is_assembly_list(it), "must be at most 500 lines with different names, and 10,000 pieces"
+
+fn is_assembly_list(lines: [Component]) -> Bool {
+  lines.size <= 500
+    and lines.sum(line => line.quantity) <= max_pieces
+    and Set.of(lines.map(line => line.name)).size == lines.size
+}
 
 pub type DrawingIds = List<Text>
   where it.size <= 10 and Set.of(it).size == it.size, "must be at most 10 different drawings"

@@ -8,6 +8,7 @@ pub type Refusal =
   | too_many_revisions
   | no_such_drawing
   | runs_overlap
+  | too_large
 
 // The case's name is the error's code.
 pub fn Refusal.to_error(self) -> error.Error { error.new(409, message(self), code: "{self}") }
@@ -19,4 +20,5 @@ table message(refusal: Refusal) -> error.Sentence {
   :too_many_revisions        => "The part has too many revisions."
   :no_such_drawing           => "One of the drawings hasn't been uploaded."
   :runs_overlap              => "Another run has some of those serial numbers."
+  :too_large                 => "The mechanism has too many pieces, or they're nested too deeply."
 }

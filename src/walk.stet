@@ -1,0 +1,114 @@
+// Walks a chair's nested assemblies, and finds the revision at each position.
+import ./catalog { Catalog, Component, max_pieces }
+import ./history { Name, Serial }
+import ./refusal { Refusal }
+
+const max_nesting = 20
+
+// A place in a chair that needs a part.
+// - `position` is a path, such as "mechanism/left/spring:2". Only a line whose quantity is over 1
+//   has numbers.
+// - `serial` decides which revision is there.
+// - `assemblies` has the parts that it's inside, outermost first.
+pub data Slot { position: Text, part: Name, serial: Serial, assemblies: List<Name> }
+
+pub type Gap = no_revision_in_effect | contains_itself
+pub type Found = revision(Name) | gap(Gap)
+pub data Piece { slot: Slot, found: Found }
+
+pub fn as_built(catalog: Catalog, mechanism: Name, serial: Serial) -> List<Piece> {
+  // The pieces are the mechanism and what each of them holds, with none left out, added or doubled.
+  claim if succeeds {
+    result.map(piece => piece.slot)
+      == [top_slot(mechanism, serial)] + result.flat_map(piece => slots_in(catalog, piece))
+  }
+
+  claim if succeeds {
+    every piece in result { piece.found == resolve(catalog, piece.slot) }
+  }
+
+  var slots: List<Slot> = [top_slot(mechanism, serial)], pieces = List<Piece>()
+  while slots.get(pieces.size) is some(slot) {
+    invariant pieces.size <= slots.size
+    invariant every i in 0..pieces.size { pieces[i].slot == slots[i] }
+    invariant slots
+      == [top_slot(mechanism, serial)] + pieces.flat_map(piece => slots_in(catalog, piece))
+
+    if slots.size > max_pieces or slot.assemblies.size > max_nesting { fail Refusal.too_large }
+
+    piece = Piece { slot, found: resolve(catalog, slot) }
+    slots.append(slots_in(catalog, piece))
+    pieces.push(piece)
+  }
+
+  pieces
+}
+
+fn top_slot(mechanism: Name, serial: Serial) -> Slot {
+  Slot { position: "mechanism", part: mechanism, serial, assemblies: [] }
+}
+
+fn resolve(catalog: Catalog, slot: Slot) -> Found {
+  spec revisions = catalog.history(slot.part).revisions
+  claim match result {
+    :revision(label) => any found in revisions {
+      found.label == label and found.from_serial <= slot.serial and every other in revisions {
+        other == found or other.from_serial < found.from_serial or other.from_serial > slot.serial
+      }
+    }
+    :gap(:no_revision_in_effect) => revisions.all(revision => revision.from_serial > slot.serial)
+    :gap(:contains_itself) => slot.assemblies.has(slot.part)
+  }
+
+  if slot.assemblies.has(slot.part) { return :gap(:contains_itself) }
+
+  revision =
+    catalog.history(slot.part).in_effect(slot.serial) else return :gap(:no_revision_in_effect)
+  :revision(revision.label)
+}
+
+fn slots_in(catalog: Catalog, piece: Piece) -> List<Slot> {
+  claim every slot in result { slot.serial == piece.slot.serial }
+  claim if piece.found is :revision(label) {
+    every part: Text {
+      result.count(slot => slot.part == part)
+        == quantity_of(part, catalog.contents_of(piece.slot.part, label).components)
+    }
+  } else {
+    result.is_empty()
+  }
+
+  :revision(label) = piece.found else return []
+  lines = catalog.contents_of(piece.slot.part, label).components
+  var slots = List<Slot>()
+  for at, line in lines {
+    invariant every part: Text {
+      slots.count(slot => slot.part == part) == quantity_of(part, lines[..at])
+    }
+
+    for i in 0..line.quantity {
+      invariant every part: Text {
+        slots.count(slot => slot.part == part)
+          == quantity_of(part, lines[..at]) + if line.part == part { i } else { 0 }
+      }
+
+      slots.push(piece.slot.inner(line, i + 1))
+    }
+  }
+
+  slots
+}
+
+spec fn quantity_of(part: Text, lines: [Component]) -> Int {
+  lines.sum(line => if line.part == part { line.quantity } else { 0 })
+}
+
+fn Slot.inner(self, line: Component, number: Int) -> Slot {
+  position = if line.quantity == 1 {
+    "{@position}/{line.name}"
+  } else {
+    "{@position}/{line.name}:{number}"
+  }
+
+  Slot { position, part: line.part, serial: @serial, assemblies: @assemblies + [@part] }
+}
