@@ -16,6 +16,7 @@ import ./drawing_routes
 import ./part_routes
 import ./run_routes
 import ./state { database }
+import ./unit_routes
 
 const store_options = saved_state.Options {
   files: attachments.Options { max_bytes_per_owner: 1 << 40, max_files_per_owner: 1_000_000 },
@@ -26,6 +27,7 @@ fn add_routes(edit router: http.Router<Text>) {
   drawing_routes.add_routes(edit router)
   part_routes.add_routes(edit router)
   run_routes.add_routes(edit router)
+  unit_routes.add_routes(edit router)
   router.health("/healthz", () => true)
 }
 

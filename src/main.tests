@@ -3,6 +3,7 @@ import json
 import tasks
 import server/scenarios { Reply, TestClient, anonymous, as_user, kill, start }
 import ./catalog { Component }
+import ./samples { line }
 
 with scenarios
 
@@ -129,8 +130,7 @@ test "revisions are listed in the order that they take effect, each with its own
     dana = hire("dana", :designer)
     expect publish(dana, "link", "B", 200, "A").status() == 201
     expect publish(dana, "link", "A", 100).status() == 201
-    lines: List<Component> = [Component { name: "front", part: "link", quantity: 2 }]
-    expect publish(dana, "side", "A", 100, components: lines).status() == 201
+    expect publish(dana, "side", "A", 100, components: [line("front", "link", 2)]).status() == 201
 
     expect dana.get("/parts/link").json_at("revisions")
       == `[{"label":"A","from_serial":100},{"label":"B","from_serial":200,"replaces":"A"}]`
@@ -195,5 +195,60 @@ test "runs can touch, but can't overlap or go backward" {
     expect add_run(dana, 100, 199, "glider").status() == 201
     expect dana.get("/runs").json_at("runs.0")
       == `{"first_serial":100,"last_serial":199,"mechanism":"glider"}`
+  })
+}
+
+// ## Chairs
+
+// Chairs 100 to 999 are rockers, with two links and a spring. The spring has no drawing before 150.
+fn design_rocker(designer: TestClient) {
+  replies = [
+    add_run(designer, 100, 999, "rocker"),
+    publish(designer, "rocker", "A", 100, components: [
+      line("link", "link", 2),
+      line("spring", "spring"),
+    ]),
+    publish(designer, "link", "A", 100),
+    publish(designer, "link", "B", 200, "A"),
+    publish(designer, "link", "C", 300),
+    publish(designer, "link", "D", 400, "C"),
+    publish(designer, "spring", "A", 150),
+  ]
+
+  expect replies.all(reply => reply.status() == 201)
+}
+
+fn file_names(file_set: Reply) -> Text {
+  List.filled_by(file_set.int_at("files.size"), i => file_set.text_at("files.{i}.name")).join(" ")
+}
+
+test "a chair's as-built set has each of its drawings once" {
+  with_server(() => {
+    design_rocker(hire("dana", :designer))
+    rita = hire("rita", :reader)
+    built = rita.get("/units/200/as-built")
+    expect file_names(built) == "rocker-A.pdf link-B.pdf spring-A.pdf"
+    expect built.json_at("complete") == "true" and built.int_at("parts.size") == 4
+    expect built.json_at("parts.2")
+      == `{"position":"mechanism/link:2","part":"link","revision":"B"}`
+    expect rita.get(built.text_at("files.1.url")).body == "drawing of link-B.pdf"
+
+    for serial in ["99", "1000", "-1", "x"] {
+      expect rita.get("/units/{serial}/as-built").status() == 404
+    }
+  })
+}
+
+test "a gap is reported until the missing revision is filed" {
+  with_server(() => {
+    dana = hire("dana", :designer)
+    design_rocker(dana)
+    built = dana.get("/units/149/as-built")
+    expect file_names(built) == "rocker-A.pdf link-A.pdf" and built.json_at("complete") == "false"
+    expect built.json_at("gaps")
+      == `[{"position":"mechanism/spring","part":"spring","reason":"no_revision_in_effect"}]`
+
+    expect publish(dana, "spring", "0", 100).status() == 201
+    expect file_names(dana.get("/units/149/as-built")) == "rocker-A.pdf link-A.pdf spring-0.pdf"
   })
 }
