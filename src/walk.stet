@@ -2,6 +2,7 @@
 import ./catalog { Catalog, Component, max_pieces }
 import ./history { Name, Serial }
 import ./refusal { Refusal }
+import ./swaps { Swap, still_fitted }
 
 const max_nesting = 20
 
@@ -12,11 +13,48 @@ const max_nesting = 20
 // - `assemblies` has the parts that it's inside, outermost first.
 pub data Slot { position: Text, part: Name, serial: Serial, assemblies: List<Name> }
 
-pub type Gap = no_revision_in_effect | contains_itself
+// The last two arise when the design is corrected after a repair, and no longer agrees with it.
+pub type Gap =
+  | no_revision_in_effect
+  | contains_itself
+  | repair_fitted_another_part
+  | repaired_position_is_unlisted
+
 pub type Found = revision(Name) | gap(Gap)
-pub data Piece { slot: Slot, found: Found }
+pub data Piece { slot: Slot, found: Found, swap: Swap? = none }
 
 pub fn as_built(catalog: Catalog, mechanism: Name, serial: Serial) -> List<Piece> {
+  claim if succeeds {
+    every piece in result {
+      piece.slot.serial == serial and piece.found == resolve(catalog, piece.slot)
+    }
+  }
+
+  walk(catalog, mechanism, serial, Map())
+}
+
+// `swaps` are the chair's repairs, oldest first.
+pub fn as_repaired(
+  catalog: Catalog,
+  mechanism: Name,
+  serial: Serial,
+  swaps: [Swap],
+) -> List<Piece> {
+  fitted = still_fitted(swaps)
+  var pieces = walk(catalog, mechanism, serial, fitted)
+  reached = Set.of(pieces.filter_map(piece => piece.swap?.position))
+  for position, swap in fitted {
+    if reached.has(position) { continue }
+
+    slot = Slot { position, part: swap.part, serial, assemblies: [] }
+    pieces.push(Piece { slot, found: :gap(:repaired_position_is_unlisted), swap })
+  }
+
+  pieces
+}
+
+// Goes level by level, from the top assembly down.
+fn walk(catalog: Catalog, mechanism: Name, serial: Serial, fitted: Map<Text, Swap>) -> List<Piece> {
   // The pieces are the mechanism and what each of them holds, with none left out, added or doubled.
   claim if succeeds {
     result.map(piece => piece.slot)
@@ -24,19 +62,27 @@ pub fn as_built(catalog: Catalog, mechanism: Name, serial: Serial) -> List<Piece
   }
 
   claim if succeeds {
-    every piece in result { piece.found == resolve(catalog, piece.slot) }
+    every piece in result { piece == fill(catalog, piece.slot, fitted) }
+  }
+
+  claim if succeeds and fitted.is_empty() {
+    every piece in result { piece.slot.serial == serial }
   }
 
   var slots: List<Slot> = [top_slot(mechanism, serial)], pieces = List<Piece>()
   while slots.get(pieces.size) is some(slot) {
     invariant pieces.size <= slots.size
+    invariant if fitted.is_empty() {
+      every each in slots { each.serial == serial }
+    }
+
     invariant every i in 0..pieces.size { pieces[i].slot == slots[i] }
     invariant slots
       == [top_slot(mechanism, serial)] + pieces.flat_map(piece => slots_in(catalog, piece))
 
     if slots.size > max_pieces or slot.assemblies.size > max_nesting { fail Refusal.too_large }
 
-    piece = Piece { slot, found: resolve(catalog, slot) }
+    piece = fill(catalog, slot, fitted)
     slots.append(slots_in(catalog, piece))
     pieces.push(piece)
   }
@@ -46,6 +92,17 @@ pub fn as_built(catalog: Catalog, mechanism: Name, serial: Serial) -> List<Piece
 
 fn top_slot(mechanism: Name, serial: Serial) -> Slot {
   Slot { position: "mechanism", part: mechanism, serial, assemblies: [] }
+}
+
+fn fill(catalog: Catalog, slot: Slot, fitted: Map<Text, Swap>) -> Piece {
+  swap = fitted.get(slot.position) else return Piece { slot, found: resolve(catalog, slot) }
+  found: Found = if swap.part == slot.part {
+    :revision(swap.revision)
+  } else {
+    :gap(:repair_fitted_another_part)
+  }
+
+  Piece { slot, found, swap }
 }
 
 fn resolve(catalog: Catalog, slot: Slot) -> Found {
@@ -58,6 +115,7 @@ fn resolve(catalog: Catalog, slot: Slot) -> Found {
     }
     :gap(:no_revision_in_effect) => revisions.all(revision => revision.from_serial > slot.serial)
     :gap(:contains_itself) => slot.assemblies.has(slot.part)
+    :gap(_) => false
   }
 
   if slot.assemblies.has(slot.part) { return :gap(:contains_itself) }
@@ -68,7 +126,10 @@ fn resolve(catalog: Catalog, slot: Slot) -> Found {
 }
 
 fn slots_in(catalog: Catalog, piece: Piece) -> List<Slot> {
-  claim every slot in result { slot.serial == piece.slot.serial }
+  claim every slot in result {
+    slot.serial == (piece.swap?.contents_serial else piece.slot.serial)
+  }
+
   claim if piece.found is :revision(label) {
     every part: Text {
       result.count(slot => slot.part == part)
@@ -92,7 +153,7 @@ fn slots_in(catalog: Catalog, piece: Piece) -> List<Slot> {
           == quantity_of(part, lines[..at]) + if line.part == part { i } else { 0 }
       }
 
-      slots.push(piece.slot.inner(line, i + 1))
+      slots.push(piece.inner_slot(line, i + 1))
     }
   }
 
@@ -103,12 +164,10 @@ spec fn quantity_of(part: Text, lines: [Component]) -> Int {
   lines.sum(line => if line.part == part { line.quantity } else { 0 })
 }
 
-fn Slot.inner(self, line: Component, number: Int) -> Slot {
-  position = if line.quantity == 1 {
-    "{@position}/{line.name}"
-  } else {
-    "{@position}/{line.name}:{number}"
-  }
+fn Piece.inner_slot(self, line: Component, number: Int) -> Slot {
+  var position = "{@slot.position}/{line.name}"
+  if line.quantity > 1 { position += ":{number}" }
 
-  Slot { position, part: line.part, serial: @serial, assemblies: @assemblies + [@part] }
+  serial = @swap?.contents_serial else @slot.serial
+  Slot { position, part: line.part, serial, assemblies: @slot.assemblies + [@slot.part] }
 }

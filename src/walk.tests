@@ -54,3 +54,44 @@ test "a piece may be inside 20 assemblies" {
   expect as_built(catalog, "p1", 0).size == 21
   expect as_built(catalog, "p0", 0) fails :too_large
 }
+
+// ## Repairs
+
+fn swap(path: Str, part: Name, revision: Name, contents_serial: Serial? = none) -> Swap {
+  Swap { position: "mechanism{path}", part, revision, contents_serial }
+}
+
+// Chair 100 was built with revision A throughout.
+fn repaired(swaps: [Swap]) -> Text { summary(as_repaired(rocker_catalog(), "rocker", 100, swaps)) }
+
+test "the latest swap at a position counts, and only there" {
+  expect repaired([swap("/left/link", "link", "C"), swap("/left/link", "link", "B")])
+    == "=A /left=A /right=A /left/link=B /right/link=A"
+}
+
+test "a swapped assembly brings its own contents, and takes out earlier repairs inside it" {
+  swaps = [
+    swap("/left/link", "link", "D"),
+    swap("/right/link", "link", "D"),
+    swap("/left", "side", "B", 310),
+  ]
+  expect repaired(swaps)
+    == "=A /left=B /right=A /left/link=B /left/spring:1=A /left/spring:2=A /right/link=D"
+}
+
+test "a part can be swapped inside an assembly that was swapped earlier" {
+  expect repaired([swap("", "rocker", "A", 200), swap("/left/link", "link", "D")])
+    == "=A /left=A /right=A /left/link=D /right/link=B"
+}
+
+test "a position isn't inside another just because its name starts the same" {
+  expect still_fitted([swap("/spring:10", "spring", "A"), swap("/spring:1", "spring", "A")]).size
+    == 2
+}
+
+test "a repair that disagrees with the design is a gap, and isn't dropped" {
+  expect repaired([swap("/left/link", "spring", "A")])
+    == "=A /left=A /right=A /left/link=repair_fitted_another_part /right/link=A"
+  expect repaired([swap("/back", "link", "A")])
+    == "=A /left=A /right=A /left/link=A /right/link=A /back=repaired_position_is_unlisted"
+}
