@@ -21,6 +21,7 @@ pub Role is Json
 pub fn role_at(level: Int) -> Role? { Role.all.first_where(role => role.level == level) }
 
 pub fn may_design(level: Int) -> Bool { role_at(level) is some(role) and role.designs }
+pub fn may_repair(level: Int) -> Bool { role_at(level) is some(role) and role.repairs }
 
 pub check Designer { pub caller: SignedIn<Text> }
 
@@ -31,5 +32,17 @@ pub Designer is verbs.Caller<Text> {
     if not may_design(by.role) { fail error.forbidden("Only a designer may do that.") }
 
     Designer { caller: by }
+  }
+}
+
+pub check Technician { pub caller: SignedIn<Text> }
+
+pub Technician is verbs.Caller<Text> {
+  checks = ["service"]
+
+  fn admit(take by: SignedIn<Text>, _given: (), edit _tx: NoDatabase) -> Technician {
+    if not may_repair(by.role) { fail error.forbidden("Only service staff may do that.") }
+
+    Technician { caller: by }
   }
 }

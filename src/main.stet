@@ -14,6 +14,7 @@ import ./access { Role }
 import ./account_routes
 import ./drawing_routes
 import ./part_routes
+import ./repair_routes
 import ./run_routes
 import ./state { database }
 import ./unit_routes
@@ -26,6 +27,7 @@ fn add_routes(edit router: http.Router<Text>) {
   account_routes.add_routes(edit router)
   drawing_routes.add_routes(edit router)
   part_routes.add_routes(edit router)
+  repair_routes.add_routes(edit router)
   run_routes.add_routes(edit router)
   unit_routes.add_routes(edit router)
   router.health("/healthz", () => true)
@@ -44,7 +46,7 @@ fn main() {
   http_config = http.Config {
     max_body: 256 << 10,
     staff_role: Role.admin.level,
-    logged_params: ["id", "part", "label"],
+    logged_params: ["id", "part", "label", "serial"],
   }
 
   // Check the settings first, since opening the data may upgrade it, and that can't be undone.

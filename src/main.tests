@@ -252,3 +252,79 @@ test "a gap is reported until the missing revision is filed" {
     expect file_names(dana.get("/units/149/as-built")) == "rocker-A.pdf link-A.pdf spring-0.pdf"
   })
 }
+
+// ## Repairs
+
+fn repair(technician: TestClient, serial: Int, path: Str, part: Str, revision: Str) -> Reply {
+  body =
+    json.object().put("position", "mechanism{path}").put("part", part).put("revision", revision)
+  technician.post("/units/{serial}/repairs", body.finish())
+}
+
+test "a repair changes that chair's as-repaired set, and nothing else" {
+  with_server(() => {
+    (dana, sam) = (hire("dana", :designer), hire("sam", :service))
+    design_rocker(dana)
+    built = sam.get("/units/150/as-built").body
+    expect sam.get("/units/150/as-repaired").body == built
+
+    expect repair(dana, 150, "/link:2", "link", "B").status() == 403
+    expect repair(sam, 150, "/link:2", "link", "B").status() == 201
+    expect file_names(sam.get("/units/150/as-repaired"))
+      == "rocker-A.pdf link-A.pdf link-B.pdf spring-A.pdf"
+    expect sam.get("/units/150/as-built").body == built
+    expect sam.get("/units/151/as-repaired").body == sam.get("/units/151/as-built").body
+
+    listed = dana.get("/units/150/repairs")
+    expect listed.int_at("repairs.size") == 1 and listed.text_at("repairs.0.recorded_by") == "sam"
+  })
+}
+
+test "a repair fills a gap as repaired, but not as built" {
+  with_server(() => {
+    olive = log_in("olive")
+    design_rocker(olive)
+    expect repair(olive, 100, "/spring", "spring", "A").status() == 201
+    expect olive.get("/units/100/as-repaired").json_at("complete") == "true"
+    expect olive.get("/units/100/as-built").json_at("complete") == "false"
+  })
+}
+
+test "a repair has to name a real position, its part and a published revision" {
+  with_server(() => {
+    olive = log_in("olive")
+    design_rocker(olive)
+    expect repair(olive, 99, "/spring", "spring", "A").status() == 404
+    expect repair(olive, 150, "/link:3", "link", "A").text_at("error") == "no_such_position"
+    expect repair(olive, 150, "/spring", "link", "A").text_at("error") == "wrong_part"
+    expect repair(olive, 150, "/spring", "spring", "B").text_at("error") == "no_such_revision"
+    expect repair(olive, 150, "", "rocker", "A").text_at("error") == "contents_serial_needed"
+
+    whole = `{"position":"mechanism","part":"rocker","revision":"A","contents_serial":99}`
+    expect olive.post("/units/150/repairs", whole).text_at("error") == "wrong_contents_serial"
+    expect olive.post("/units/150/repairs", whole.replace("99", "300")).int_at("number") == 1
+    expect file_names(olive.get("/units/150/as-repaired")) == "rocker-A.pdf link-C.pdf spring-A.pdf"
+  })
+}
+
+fn repair_once(technician: TestClient, i: Int) -> Reply {
+  repair(technician.with_header("idempotency-key", "key-{i}"), 150, "/link:{i + 1}", "link", "B")
+}
+
+test "whatever fails while two people record repairs, each is kept, and a retry doesn't double it" {
+  set_time_limit(5m)
+  with_server(() => {
+    design_rocker(log_in("olive"))
+    staff = [hire("sam", :service), hire("sue", :service)]
+    replies = simulate(() => tasks.map_index(2, i => repair_once(staff[i], i)))
+
+    saved = staff[0].get("/units/150/repairs")
+    for reply in replies {
+      if reply.end is :status(201) { expect saved.body.contains(reply.body) }
+    }
+
+    numbers = tasks.map_index(2, i => repair_once(staff[i], i).int_at("number"))
+    expect numbers.sorted() == [1, 2]
+    expect staff[0].get("/units/150/repairs").int_at("repairs.size") == 2
+  })
+}

@@ -9,6 +9,12 @@ pub type Refusal =
   | no_such_drawing
   | runs_overlap
   | too_large
+  | too_many_repairs
+  | no_such_position
+  | wrong_part
+  | no_such_revision
+  | contents_serial_needed
+  | wrong_contents_serial
 
 // The case's name is the error's code.
 pub fn Refusal.to_error(self) -> error.Error { error.new(409, message(self), code: "{self}") }
@@ -21,4 +27,10 @@ table message(refusal: Refusal) -> error.Sentence {
   :no_such_drawing           => "One of the drawings hasn't been uploaded."
   :runs_overlap              => "Another run has some of those serial numbers."
   :too_large                 => "The mechanism has too many pieces, or they're nested too deeply."
+  :too_many_repairs          => "The chair has too many repairs."
+  :no_such_position          => "The chair has no such position now."
+  :wrong_part                => "That position takes a different part."
+  :no_such_revision          => "The part has no such revision."
+  :contents_serial_needed    => "An assembly needs a contents_serial, to say what's inside it."
+  :wrong_contents_serial     => "That revision isn't in effect at contents_serial."
 }

@@ -1,14 +1,27 @@
 // The stored data, and the rules that every change to it has to follow.
+import error
 import server/saved_state { Tx }
 import server/store
 import ./access
 import ./catalog { Catalog }
+import ./history { Name, Serial }
 import ./production { Production }
+import ./service_log { ServiceLog }
 
-pub type State { pub catalog: Catalog = Catalog(), pub production: Production = Production() }
+// The catalog and the production runs are "the design", which alone decides what was built.
+pub type State {
+  pub catalog: Catalog = Catalog(),
+  pub production: Production = Production(),
+  pub service_log: ServiceLog = ServiceLog(),
+}
+
 pub State is store.Tables
 
 pub const database = saved_state.Database<State>.new()
+
+pub fn State.mechanism_of(self, serial: Serial) -> Name {
+  @production.mechanism_of(serial) else fail error.not_found("No run has that serial number.")
+}
 
 pub State is saved_state.Stored {
   keeps_members = true
@@ -16,11 +29,14 @@ pub State is saved_state.Stored {
 
   fn rules(before: State, after: State, edit tx: Tx) {
     // A new table won't compile until it's listed here.
-    State { catalog: Catalog { drawings, parts, contents }, production: Production { runs } } =
-      after
+    State {
+      catalog: Catalog { drawings, parts, contents },
+      production: Production { runs },
+      service_log: ServiceLog { repairs },
+    } = after
 
     drawings_are_fixed =
-      drawings.all_changes(before.catalog.drawings, (_, was, now) => { was is none or now is none })
+      drawings.all_changes(before.catalog.drawings, (_, was, now) => was is none or now is none)
 
     kept_drawings = tx.keeps_rule("a drawing is never edited", drawings_are_fixed)
     proved require kept_drawings
@@ -40,5 +56,16 @@ pub State is saved_state.Stored {
       "only a designer changes the design",
       design_is_unchanged or access.may_design(tx.role),
     )
+
+    repairs_are_fixed = repairs.all_old_rows(before.service_log.repairs, _ => false)
+    kept_repairs = tx.keeps_rule("a repair is never edited or removed", repairs_are_fixed)
+    proved require kept_repairs
+
+    is_repair = not repairs.all_changes(before.service_log.repairs, (_, _, _) => false)
+    kept_as_built =
+      tx.keeps_rule("a repair leaves the design alone", not is_repair or design_is_unchanged)
+    proved require kept_as_built
+
+    tx.guard_rule("only service staff record repairs", not is_repair or access.may_repair(tx.role))
   }
 }

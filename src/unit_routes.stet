@@ -1,5 +1,4 @@
 // The drawings for one chair.
-import error
 import server/http { Request, SignedIn }
 import server/verbs { Verbs }
 import ./file_set { FileSet }
@@ -9,19 +8,28 @@ import ./walk
 
 pub fn add_routes(edit router: http.Router<Text>) {
   router.read("GET /units/:serial/as-built", as_built)
-}
-
-fn mechanism_of(state: State, serial: Serial) -> Name {
-  state.production.mechanism_of(serial) else fail error.not_found("No run has that serial number.")
+  router.read("GET /units/:serial/as-repaired", as_repaired)
 }
 
 fn as_built(_: SignedIn<Text>, request: Request, serial: Serial) -> FileSet {
   database.read(request, state => {
-    mechanism = mechanism_of(state, serial)
+    mechanism = state.mechanism_of(serial)
     pieces = walk.as_built(state.catalog, mechanism, serial) catch refusal {
       fail refusal.to_error()
     }
 
     FileSet(state.catalog, serial, pieces)
   })
+}
+
+fn as_repaired(_: SignedIn<Text>, request: Request, serial: Serial) -> FileSet {
+  database.read(request, state => FileSet(state.catalog, serial, fitted_now(state, serial)))
+}
+
+fn fitted_now(state: State, serial: Serial) -> List<walk.Piece> {
+  mechanism = state.mechanism_of(serial)
+  swaps = state.service_log.swaps_in(serial)
+  walk.as_repaired(state.catalog, mechanism, serial, swaps) catch refusal {
+    fail refusal.to_error()
+  }
 }

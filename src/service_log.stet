@@ -1,0 +1,66 @@
+// The repairs that service staff have recorded.
+import server/store
+import ./catalog { Catalog }
+import ./history { Name, Serial }
+import ./refusal { Refusal }
+import ./swaps { Swap }
+import ./walk
+
+const max_repairs_per_chair = 1_000
+
+pub type Remark = Text where it.size <= 2_000, "must be at most 2,000 bytes"
+
+// `recorded_by` is a name, so that it still means something once the account is removed.
+pub data Repair { swap: Swap, note: Remark, recorded_by: Text, recorded_at: Moment }
+
+pub type ServiceLog {
+  // By serial number, and then by the repair's number, which counts from 1 for each chair.
+  pub readonly repairs: store.Table<(Int, Int), Repair> = store.Table(),
+}
+
+pub ServiceLog is store.Tables
+
+pub fn ServiceLog.new() -> ServiceLog { ServiceLog {} }
+
+// Oldest first.
+pub fn ServiceLog.swaps_in(self, serial: Serial) -> List<Swap> {
+  @repairs.all().under(serial).values().map(repair => repair.swap)
+}
+
+// Returns the repair's number. The revision needn't be interchangeable with the one that it
+// replaced, since this records what was done.
+pub fn ServiceLog.record(
+  edit self,
+  catalog: Catalog,
+  mechanism: Name,
+  serial: Serial,
+  take repair: Repair,
+) -> Int {
+  earlier = @swaps_in(serial)
+  if earlier.size >= max_repairs_per_chair { fail Refusal.too_many_repairs }
+
+  check_position(walk.as_repaired(catalog, mechanism, serial, earlier), repair.swap)
+  check_revision(catalog, repair.swap)
+
+  number = earlier.size + 1
+  @repairs.insert((serial, number), repair)
+  number
+}
+
+fn check_position(pieces: [walk.Piece], swap: Swap) {
+  piece = pieces.first_where(each => each.slot.position == swap.position)
+    else fail Refusal.no_such_position
+  if piece.found is :gap(:repaired_position_is_unlisted) { fail Refusal.no_such_position }
+  if piece.slot.part != swap.part { fail Refusal.wrong_part }
+}
+
+fn check_revision(catalog: Catalog, swap: Swap) {
+  contents = catalog.contents.get((swap.part, swap.revision)) else fail Refusal.no_such_revision
+  is_assembly = not contents.components.is_empty()
+  match swap.contents_serial {
+    none => if is_assembly { fail Refusal.contents_serial_needed }
+    some(serial) => if catalog.history(swap.part).in_effect(serial)?.label != swap.revision {
+      fail Refusal.wrong_contents_serial
+    }
+  }
+}
