@@ -328,3 +328,18 @@ test "whatever fails while two people record repairs, each is kept, and a retry 
     expect staff[0].get("/units/150/repairs").int_at("repairs.size") == 2
   })
 }
+
+// ## Spares
+
+test "spares follow from what's in the chair now, and a gap has none" {
+  with_server(() => {
+    olive = log_in("olive")
+    design_rocker(olive)
+    offered = olive.get("/units/100/spares")
+    expect file_names(offered) == "rocker-A.pdf link-B.pdf"
+    expect offered.text_at("gaps.0.part") == "spring"
+
+    expect repair(olive, 100, "/link:2", "link", "C").status() == 201
+    expect file_names(olive.get("/units/100/spares")) == "rocker-A.pdf link-B.pdf link-D.pdf"
+  })
+}

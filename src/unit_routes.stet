@@ -3,12 +3,14 @@ import server/http { Request, SignedIn }
 import server/verbs { Verbs }
 import ./file_set { FileSet }
 import ./history { Name, Serial }
+import ./spares
 import ./state { database, State }
 import ./walk
 
 pub fn add_routes(edit router: http.Router<Text>) {
   router.read("GET /units/:serial/as-built", as_built)
   router.read("GET /units/:serial/as-repaired", as_repaired)
+  router.read("GET /units/:serial/spares", newest_spares)
 }
 
 fn as_built(_: SignedIn<Text>, request: Request, serial: Serial) -> FileSet {
@@ -24,6 +26,12 @@ fn as_built(_: SignedIn<Text>, request: Request, serial: Serial) -> FileSet {
 
 fn as_repaired(_: SignedIn<Text>, request: Request, serial: Serial) -> FileSet {
   database.read(request, state => FileSet(state.catalog, serial, fitted_now(state, serial)))
+}
+
+fn newest_spares(_: SignedIn<Text>, request: Request, serial: Serial) -> FileSet {
+  database.read(request, state => {
+    FileSet(state.catalog, serial, spares.for_pieces(state.catalog, fitted_now(state, serial)))
+  })
 }
 
 fn fitted_now(state: State, serial: Serial) -> List<walk.Piece> {
