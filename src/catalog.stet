@@ -39,10 +39,20 @@ pub type DrawingIds = List<Text>
 // What a revision consists of. It's kept apart from the History, which is read whole.
 pub data Contents { drawings: DrawingIds, components: Components }
 
+pub data ContentsIndexes { drawing: store.Index<Text> }
+
+pub ContentsIndexes is store.Indexes<(Text, Text), Contents> {
+  fn add_keys(edit self, _key: (Text, Text), contents: Contents) {
+    for id in contents.drawings { @drawing.add(id) }
+  }
+}
+
 pub type Catalog {
-  pub readonly drawings: store.Table<Text, Drawing> = store.Table(),           // by id
-  pub readonly parts: store.Table<Text, History> = store.Table(),              // by part number
-  pub readonly contents: store.Table<(Text, Text), Contents> = store.Table(),  // by part and label
+  pub readonly drawings: store.Table<Text, Drawing> = store.Table(),  // by id
+  pub readonly parts: store.Table<Text, History> = store.Table(),     // by part number
+  // By part number and label.
+  pub readonly contents: store.Table<(Text, Text), Contents, store.InMemory, ContentsIndexes> =
+    store.Table(),
 }
 
 pub Catalog is store.Tables
@@ -64,6 +74,12 @@ pub fn Catalog.add_drawing(edit self, id: Str, take drawing: Drawing) {
   @drawings.insert(id, drawing)
 }
 
+pub fn Catalog.remove_drawing(edit self, id: Str) {
+  if @contents.count_by(it => it.drawing, id) > 0 { fail Refusal.drawing_in_use }
+
+  @drawings.remove(id)
+}
+
 pub fn Catalog.publish(edit self, part: Name, revision: Revision, take contents: Contents) {
   if not contents.drawings.all(id => @drawings.has(id)) { fail Refusal.no_such_drawing }
 
@@ -71,4 +87,17 @@ pub fn Catalog.publish(edit self, part: Name, revision: Revision, take contents:
   history.add(revision)
   @parts.put(part, history)
   @contents.insert((part, revision.label), contents)
+}
+
+pub fn Catalog.correct(edit self, part: Name, take revision: Revision) {
+  var history = @history(part)
+  history.correct(revision)
+  @parts.put(part, history)
+}
+
+pub fn Catalog.withdraw(edit self, part: Name, label: Name) {
+  var history = @history(part)
+  history.withdraw(label)
+  if history.revisions.is_empty() { @parts.remove(part) } else { @parts.put(part, history) }
+  @contents.remove((part, label))
 }

@@ -2,7 +2,7 @@
 import error
 import json { Json }
 import server/attachments
-import server/http { Created, Reply, Request, SignedIn }
+import server/http { Created, Reply, Request, Response, SignedIn }
 import server/rules
 import server/verbs { Verbs }
 import ./access { Designer }
@@ -15,6 +15,7 @@ pub fn add_routes(edit router: http.Router<Text>) {
   uploads = http.Options { max_body: max_drawing_bytes, stream_body: true, time_limit: 1h }
   router.with(uploads, group => group.write_stream("POST /drawings", upload))
   router.stream("GET /drawings/:id", download)
+  router.write("DELETE /drawings/:id", remove)
 }
 
 pub data DrawingView { id: Text, name: Text, size: Int, sha256: Text, url: Text }
@@ -59,4 +60,13 @@ fn download(_: SignedIn<Text>, edit out: http.Stream, request: Request, id: Str)
     name,
     edit out,
   )
+}
+
+fn remove(designer: Designer, request: Request, id: Str) -> Response {
+  database.write(request, designer.caller, (state, _) => {
+    if not state.catalog.drawings.has(id) { fail error.not_found() }
+
+    state.catalog.remove_drawing(id) catch refusal { fail refusal.to_error() }
+    http.empty(204)
+  })
 }

@@ -73,3 +73,18 @@ pub fn History.add(edit self, take new: Revision) {
 
   @revisions.insert(at, new)
 }
+
+// Changes when the revision with this label takes effect, and what it replaces.
+pub fn History.correct(edit self, take corrected: Revision) {
+  var others = copy self
+  others.revisions.remove(@find(corrected.label) else fail Refusal.no_such_revision)
+  others.add(corrected)
+  self = others
+}
+
+pub fn History.withdraw(edit self, label: Name) {
+  // The label may be used again, and the new revision mustn't inherit a link to this one.
+  if @revisions.any(other => other.replaces == label) { fail Refusal.revision_is_replaced }
+
+  @revisions.remove(@find(label) else fail Refusal.no_such_revision)
+}

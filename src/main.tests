@@ -343,3 +343,56 @@ test "spares follow from what's in the chair now, and a gap has none" {
     expect file_names(olive.get("/units/100/spares")) == "rocker-A.pdf link-B.pdf link-D.pdf"
   })
 }
+
+// ## Corrections
+
+test "a designer can correct a revision's serial number, or take back that it's interchangeable" {
+  with_server(() => {
+    dana = hire("dana", :designer)
+    design_rocker(dana)
+    path = "/parts/link/revisions/B/effectivity"
+    expect dana.put(path, `{"from_serial":300}`).text_at("error") == "serial_taken"
+    expect dana.put(path.replace("B", "Z"), `{"from_serial":1}`).status() == 404
+    expect dana.get("/units/150/spares").contains("link-B.pdf")
+
+    expect dana.put(path, `{"from_serial":250}`).status() == 200
+    expect dana.get("/units/249/as-built").contains("link-A.pdf")
+    expect file_names(dana.get("/units/150/spares")) == "rocker-A.pdf link-A.pdf spring-A.pdf"
+  })
+}
+
+test "a revision or a drawing can be withdrawn only while nothing refers to it" {
+  with_server(() => {
+    olive = log_in("olive")
+    design_rocker(olive)
+    expect repair(olive, 150, "/link:1", "link", "B").status() == 201
+    expect olive.delete("/parts/link/revisions/B").text_at("error") == "revision_was_fitted"
+    expect olive.delete("/parts/link/revisions/C").text_at("error") == "revision_is_replaced"
+
+    url = olive.get("/parts/spring/revisions/A").text_at("drawings.0.url")
+    expect olive.delete(url).text_at("error") == "drawing_in_use"
+    for path in ["/parts/spring/revisions/A", url] {
+      expect olive.delete(path).status() == 204
+      expect olive.delete(path).status() == 404 and olive.get(path).status() == 404
+    }
+
+    expect olive.get("/parts/spring").status() == 404
+    expect olive.get("/units/150/as-built").text_at("gaps.0.part") == "spring"
+  })
+}
+
+test "a chair's repairs outlast a correction to its run" {
+  with_server(() => {
+    olive = log_in("olive")
+    design_rocker(olive)
+    expect repair(olive, 150, "/link:1", "link", "B").status() == 201
+    expect olive.delete("/runs/150").status() == 404
+    expect olive.delete("/runs/100").status() == 204
+    expect olive.get("/units/150/repairs").int_at("repairs.size") == 1
+
+    expect add_run(olive, 100, 199, "spring").status() == 201
+    expect olive.get("/units/150/as-repaired").text_at("gaps.0.reason")
+      == "repaired_position_is_unlisted"
+    expect repair(olive, 150, "/link:1", "link", "B").text_at("error") == "no_such_position"
+  })
+}

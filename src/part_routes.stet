@@ -8,6 +8,7 @@ import ./catalog { Catalog, Component, Components, Contents, DrawingIds }
 import ./drawing_routes { DrawingView }
 import ./history { Name, Revision, Serial }
 import ./paging { Paging }
+import ./refusal { Refusal }
 import ./state { database }
 
 pub fn add_routes(edit router: http.Router<Text>) {
@@ -15,6 +16,8 @@ pub fn add_routes(edit router: http.Router<Text>) {
   router.read("GET /parts/:part", show_history)
   router.write("POST /parts/:part/revisions", publish)
   router.read("GET /parts/:part/revisions/:label", show_revision)
+  router.write("PUT /parts/:part/revisions/:label/effectivity", correct)
+  router.write("DELETE /parts/:part/revisions/:label", withdraw)
 }
 
 data PartList is Json { parts: List<Text>, next: Text? }
@@ -71,5 +74,33 @@ fn publish(designer: Designer, request: Request, part: Name, new: NewRevision) -
     contents = Contents { drawings, components }
     state.catalog.publish(part, revision, contents) catch refusal { fail refusal.to_error() }
     Created(revision_view(state.catalog, part, label)).respond()
+  })
+}
+
+data Effectivity is Json { from_serial: Serial, replaces: Name? }
+
+fn correct(
+  designer: Designer,
+  request: Request,
+  part: Name,
+  label: Name,
+  new: Effectivity,
+) -> Response {
+  database.write(request, designer.caller, (state, _) => {
+    if not state.catalog.contents.has((part, label)) { fail error.not_found() }
+
+    revision = Revision { label, from_serial: new.from_serial, replaces: new.replaces }
+    state.catalog.correct(part, revision) catch refusal { fail refusal.to_error() }
+    http.json_of(200, revision_view(state.catalog, part, label))
+  })
+}
+
+fn withdraw(designer: Designer, request: Request, part: Name, label: Name) -> Response {
+  database.write(request, designer.caller, (state, _) => {
+    if not state.catalog.contents.has((part, label)) { fail error.not_found() }
+    if state.service_log.has_fitted(part, label) { fail Refusal.revision_was_fitted.to_error() }
+
+    state.catalog.withdraw(part, label) catch refusal { fail refusal.to_error() }
+    http.empty(204)
   })
 }

@@ -66,3 +66,9 @@ pub fn Production.add_run(edit self, first_serial: Serial, take run: Run) {
 
   @runs.insert(first_serial, run)
 }
+
+pub fn Production.remove_run(edit self, first_serial: Serial) {
+  claim if (old self).has_no_overlap() { @has_no_overlap() }
+
+  @runs.remove(first_serial)
+}

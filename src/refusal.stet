@@ -7,6 +7,9 @@ pub type Refusal =
   | not_the_previous_revision
   | too_many_revisions
   | no_such_drawing
+  | drawing_in_use
+  | revision_is_replaced
+  | revision_was_fitted
   | runs_overlap
   | too_large
   | too_many_repairs
@@ -25,6 +28,9 @@ table message(refusal: Refusal) -> error.Sentence {
   :not_the_previous_revision => "A revision can only replace the one just before it."
   :too_many_revisions        => "The part has too many revisions."
   :no_such_drawing           => "One of the drawings hasn't been uploaded."
+  :drawing_in_use            => "A revision has that drawing."
+  :revision_is_replaced      => "Another revision says that it replaces this one."
+  :revision_was_fitted       => "A repair fitted this revision."
   :runs_overlap              => "Another run has some of those serial numbers."
   :too_large                 => "The mechanism has too many pieces, or they're nested too deeply."
   :too_many_repairs          => "The chair has too many repairs."

@@ -1,4 +1,5 @@
 // Registering production runs.
+import error
 import json { Json }
 import server/http { Created, Reply, Request, Response, SignedIn }
 import server/verbs { Verbs }
@@ -11,6 +12,7 @@ import ./state { database }
 pub fn add_routes(edit router: http.Router<Text>) {
   router.read("GET /runs", list)
   router.write("POST /runs", add)
+  router.write("DELETE /runs/:serial", remove)
 }
 
 data RunView is Json { first_serial: Serial, last_serial: Serial, mechanism: Name }
@@ -33,5 +35,15 @@ fn add(designer: Designer, request: Request, new: RunView) -> Response {
     run = Run { last_serial: new.last_serial, mechanism: new.mechanism }
     state.production.add_run(new.first_serial, run) catch refusal { fail refusal.to_error() }
     Created(new).respond()
+  })
+}
+
+// `serial` is the run's first. Its chairs' repairs stay, for the run that's added in its place.
+fn remove(designer: Designer, request: Request, serial: Serial) -> Response {
+  database.write(request, designer.caller, (state, _) => {
+    if not state.production.runs.has(serial) { fail error.not_found() }
+
+    state.production.remove_run(serial)
+    http.empty(204)
   })
 }

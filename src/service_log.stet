@@ -13,14 +13,27 @@ pub type Remark = Text where it.size <= 2_000, "must be at most 2,000 bytes"
 // `recorded_by` is a name, so that it still means something once the account is removed.
 pub data Repair { swap: Swap, note: Remark, recorded_by: Text, recorded_at: Moment }
 
+pub data RepairIndexes { fitted: store.Index<(Text, Text)> }
+
+pub RepairIndexes is store.Indexes<(Int, Int), Repair> {
+  fn add_keys(edit self, _key: (Int, Int), repair: Repair) {
+    @fitted.add((repair.swap.part, repair.swap.revision))
+  }
+}
+
 pub type ServiceLog {
   // By serial number, and then by the repair's number, which counts from 1 for each chair.
-  pub readonly repairs: store.Table<(Int, Int), Repair> = store.Table(),
+  pub readonly repairs: store.Table<(Int, Int), Repair, store.InMemory, RepairIndexes> =
+    store.Table(),
 }
 
 pub ServiceLog is store.Tables
 
 pub fn ServiceLog.new() -> ServiceLog { ServiceLog {} }
+
+pub fn ServiceLog.has_fitted(self, part: Str, label: Str) -> Bool {
+  @repairs.count_by(it => it.fitted, (part, label)) > 0
+}
 
 // Oldest first.
 pub fn ServiceLog.swaps_in(self, serial: Serial) -> List<Swap> {

@@ -47,6 +47,18 @@ pub State is saved_state.Stored {
     kept_contents = tx.keeps_rule("a revision keeps its drawings and its list", contents_are_fixed)
     proved require kept_contents
 
+    drawings_exist = contents.all_new_values(
+      before.catalog.contents,
+      row => row.drawings,
+      ids => ids.all(id => drawings.has(id)),
+    )
+      and drawings.all_changes(
+        before.catalog.drawings,
+        (id, _, now) => now is not none or contents.count_by(it => it.drawing, id) == 0,
+      )
+
+    tx.guard_rule("a revision's drawings are on file", drawings_exist)
+
     design_is_unchanged = drawings.all_changes(before.catalog.drawings, (_, _, _) => false)
       and parts.all_changes(before.catalog.parts, (_, _, _) => false)
       and contents.all_changes(before.catalog.contents, (_, _, _) => false)
@@ -60,6 +72,18 @@ pub State is saved_state.Stored {
     repairs_are_fixed = repairs.all_old_rows(before.service_log.repairs, _ => false)
     kept_repairs = tx.keeps_rule("a repair is never edited or removed", repairs_are_fixed)
     proved require kept_repairs
+
+    fitted_revisions_exist = repairs.all_new_values(
+      before.service_log.repairs,
+      row => (row.swap.part, row.swap.revision),
+      key => contents.has(key),
+    )
+      and contents.all_changes(
+        before.catalog.contents,
+        ((part, label), _, now) => now is not none or not after.service_log.has_fitted(part, label),
+      )
+
+    tx.guard_rule("a revision that a repair fitted is on file", fitted_revisions_exist)
 
     is_repair = not repairs.all_changes(before.service_log.repairs, (_, _, _) => false)
     kept_as_built =
