@@ -1,6 +1,8 @@
 // These tests run the real server on a simulated network, disk and clock.
 import json
 import tasks
+import server/access_test { Customer }
+import server/request_search
 import server/scenarios { Reply, TestClient, anonymous, as_user, kill, start }
 import ./catalog { Component }
 import ./samples { line }
@@ -94,6 +96,15 @@ test "an empty drawing or an unsafe name is refused" {
     for name in ["", "..", "a%2Fb", "a%5Cb", "a%0Ab", "a".repeat(201)] {
       expect dana.post("/drawings?name={name}", "lines", :text).status() == 400
     }
+  })
+}
+
+test "whatever fails, an acknowledged drawing is whole" {
+  set_time_limit(5m)
+  with_server(() => {
+    olive = log_in("olive")
+    saved = simulate(() => olive.post("/drawings?name=link.pdf", "lines", :text))
+    if saved.end is :status(201) { expect olive.get(saved.text_at("url")).body == "lines" }
   })
 }
 
@@ -395,4 +406,60 @@ test "a chair's repairs outlast a correction to its run" {
       == "repaired_position_is_unlisted"
     expect repair(olive, 150, "/link:1", "link", "B").text_at("error") == "no_such_position"
   })
+}
+
+test "a revision is either withdrawn or fitted, if both are tried at once" {
+  with_server(() => {
+    (dana, sam) = (hire("dana", :designer), hire("sam", :service))
+    design_rocker(dana)
+    statuses = simulate(only: [], () => tasks.map_index(2, i => {
+      reply = if i == 0 {
+        dana.delete("/parts/link/revisions/D")
+      } else {
+        repair(sam, 150, "/link:1", "link", "D")
+      }
+
+      reply.status()
+    }))
+
+    expect statuses == [204, 409] or statuses == [409, 201]
+  })
+}
+
+// ## Every route
+
+// Everyone works for one maker, so a "customer" here is a team with a mechanism of its own.
+fn set_up_team(name: Str) -> Customer {
+  (admin, designer) = (hire("{name}-admin", :admin), hire("{name}-designer", :designer))
+  (technician, reader) = (hire("{name}-service", :service), hire("{name}-reader", :reader))
+  serial = 1 + 10 * reader.get("/runs").int_at("runs.size")
+  replies = [
+    add_run(designer, serial, serial + 1, name),
+    publish(designer, name, "A", 0, components: [line("link", "{name}-link")]),
+    publish(designer, "{name}-link", "A", 0),
+    publish(designer, "{name}-link", "B", 2, "A"),
+    designer.put("/parts/{name}/revisions/A/effectivity", `{"from_serial":1}`),
+    repair(technician, serial, "/link", "{name}-link", "B"),
+  ]
+
+  expect replies.all(reply => reply.status() is 200 | 201)
+  Customer {
+    people: [hire("{name}-owner", :owner), admin, designer, technician, reader],
+    refused: [
+      (reader, "POST PUT DELETE /* except /login /logout /me/password"),
+      (technician, "POST PUT DELETE /* except /login /logout /me/password /units/:serial/repairs"),
+      (designer, "POST /units/:serial/repairs"),
+      (designer, "/members/*"),
+    ],
+  }
+}
+
+test "each route refuses strangers, and the roles that it isn't for" {
+  set_time_limit(5m)
+  access_test.run(with_server, set_up_team, [:shared("/*")])
+}
+
+test "no sequence of requests breaks a rule" (seed: request_search.Seed) {
+  set_time_limit(5m)
+  request_search.run(with_server, seed, set_up_team)
 }

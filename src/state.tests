@@ -1,0 +1,99 @@
+// These tests break each rule in `State.rules` on purpose. The routes never do, so nothing else
+// would notice if a rule were weakened or removed.
+import server/attachments
+import ./access { Role }
+import ./catalog { Contents, Drawing }
+import ./history { Revision }
+import ./production { Run }
+import ./samples { file, rocker_catalog }
+import ./service_log { Repair }
+import ./swaps { Swap }
+
+fn add_drawing(edit state: State, id: Str, contents: Str) {
+  state.catalog.add_drawing(id, Drawing { name: "a.pdf", file: attachments.fake_file(contents) })
+}
+
+fn add_cam(edit state: State, drawing: Str) {
+  add_drawing(edit state, drawing, "cam")
+  contents = Contents { drawings: [drawing], components: [] }
+  state.catalog.publish("cam", Revision { label: "A", from_serial: 0 }, contents)
+}
+
+fn add_repair(edit state: State) {
+  swap = Swap { position: "mechanism/left/link", part: "link", revision: "D" }
+  repair = Repair { swap, note: "", recorded_by: "sam", recorded_at: Moment.epoch() }
+  _ = state.service_log.record(state.catalog, "rocker", 100, repair)
+}
+
+// Returns the name of the rule that the edit breaks, if someone in that role makes it.
+fn broken_by<E>(role: Role, make_edit: fn(edit State) fails E) -> Text? {
+  var before = State { catalog: rocker_catalog() }
+  add_drawing(edit before, "unused", "lines")
+  add_repair(edit before)
+
+  var after = copy before, tx = saved_state.fake_tx("ann", Moment.epoch(), role.level)
+  make_edit(edit after)
+  saved_state.run_rules(before, after, edit tx)
+  tx.broken_rule.map(rule => "{rule.text()}")
+}
+
+test "each role changes only its own tables" {
+  role = each(Role.all)
+  design_rule: Text? = if role is :reader | :service {
+    "only a designer changes the design"
+  } else {
+    none
+  }
+
+  expect broken_by(role, state => add_drawing(edit state, "new", "lines")) == design_rule
+  expect broken_by(role, state => add_cam(edit state, "new")) == design_rule
+  expect broken_by(role, state => state.catalog.correct("link", Revision {
+    label: "A",
+    from_serial: 0,
+  })) == design_rule
+
+  expect broken_by(role, state => state.production.add_run(1, Run {
+    last_serial: 2,
+    mechanism: "rocker",
+  })) == design_rule
+
+  repair_rule: Text? = if role is :reader | :designer {
+    "only service staff record repairs"
+  } else {
+    none
+  }
+
+  expect broken_by(role, state => add_repair(edit state)) == repair_rule
+}
+
+test "what's published can't be edited" {
+  redrawn = broken_by(:owner, state => {
+    state.catalog.remove_drawing("unused")
+    add_drawing(edit state, "unused", "other lines")
+  })
+
+  expect redrawn == "a drawing is never edited"
+
+  relisted = broken_by(:owner, state => {
+    state.catalog.withdraw("rocker", "A")
+    file(edit state.catalog, "rocker", "A", 100)
+  })
+
+  expect relisted == "a revision keeps its drawings and its list"
+}
+
+test "a repair stays, and so does the revision that it fitted" {
+  expect broken_by(:owner, state => { state.service_log = ServiceLog() })
+    == "a repair is never edited or removed"
+  expect broken_by(:owner, state => state.catalog.withdraw("link", "D"))
+    == "a revision that a repair fitted is on file"
+}
+
+test "a repair can't change the design" {
+  both = broken_by(:owner, state => {
+    add_repair(edit state)
+    file(edit state.catalog, "link", "E", 600)
+  })
+
+  expect both == "a repair leaves the design alone"
+}
