@@ -8,9 +8,12 @@ import ./state { database, State }
 import ./walk
 
 pub fn add_routes(edit router: http.Router<Text>) {
-  router.read("GET /units/:serial/as-built", as_built)
-  router.read("GET /units/:serial/as-repaired", as_repaired)
-  router.read("GET /units/:serial/spares", newest_spares)
+  // The largest mechanism takes about 400 ms, which is over the usual limit.
+  router.with(http.Options { cpu: 5s }, group => {
+    group.read("GET /units/:serial/as-built", as_built)
+    group.read("GET /units/:serial/as-repaired", as_repaired)
+    group.read("GET /units/:serial/spares", newest_spares)
+  })
 }
 
 fn as_built(_: SignedIn<Text>, request: Request, serial: Serial) -> FileSet {

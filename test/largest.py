@@ -1,0 +1,84 @@
+#!/usr/bin/env python3
+"""Runs the built server on the largest drawing and the slowest mechanism that its limits allow,
+and checks that both survive a kill."""
+import hashlib
+import json
+import os
+import subprocess
+import urllib.request
+
+OWNER = {"name": "olive", "password": "olive password"}
+headers = {"content-type": "application/json"}
+opener = urllib.request.build_opener(urllib.request.ProxyHandler({}))
+
+
+def start():
+    environment = dict(os.environ, OWNER_NAME=OWNER["name"], OWNER_PASSWORD=OWNER["password"])
+    server = subprocess.Popen([os.environ["PROGRAM"]], env=environment, stdout=subprocess.PIPE)
+    assert server.stdout.readline(), "the server didn't start"
+    return server
+
+
+def send(path, body=None):
+    request = urllib.request.Request(os.environ["URL"] + path, body, headers)
+    with opener.open(request, timeout=120) as response:
+        return response.read()
+
+
+def get(path):
+    return json.loads(send(path))
+
+
+def post(path, **fields):
+    return json.loads(send(path, json.dumps(fields).encode()))
+
+
+def longest(name):
+    return str(name).ljust(40, "_")
+
+
+def publish(part, serial, **fields):
+    post(f"/parts/{longest(part)}/revisions", label=longest(serial), from_serial=serial, **fields)
+
+
+def design_mechanism(drawing):
+    """Makes 10,000 pieces, most of them inside 20 assemblies and with 500 revisions."""
+    for serial in range(500):
+        publish("rivet", serial, drawings=[drawing], replaces=longest(serial - 1))
+
+    inside = [(level + 1, 1) for level in range(18)] + [(19, 10), ("rivet", 997)]
+    for level, (part, quantity) in enumerate(inside):
+        lines = [{"name": longest(part), "part": longest(part), "quantity": quantity}]
+        if level == 0:
+            lines.append({"name": "last", "part": longest("rivet")})
+        publish(level, 0, components=lines)
+
+    post("/runs", first_serial=0, last_serial=999_999_999_999_999, mechanism=longest(0))
+
+
+server = start()
+try:
+    headers["authorization"] = "Bearer " + post("/login", **OWNER)["token"]
+    contents = bytes(range(256)) * (1 << 20)
+    drawing = json.loads(send("/drawings?name=rivet.dwg", contents))
+    assert drawing["sha256"] == hashlib.sha256(contents).hexdigest()
+
+    design_mechanism(drawing["id"])
+    built = get("/units/0/as-built")
+    assert built["complete"] and len(built["parts"]) == 10_000
+    swapped = dict(built["parts"][-1], revision=longest(7))
+    post("/units/0/repairs", note="n" * 2_000, **swapped)
+
+    server.kill()
+    server.wait()
+    server = start()
+    assert get("/units/0/as-built") == built
+    assert get("/units/0/as-repaired")["parts"] == built["parts"][:-1] + [swapped]
+    [spare] = get("/units/0/spares")["files"]
+    assert spare["revision"] == longest(499)
+    assert send(spare["url"]) == contents
+
+    server.terminate()
+    assert server.wait(30) == 0, "the server didn't stop cleanly"
+finally:
+    server.kill()
