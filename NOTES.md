@@ -6,6 +6,14 @@
   numbers, in one sequence for all mechanisms.
 - **Who may do what?** Everyone signs in and may read everything. Only designers change the design,
   only service staff record repairs, and an admin does both and manages the accounts.
+- **May a designer change what an existing chair was built with?** Here, yes. The service doesn't know
+  how far the line has got, and paperwork can be late or wrong. So a revision can be backdated,
+  moved or withdrawn, and as-built follows. Earlier answers aren't kept.
+- **Should spares include the insides of a spare assembly?** Here they don't. There's one spare for
+  each position that the chair has now, since a newer assembly's own parts may not fit by themselves.
+- **May a repair fit a revision that isn't interchangeable?** Here it may, and an older one too, since
+  the record says what was done. Spares then follow from it. It can't fit another part number.
+- **Is a file set wanted as one archive?** It's a list of links and hashes, with a download for each.
 
 ## Rules that must always hold
 1. Every part in my chair has exactly one revision, or I'm told that there's a gap. None is guessed,
@@ -17,3 +25,30 @@
 5. The drawing that I download is the one that was published with that revision, byte for byte.
 6. A serial number belongs to one mechanism at most.
 7. Only designers change the design, and only service staff record repairs. Admins count as both.
+
+## Other rules
+- A revision is in effect from its serial number until the next revision's. No two of a part's
+  revisions share a serial number or a label. "Newest" goes by serial number, even one not built yet.
+- `replaces` has to name the revision just before. The earliest may name one that isn't on file yet.
+  Without it a revision isn't interchangeable, and a correction that leaves it out clears it.
+- Filing a revision between two others breaks the later one's link, until a designer corrects that.
+- A revision can't be withdrawn if a repair fitted it or another says that it replaces it. Once it's
+  withdrawn, its label is free. A drawing can't be removed while a revision has it.
+- A list or a run may name a part that has no revisions yet. That's the gap `no_revision_in_effect`.
+  An assembly that's inside itself is the gap `contains_itself`.
+- A serial number that's in no run has no file sets, and gets 404. Its repairs can still be listed.
+- A position is a path from `mechanism`. A line whose quantity is over 1 has `name:1`, `name:2` and so
+  on, which are swapped one at a time. Positions are listed level by level.
+- Repairs apply in the order that they're recorded. A mistaken one is put right by recording another.
+- Swapping an assembly takes out earlier repairs inside it. It holds what the line was fitting at its
+  `contents_serial`, at which its revision has to be in effect when the repair is recorded.
+- If the design is changed so that a repair no longer agrees with it, as-repaired and spares report
+  the gap `repair_fitted_another_part` or `repaired_position_is_unlisted`.
+- Part numbers, labels and lines' names are case-sensitive: 1 to 40 letters, digits, `-`, `_` or `.`,
+  with no leading dot. A file's name has up to 200 bytes, with no slash or leading dot.
+- An owner is an admin who can remove admins. Nobody can remove an owner. To change someone's role or
+  replace a forgotten password, remove the account and add it again.
+- Limits: 15 digits in a serial number; 256 MiB in a drawing; 1 TiB and a million drawings for each
+  designer; 10 drawings and 500 lines in a revision; a quantity of 1,000; 500 revisions of a part;
+  10,000 pieces in a chair, inside at most 20 assemblies; 1,000 repairs to a chair; 2,000 bytes in a
+  note. A chair with too many pieces or levels gets 409 `too_large`, and never part of a set.
