@@ -428,11 +428,8 @@ test "a revision is either withdrawn or fitted, if both are tried at once" {
 
 // ## Every route
 
-// Everyone works for one maker, so a "customer" here is a team with a mechanism of its own.
-fn set_up_team(name: Str) -> Customer {
-  (admin, designer) = (hire("{name}-admin", :admin), hire("{name}-designer", :designer))
-  (technician, reader) = (hire("{name}-service", :service), hire("{name}-reader", :reader))
-  serial = 1 + 10 * reader.get("/runs").int_at("runs.size")
+fn design_and_repair(name: Str, designer: TestClient, technician: TestClient) {
+  serial = 1 + 10 * designer.get("/runs").int_at("runs.size")
   replies = [
     add_run(designer, serial, serial + 1, name),
     publish(designer, name, "A", 0, components: [line("link", "{name}-link")]),
@@ -443,6 +440,13 @@ fn set_up_team(name: Str) -> Customer {
   ]
 
   expect replies.all(reply => reply.status() is 200 | 201)
+}
+
+// Everyone works for one maker, so a "customer" here is a team with a mechanism of its own.
+fn set_up_team(name: Str) -> Customer {
+  (admin, designer) = (hire("{name}-admin", :admin), hire("{name}-designer", :designer))
+  (technician, reader) = (hire("{name}-service", :service), hire("{name}-reader", :reader))
+  design_and_repair(name, designer, technician)
   Customer {
     people: [hire("{name}-owner", :owner), admin, designer, technician, reader],
     refused: [
@@ -459,7 +463,16 @@ test "each route refuses strangers, and the roles that it isn't for" {
   access_test.run(with_server, set_up_team, [:shared("/*")])
 }
 
+// The search repeats its set-up many times, so this has just one person, who may use every route.
+fn set_up_admin(name: Str) -> Customer {
+  admin = hire(name, :admin)
+  design_and_repair(name, admin, admin)
+  visitor = add_member(admin, "{name}-visitor", :reader).text_at("id")
+  expect admin.delete("/members/{visitor}").status() == 204
+  Customer { people: [admin] }
+}
+
 test "no sequence of requests breaks a rule" (seed: request_search.Seed) {
   set_time_limit(5m)
-  request_search.run(with_server, seed, set_up_team, requests: 250)
+  request_search.run(with_server, seed, set_up_admin)
 }
