@@ -60,7 +60,15 @@ pub Catalog is store.Tables
 pub fn Catalog.new() -> Catalog { Catalog {} }
 
 // An assembly may list a part before it has any revisions.
-pub fn Catalog.history(self, part: Str) -> History { @parts.get(part) else History() }
+pub fn Catalog.history(self, part: Str) -> History {
+  claim if @parts.row(part) is some(stored) {
+    result == stored
+  } else {
+    result.revisions.is_empty()
+  }
+
+  @parts.get(part) else History()
+}
 
 pub fn Catalog.contents_of(self, part: Str, label: Str) -> Contents {
   @contents.get((part, label)) else panic("a revision that's in use has contents")

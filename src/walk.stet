@@ -30,6 +30,11 @@ pub fn as_built(catalog: Catalog, mechanism: Name, serial: Serial) -> List<Piece
     }
   }
 
+  claim if succeeds {
+    result.map(piece => piece.slot)
+      == [top_slot(mechanism, serial)] + result.flat_map(piece => slots_in(catalog, piece))
+  }
+
   walk(catalog, mechanism, serial, Map())
 }
 
@@ -91,6 +96,8 @@ fn walk(catalog: Catalog, mechanism: Name, serial: Serial, fitted: Map<Text, Swa
 }
 
 fn top_slot(mechanism: Name, serial: Serial) -> Slot {
+  claim result.part == mechanism and result.assemblies.is_empty()
+
   Slot { position: "mechanism", part: mechanism, serial, assemblies: [] }
 }
 
@@ -128,6 +135,7 @@ fn resolve(catalog: Catalog, slot: Slot) -> Found {
 fn slots_in(catalog: Catalog, piece: Piece) -> List<Slot> {
   claim every slot in result {
     slot.serial == (piece.swap?.contents_serial else piece.slot.serial)
+      and slot.assemblies == piece.slot.assemblies + [piece.slot.part]
   }
 
   claim if piece.found is :revision(label) {
