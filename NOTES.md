@@ -43,7 +43,9 @@
 - Swapping an assembly takes out earlier repairs inside it. It holds what the line was fitting at its
   `contents_serial`, at which its revision has to be in effect when the repair is recorded.
 - If the design is changed so that a repair no longer agrees with it, as-repaired and spares report
-  the gap `repair_fitted_another_part` or `repaired_position_is_unlisted`.
+  the gap `repair_fitted_another_part` or `repaired_position_is_unlisted`. A swapped assembly that's no
+  longer in effect at its `contents_serial` is the gap `repair_contents_are_unknown`. No gap is opened
+  up, so a later repair inside one is reported as unlisted.
 - Part numbers, labels and lines' names are case-sensitive: 1 to 40 letters, digits, `-`, `_` or `.`,
   with no leading dot. A file's name has up to 200 bytes, with no slash or leading dot.
 - An owner is an admin who can remove admins. Nobody can remove an owner. To change someone's role or

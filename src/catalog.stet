@@ -74,6 +74,10 @@ pub fn Catalog.contents_of(self, part: Str, label: Str) -> Contents {
   @contents.get((part, label)) else panic("a revision that's in use has contents")
 }
 
+pub fn Catalog.is_assembly(self, part: Str, label: Str) -> Bool {
+  not @contents_of(part, label).components.is_empty()
+}
+
 pub fn Catalog.drawing(self, id: Str) -> Drawing {
   @drawings.get(id) else panic("a revision's drawings are kept")
 }

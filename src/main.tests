@@ -408,6 +408,54 @@ test "a chair's repairs outlast a correction to its run" {
   })
 }
 
+// Chairs 100 to 999 have one side. Side B and link B start at 300, and link B doesn't replace A.
+fn design_side(designer: TestClient) {
+  replies = [
+    add_run(designer, 100, 999, "rocker"),
+    publish(designer, "rocker", "A", 100, components: [line("side", "side")]),
+    publish(designer, "side", "A", 100, components: [line("link", "link")]),
+    publish(designer, "side", "B", 300, components: [line("link", "link")]),
+    publish(designer, "link", "A", 100),
+    publish(designer, "link", "B", 300),
+  ]
+
+  expect replies.all(reply => reply.status() == 201)
+}
+
+// Swaps the side of chair 150.
+fn swap_side(technician: TestClient, revision: Str, contents_serial: Int) -> Reply {
+  body = json.object()
+    .put("position", "mechanism/side")
+    .put("part", "side")
+    .put("revision", revision)
+    .put("contents_serial", contents_serial)
+  technician.post("/units/150/repairs", body.finish())
+}
+
+fn move_revision(designer: TestClient, part: Str, label: Str, from_serial: Int) {
+  body = json.object().put("from_serial", from_serial).finish()
+  expect designer.put("/parts/{part}/revisions/{label}/effectivity", body).status() == 200
+}
+
+test "a swapped assembly is a gap once the design says that the line wasn't fitting it then" {
+  with_server(() => {
+    olive = log_in("olive")
+    design_side(olive)
+    expect swap_side(olive, "B", 300).status() == 201
+    for part in ["side", "link"] { move_revision(olive, part, "B", 400) }
+
+    for path in ["/units/150/as-repaired", "/units/150/spares"] {
+      set = olive.get(path)
+      expect file_names(set) == "rocker-A.pdf" and set.json_at("complete") == "false"
+      expect set.json_at("gaps")
+        == `[{"position":"mechanism/side","part":"side","reason":"repair_contents_are_unknown"}]`
+    }
+
+    expect swap_side(olive, "B", 400).status() == 201
+    expect file_names(olive.get("/units/150/spares")) == "rocker-A.pdf side-B.pdf link-B.pdf"
+  })
+}
+
 test "a revision is either withdrawn or fitted, if both are tried at once" {
   with_server(() => {
     (dana, sam) = (hire("dana", :designer), hire("sam", :service))

@@ -68,12 +68,11 @@ fn check_position(pieces: [walk.Piece], swap: Swap) {
 }
 
 fn check_revision(catalog: Catalog, swap: Swap) {
-  contents = catalog.contents.get((swap.part, swap.revision)) else fail Refusal.no_such_revision
-  is_assembly = not contents.components.is_empty()
-  match swap.contents_serial {
-    none => if is_assembly { fail Refusal.contents_serial_needed }
-    some(serial) => if catalog.history(swap.part).in_effect(serial)?.label != swap.revision {
-      fail Refusal.wrong_contents_serial
-    }
+  if not catalog.contents.has((swap.part, swap.revision)) { fail Refusal.no_such_revision }
+
+  if swap.contents_serial is none {
+    if catalog.is_assembly(swap.part, swap.revision) { fail Refusal.contents_serial_needed }
+  } else if not swap.was_in_effect(catalog) {
+    fail Refusal.wrong_contents_serial
   }
 }

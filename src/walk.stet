@@ -13,11 +13,12 @@ const max_nesting = 20
 // - `assemblies` has the parts that it's inside, outermost first.
 pub data Slot { position: Text, part: Name, serial: Serial, assemblies: List<Name> }
 
-// The last two arise when the design is corrected after a repair, and no longer agrees with it.
+// The last three arise when the design is corrected after a repair, and no longer agrees with it.
 pub type Gap =
   | no_revision_in_effect
   | contains_itself
   | repair_fitted_another_part
+  | repair_contents_are_unknown
   | repaired_position_is_unlisted
 
 pub type Found = revision(Name) | gap(Gap)
@@ -103,10 +104,12 @@ fn top_slot(mechanism: Name, serial: Serial) -> Slot {
 
 fn fill(catalog: Catalog, slot: Slot, fitted: Map<Text, Swap>) -> Piece {
   swap = fitted.get(slot.position) else return Piece { slot, found: resolve(catalog, slot) }
-  found: Found = if swap.part == slot.part {
-    :revision(swap.revision)
-  } else {
+  found: Found = if swap.part != slot.part {
     :gap(:repair_fitted_another_part)
+  } else if catalog.is_assembly(swap.part, swap.revision) and not swap.was_in_effect(catalog) {
+    :gap(:repair_contents_are_unknown)
+  } else {
+    :revision(swap.revision)
   }
 
   Piece { slot, found, swap }

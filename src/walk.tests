@@ -95,3 +95,11 @@ test "a repair that disagrees with the design is a gap, and isn't dropped" {
   expect repaired([swap("/back", "link", "A")])
     == "=A /left=A /right=A /left/link=A /right/link=A /back=repaired_position_is_unlisted"
 }
+
+test "an assembly that isn't in effect at its contents_serial is a gap, but a plain part isn't" {
+  expect repaired([swap("/left", "side", "B", 299), swap("/left/link", "link", "D")])
+    == "=A /left=repair_contents_are_unknown /right=A /right/link=A"
+      + " /left/link=repaired_position_is_unlisted"
+  expect repaired([swap("/left/link", "link", "D", 100)])
+    == "=A /left=A /right=A /left/link=D /right/link=A"
+}
