@@ -39,7 +39,10 @@
 - A serial number that's in no run has no file sets, and gets 404. Its repairs can still be listed.
 - A position is a path from `mechanism`. A line whose quantity is over 1 has `name:1`, `name:2` and so
   on, which are swapped one at a time. Positions are listed level by level.
-- Repairs apply in the order that they're recorded. A mistaken one is put right by recording another.
+- Repairs apply in the order that they're recorded. A mistaken one is put right by recording another,
+  which counts toward the chair's 1,000.
+- A swap that would make a chair too large is refused. A chair that's too large already, as after a
+  change to the design, still takes repairs, so that it can be put right.
 - Swapping an assembly takes out earlier repairs inside it. It holds what the line was fitting at its
   `contents_serial`, at which its revision has to be in effect when the repair is recorded.
 - If the design is changed so that a repair no longer agrees with it, as-repaired and spares report

@@ -52,19 +52,20 @@ pub fn ServiceLog.record(
   earlier = @swaps_in(serial)
   if earlier.size >= max_repairs_per_chair { fail Refusal.too_many_repairs }
 
-  check_position(walk.as_repaired(catalog, mechanism, serial, earlier), repair.swap)
+  slot = walk.slot_at(catalog, mechanism, serial, earlier, repair.swap.position)
+    else fail Refusal.no_such_position
+  if slot.part != repair.swap.part { fail Refusal.wrong_part }
   check_revision(catalog, repair.swap)
+
+  // A change to the design can make a chair too large, and it may take several swaps to mend that.
+  if walk.is_too_large(catalog, mechanism, serial, earlier + [repair.swap])
+      and not walk.is_too_large(catalog, mechanism, serial, earlier) {
+    fail Refusal.too_large
+  }
 
   number = earlier.size + 1
   @repairs.insert((serial, number), repair)
   number
-}
-
-fn check_position(pieces: [walk.Piece], swap: Swap) {
-  piece = pieces.first_where(each => each.slot.position == swap.position)
-    else fail Refusal.no_such_position
-  if piece.found is :gap(:repaired_position_is_unlisted) { fail Refusal.no_such_position }
-  if piece.slot.part != swap.part { fail Refusal.wrong_part }
 }
 
 fn check_revision(catalog: Catalog, swap: Swap) {

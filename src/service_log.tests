@@ -1,4 +1,4 @@
-import ./samples { rocker_catalog }
+import ./samples { file, line, rocker_catalog }
 
 test "a chair has at most 1,000 repairs, whatever other chairs have" {
   catalog = rocker_catalog()
@@ -10,4 +10,74 @@ test "a chair has at most 1,000 repairs, whatever other chairs have" {
   expect log.record(catalog, "link", 100, repair) == 1_000
   expect log.record(catalog, "link", 100, repair) fails :too_many_repairs
   expect log.record(catalog, "link", 101, repair) == 1
+}
+
+fn fit(
+  edit log: ServiceLog,
+  catalog: Catalog,
+  path: Str,
+  part: Name,
+  revision: Name,
+  contents_serial: Serial? = none,
+) {
+  swap = Swap { position: "mechanism{path}", part, revision, contents_serial }
+  repair = Repair { swap, note: "", recorded_by: "sam", recorded_at: Moment.epoch() }
+  _ = log.record(catalog, "frame", 0, repair)
+}
+
+fn piece_count(log: ServiceLog, catalog: Catalog) -> Int {
+  walk.as_repaired(catalog, "frame", 0, log.swaps_in(0)).size
+}
+
+// A frame has two sides. Side A holds one strip, and side B holds 99.
+fn frame_catalog() -> Catalog {
+  var catalog = Catalog()
+  file(edit catalog, "frame", "A", 0, [line("side", "side", 2)])
+  file(edit catalog, "side", "A", 0, [line("strip", "strip")])
+  file(edit catalog, "side", "B", 10, [line("strip", "strip", 99)])
+  file(edit catalog, "strip", "A", 0)
+  catalog
+}
+
+test "a swap may take a chair to 10,000 pieces, and no further" {
+  var catalog = frame_catalog(), log = ServiceLog()
+  file(edit catalog, "strip", "B", 10, [line("rivet", "rivet", 99)])
+  file(edit catalog, "strip", "C", 20, [line("rivet", "rivet", 96)])
+  file(edit catalog, "strip", "D", 30, [line("rivet", "rivet", 97)])
+  fit(edit log, catalog, "/side:1", "side", "B", 10)
+  fit(edit log, catalog, "/side:2/strip", "strip", "C", 20)
+  expect fit(edit log, catalog, "/side:2/strip", "strip", "D", 30) fails :too_large
+  expect piece_count(log, catalog) == 10_000 and log.swaps_in(0).size == 2
+}
+
+test "a swap can't put a piece inside more than 20 assemblies" {
+  var catalog = frame_catalog(), log = ServiceLog()
+  file(edit catalog, "strip", "B", 20, [line("inner", "p3")])
+  for i in 3..=20 {
+    file(edit catalog, "p{i}", "A", 0, [line("inner", "p{i + 1}")])
+  }
+
+  expect fit(edit log, catalog, "/side:1/strip", "strip", "B", 20) fails :too_large
+}
+
+test "a chair that's already too large can be put right, one swap at a time" {
+  var catalog = frame_catalog(), log = ServiceLog()
+  for side in 1..=2 { fit(edit log, catalog, "/side:{side}", "side", "B", 10) }
+
+  file(edit catalog, "strip", "B", 10, [line("rivet", "rivet", 101)])
+  for side in 1..=2 {
+    expect piece_count(log, catalog) fails :too_large
+    fit(edit log, catalog, "/side:{side}", "side", "A", 0)
+  }
+
+  expect piece_count(log, catalog) == 5
+}
+
+test "a position has to be spelled as the file sets spell it" {
+  var log = ServiceLog()
+  numbered = each("/side", "/side:", "/side:0", "/side:3", "/side:01", "/side:+1", "/side:1/")
+  expect fit(edit log, frame_catalog(), numbered, "side", "A", 0) fails :no_such_position
+
+  path = each("s/side:1/strip", "/side:1/strip:1", "/side:1//strip", "/side:1/strip/strip")
+  expect fit(edit log, frame_catalog(), path, "strip", "A") fails :no_such_position
 }

@@ -59,6 +59,40 @@ pub fn as_repaired(
   pieces
 }
 
+pub fn is_too_large(catalog: Catalog, mechanism: Name, serial: Serial, swaps: [Swap]) -> Bool {
+  _ = walk(catalog, mechanism, serial, still_fitted(swaps)) catch :too_large { return true }
+  false
+}
+
+// Follows just the one path, so it works on a chair that has too many pieces to list.
+pub fn slot_at(
+  catalog: Catalog,
+  mechanism: Name,
+  serial: Serial,
+  swaps: [Swap],
+  position: Str,
+) -> Slot? {
+  steps = position.split('/').list()[1..]
+  if steps.size > max_nesting { return none }
+
+  fitted = still_fitted(swaps)
+  var slot = top_slot(mechanism, serial)
+  for step in steps {
+    piece = fill(catalog, slot, fitted)
+    :revision(label) = piece.found else return none
+    (name, suffix) = step.cut(':')
+    lines = catalog.contents_of(piece.slot.part, label).components
+    line = try lines.first_where(each => each.name == name)
+    number = try (suffix else "1").to_int()
+    if not (1 <= number <= line.quantity) { return none }
+
+    slot = piece.inner_slot(line, number)
+  }
+
+  // This refuses another spelling, such as "link:01", which no walk would reach.
+  if slot.position == position { slot } else { none }
+}
+
 // Goes level by level, from the top assembly down.
 fn walk(catalog: Catalog, mechanism: Name, serial: Serial, fitted: Map<Text, Swap>) -> List<Piece> {
   // The pieces are the mechanism and what each of them holds, with none left out, added or doubled.

@@ -5,6 +5,7 @@ import hashlib
 import json
 import os
 import subprocess
+import urllib.error
 import urllib.request
 
 OWNER = {"name": "olive", "password": "olive password"}
@@ -31,6 +32,13 @@ def get(path):
 
 def post(path, **fields):
     return json.loads(send(path, json.dumps(fields).encode()))
+
+
+def refusal(call, *arguments, **fields):
+    try:
+        call(*arguments, **fields)
+    except urllib.error.HTTPError as error:
+        return json.load(error)["error"]
 
 
 def longest(name):
@@ -68,6 +76,12 @@ try:
     assert built["complete"] and len(built["parts"]) == 10_000
     swapped = dict(built["parts"][-1], revision=longest(7))
     post("/units/0/repairs", note="n" * 2_000, **swapped)
+
+    # This is the slowest repair, since the chair is walked both with it and without it.
+    publish(19, 1, components=[{"name": "rivet", "part": longest("rivet"), "quantity": 998}])
+    strip = next(piece for piece in reversed(built["parts"]) if piece["part"] == longest(19))
+    larger = dict(strip, revision=longest(1), contents_serial=1)
+    assert refusal(post, "/units/0/repairs", **larger) == "too_large"
 
     server.kill()
     server.wait()
