@@ -22,6 +22,7 @@
    the one before it, and it's the newest such revision.
 3. A repair never changes what any chair was built with.
 4. A recorded repair is never lost or rewritten, and the drawings of the revision that it fitted stay.
+   So do those of every revision that came inside it.
 5. The drawing that I download is the one that was published with that revision, byte for byte.
 6. A serial number belongs to one mechanism at most.
 7. Only designers change the design, and only service staff record repairs. Admins count as both.

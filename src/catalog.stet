@@ -1,7 +1,7 @@
 // What the designers have published.
 import server/attachments
 import server/store
-import ./history { History, Name, Revision }
+import ./history { History, Name, Revision, Serial }
 import ./refusal { Refusal }
 
 // People save a drawing under this name, so it can't lead to another folder.
@@ -76,6 +76,21 @@ pub fn Catalog.contents_of(self, part: Str, label: Str) -> Contents {
 
 pub fn Catalog.is_assembly(self, part: Str, label: Str) -> Bool {
   not @contents_of(part, label).components.is_empty()
+}
+
+// The part numbers and labels that the line was fitting at `serial`, for this part and for all
+// that's inside it. It visits each part once, so it needs no limit on pieces or levels.
+pub fn Catalog.revisions_in(self, part: Name, serial: Serial) -> List<(Name, Name)> {
+  var found = List<(Name, Name)>(), waiting: List<Name> = [part], seen = Set.of(waiting)
+  while waiting.pop() is some(next) {
+    revision = @history(next).in_effect(serial) else continue
+    found.push((next, revision.label))
+    for line in @contents_of(next, revision.label).components {
+      if seen.add(line.part) { waiting.push(line.part) }
+    }
+  }
+
+  found
 }
 
 pub fn Catalog.drawing(self, id: Str) -> Drawing {

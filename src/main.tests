@@ -456,6 +456,23 @@ test "a swapped assembly is a gap once the design says that the line wasn't fitt
   })
 }
 
+test "a revision that came inside a swapped assembly stays on file, even if it's moved first" {
+  with_server(() => {
+    olive = log_in("olive")
+    design_side(olive)
+    expect swap_side(olive, "B", 300).status() == 201
+    url = olive.get("/parts/link/revisions/B").text_at("drawings.0.url")
+    expect olive.delete("/parts/link/revisions/B").text_at("error") == "revision_was_fitted"
+
+    move_revision(olive, "link", "B", 400)
+    kill()
+    start([])
+    expect olive.delete("/parts/link/revisions/B").text_at("error") == "revision_was_fitted"
+    expect olive.delete(url).text_at("error") == "drawing_in_use"
+    expect olive.get(url).body == "drawing of link-B.pdf"
+  })
+}
+
 test "a revision is either withdrawn or fitted, if both are tried at once" {
   with_server(() => {
     (dana, sam) = (hire("dana", :designer), hire("sam", :service))

@@ -25,6 +25,9 @@ pub type ServiceLog {
   // By serial number, and then by the repair's number, which counts from 1 for each chair.
   pub readonly repairs: store.Table<(Int, Int), Repair, store.InMemory, RepairIndexes> =
     store.Table(),
+  // Each revision that a swapped assembly held when its repair was recorded, by part number and
+  // label. A row has the time of the first such repair.
+  pub readonly brought_in: store.Table<(Text, Text), Moment> = store.Table(),
 }
 
 pub ServiceLog is store.Tables
@@ -32,7 +35,7 @@ pub ServiceLog is store.Tables
 pub fn ServiceLog.new() -> ServiceLog { ServiceLog {} }
 
 pub fn ServiceLog.has_fitted(self, part: Str, label: Str) -> Bool {
-  @repairs.count_by(it => it.fitted, (part, label)) > 0
+  @repairs.count_by(it => it.fitted, (part, label)) > 0 or @brought_in.has((part, label))
 }
 
 // Oldest first.
@@ -61,6 +64,12 @@ pub fn ServiceLog.record(
   if walk.is_too_large(catalog, mechanism, serial, earlier + [repair.swap])
       and not walk.is_too_large(catalog, mechanism, serial, earlier) {
     fail Refusal.too_large
+  }
+
+  if repair.swap.contents_serial is some(contents_serial) {
+    for key in catalog.revisions_in(repair.swap.part, contents_serial) {
+      if not @brought_in.has(key) { @brought_in.insert(key, repair.recorded_at) }
+    }
   }
 
   number = earlier.size + 1

@@ -32,7 +32,7 @@ pub State is saved_state.Stored {
     State {
       catalog: Catalog { drawings, parts, contents },
       production: Production { runs },
-      service_log: ServiceLog { repairs },
+      service_log: ServiceLog { repairs, brought_in },
     } = after
 
     drawings_are_fixed =
@@ -70,6 +70,8 @@ pub State is saved_state.Stored {
     )
 
     repairs_are_fixed = repairs.all_old_rows(before.service_log.repairs, _ => false)
+      and brought_in.all_old_rows(before.service_log.brought_in, _ => false)
+
     kept_repairs = tx.keeps_rule("a repair is never edited or removed", repairs_are_fixed)
     proved require kept_repairs
 
@@ -78,6 +80,7 @@ pub State is saved_state.Stored {
       row => (row.swap.part, row.swap.revision),
       key => contents.has(key),
     )
+      and brought_in.all_changes(before.service_log.brought_in, (key, _, _) => contents.has(key))
       and contents.all_changes(
         before.catalog.contents,
         ((part, label), _, now) => now is not none or not after.service_log.has_fitted(part, label),
@@ -86,6 +89,8 @@ pub State is saved_state.Stored {
     tx.guard_rule("a revision that a repair fitted is on file", fitted_revisions_exist)
 
     is_repair = not repairs.all_changes(before.service_log.repairs, (_, _, _) => false)
+      or not brought_in.all_changes(before.service_log.brought_in, (_, _, _) => false)
+
     kept_as_built =
       tx.keeps_rule("a repair leaves the design alone", not is_repair or design_is_unchanged)
     proved require kept_as_built

@@ -19,10 +19,15 @@ fn add_cam(edit state: State, drawing: Str) {
   state.catalog.publish("cam", Revision { label: "A", from_serial: 0 }, contents)
 }
 
+// Fits link D by itself, and spring A inside a side.
 fn add_repair(edit state: State) {
-  swap = Swap { position: "mechanism/left/link", part: "link", revision: "D" }
-  repair = Repair { swap, note: "", recorded_by: "sam", recorded_at: Moment.epoch() }
-  _ = state.service_log.record(state.catalog, "rocker", 100, repair)
+  for swap in [
+    Swap { position: "mechanism/left/link", part: "link", revision: "D" },
+    Swap { position: "mechanism/right", part: "side", revision: "B", contents_serial: 310 },
+  ] {
+    repair = Repair { swap, note: "", recorded_by: "sam", recorded_at: Moment.epoch() }
+    _ = state.service_log.record(state.catalog, "rocker", 100, repair)
+  }
 }
 
 // Returns the name of the rule that the edit breaks, if someone in that role makes it.
@@ -86,6 +91,8 @@ test "a repair stays, and so does the revision that it fitted" {
   expect broken_by(:owner, state => { state.service_log = ServiceLog() })
     == "a repair is never edited or removed"
   expect broken_by(:owner, state => state.catalog.withdraw("link", "D"))
+    == "a revision that a repair fitted is on file"
+  expect broken_by(:owner, state => state.catalog.withdraw("spring", "A"))
     == "a revision that a repair fitted is on file"
 }
 
