@@ -35,6 +35,9 @@
 - Filing a revision between two others breaks the later one's link, until a designer corrects that.
 - A revision can't be withdrawn if a repair fitted it or another says that it replaces it. Once it's
   withdrawn, its label is free. A drawing can't be removed while a revision has it.
+- A revision counts as fitted for good if it was inside a swapped assembly when the repair was recorded.
+  One that the design puts there later counts until it's moved out again, and so does one inside a
+  repair that was saved by a version before 2027-01-08. Later repairs don't release either.
 - A list or a run may name a part that has no revisions yet. That's the gap `no_revision_in_effect`.
   An assembly that's inside itself is the gap `contains_itself`.
 - A serial number that's in no run has no file sets, and gets 404. Its repairs can still be listed.

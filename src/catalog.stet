@@ -78,19 +78,29 @@ pub fn Catalog.is_assembly(self, part: Str, label: Str) -> Bool {
   not @contents_of(part, label).components.is_empty()
 }
 
-// The part numbers and labels that the line was fitting at `serial`, for this part and for all
-// that's inside it. It visits each part once, so it needs no limit on pieces or levels.
-pub fn Catalog.revisions_in(self, part: Name, serial: Serial) -> List<(Name, Name)> {
-  var found = List<(Name, Name)>(), waiting: List<Name> = [part], seen = Set.of(waiting)
+// What the line was fitting at a serial number, for one part and all that's inside it.
+pub data Lineup {
+  revisions: List<(Name, Name)> = [],  // part numbers and labels
+  next_change: Serial? = none,         // It's the same at every later serial number before this.
+}
+
+// Visits each part once, so it needs no limit on pieces or levels.
+pub fn Catalog.lineup(self, part: Name, serial: Serial) -> Lineup {
+  var lineup = Lineup {}, waiting: List<Name> = [part], seen = Set.of(waiting)
   while waiting.pop() is some(next) {
-    revision = @history(next).in_effect(serial) else continue
-    found.push((next, revision.label))
+    history = @history(next)
+    if history.next_change(serial) is some(change) {
+      lineup.next_change = min(change, lineup.next_change else change)
+    }
+
+    revision = history.in_effect(serial) else continue
+    lineup.revisions.push((next, revision.label))
     for line in @contents_of(next, revision.label).components {
       if seen.add(line.part) { waiting.push(line.part) }
     }
   }
 
-  found
+  lineup
 }
 
 pub fn Catalog.drawing(self, id: Str) -> Drawing {

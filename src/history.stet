@@ -50,6 +50,11 @@ pub fn History.in_effect(self, serial: Serial) -> Revision? {
   @revisions.last_where(revision => revision.from_serial <= serial)
 }
 
+// The first serial number after this one at which a revision takes effect, if there is one.
+pub fn History.next_change(self, serial: Serial) -> Serial? {
+  @revisions.first_where(revision => revision.from_serial > serial)?.from_serial
+}
+
 // A revision may go anywhere in the order, so that older drawings can be filed late. For the same
 // reason, the earliest one may say that it replaces a revision that isn't on file yet.
 pub fn History.add(edit self, take new: Revision) {

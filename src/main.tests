@@ -473,6 +473,20 @@ test "a revision that came inside a swapped assembly stays on file, even if it's
   })
 }
 
+test "a revision that's filed late stays on file while a swapped assembly is shown to hold it" {
+  with_server(() => {
+    olive = log_in("olive")
+    design_side(olive)
+    expect swap_side(olive, "B", 350).status() == 201
+    expect publish(olive, "link", "C", 350).status() == 201
+    expect olive.get("/units/150/as-repaired").contains("link-C.pdf")
+    expect olive.delete("/parts/link/revisions/C").text_at("error") == "revision_was_fitted"
+
+    move_revision(olive, "link", "C", 351)
+    expect olive.delete("/parts/link/revisions/C").status() == 204
+  })
+}
+
 test "a revision is either withdrawn or fitted, if both are tried at once" {
   with_server(() => {
     (dana, sam) = (hire("dana", :designer), hire("sam", :service))

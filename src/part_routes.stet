@@ -98,7 +98,9 @@ fn correct(
 fn withdraw(designer: Designer, request: Request, part: Name, label: Name) -> Response {
   database.write(request, designer.caller, (state, _) => {
     if not state.catalog.contents.has((part, label)) { fail error.not_found() }
-    if state.service_log.has_fitted(part, label) { fail Refusal.revision_was_fitted.to_error() }
+    if state.service_log.has_fitted(state.catalog, part, label) {
+      fail Refusal.revision_was_fitted.to_error()
+    }
 
     state.catalog.withdraw(part, label) catch refusal { fail refusal.to_error() }
     http.empty(204)

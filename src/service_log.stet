@@ -13,11 +13,16 @@ pub type Remark = Text where it.size <= 2_000, "must be at most 2,000 bytes"
 // `recorded_by` is a name, so that it still means something once the account is removed.
 pub data Repair { swap: Swap, note: Remark, recorded_by: Text, recorded_at: Moment }
 
-pub data RepairIndexes { fitted: store.Index<(Text, Text)> }
+pub data RepairIndexes {
+  fitted: store.Index<(Text, Text)>,           // by part number and label
+  assemblies: store.Index<(Text, Text, Int)>,  // the same, and then by `contents_serial`
+}
 
 pub RepairIndexes is store.Indexes<(Int, Int), Repair> {
   fn add_keys(edit self, _key: (Int, Int), repair: Repair) {
-    @fitted.add((repair.swap.part, repair.swap.revision))
+    Swap { part, revision, contents_serial, .. } = repair.swap
+    @fitted.add((part, revision))
+    if contents_serial is some(serial) { @assemblies.add((part, revision, serial)) }
   }
 }
 
@@ -34,8 +39,32 @@ pub ServiceLog is store.Tables
 
 pub fn ServiceLog.new() -> ServiceLog { ServiceLog {} }
 
-pub fn ServiceLog.has_fitted(self, part: Str, label: Str) -> Bool {
-  @repairs.count_by(it => it.fitted, (part, label)) > 0 or @brought_in.has((part, label))
+// Whether any repair put this revision in a chair, by itself or inside an assembly.
+pub fn ServiceLog.has_fitted(self, catalog: Catalog, part: Str, label: Str) -> Bool {
+  @repairs.count_by(it => it.fitted, (part, label)) > 0
+    or @brought_in.has((part, label))
+    or @is_in_swapped_assembly(catalog, part, label)
+}
+
+// Goes by the design as it is now, so it finds a revision that was filed after the repair. Once
+// it has looked at an assembly, it skips those that were made before anything in it changed.
+fn ServiceLog.is_in_swapped_assembly(self, catalog: Catalog, part: Str, label: Str) -> Bool {
+  history = catalog.history(part)
+  var from: (Text, Text, Int) = ("", "", 0)
+  while @repairs.all_by(it => it.assemblies).from(from).limit(1).values() is [Repair { swap, .. }] {
+    serial = swap.contents_serial else panic("the index has only swaps with a contents_serial")
+    var next_change = history.next_change(serial)
+    if history.in_effect(serial)?.label == label {
+      lineup = catalog.lineup(swap.part, serial)
+      if swap.was_in_effect(catalog) and lineup.revisions.has((part, label)) { return true }
+
+      next_change = lineup.next_change
+    }
+
+    from = (swap.part, swap.revision, next_change else Int.max_value())
+  }
+
+  false
 }
 
 // Oldest first.
@@ -67,7 +96,7 @@ pub fn ServiceLog.record(
   }
 
   if repair.swap.contents_serial is some(contents_serial) {
-    for key in catalog.revisions_in(repair.swap.part, contents_serial) {
+    for key in catalog.lineup(repair.swap.part, contents_serial).revisions {
       if not @brought_in.has(key) { @brought_in.insert(key, repair.recorded_at) }
     }
   }

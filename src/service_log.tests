@@ -81,3 +81,16 @@ test "a position has to be spelled as the file sets spell it" {
   path = each("s/side:1/strip", "/side:1/strip:1", "/side:1//strip", "/side:1/strip/strip")
   expect fit(edit log, frame_catalog(), path, "strip", "A") fails :no_such_position
 }
+
+test "a late revision is found in the one swapped assembly that holds it, among many that don't" {
+  var catalog = frame_catalog(), log = ServiceLog()
+  for serial in 10..=40 { fit(edit log, catalog, "/side:1", "side", "B", serial) }
+
+  file(edit catalog, "strip", "B", 20, [line("rivet", "rivet")])
+  file(edit catalog, "strip", "C", 21)
+  file(edit catalog, "rivet", "before", 0)
+  file(edit catalog, "rivet", "inside", 15)
+  file(edit catalog, "rivet", "after", 21)
+  expect log.has_fitted(catalog, "rivet", "inside")
+  expect not log.has_fitted(catalog, "rivet", each("before", "after"))
+}

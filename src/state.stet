@@ -83,7 +83,8 @@ pub State is saved_state.Stored {
       and brought_in.all_changes(before.service_log.brought_in, (key, _, _) => contents.has(key))
       and contents.all_changes(
         before.catalog.contents,
-        ((part, label), _, now) => now is not none or not after.service_log.has_fitted(part, label),
+        ((part, label), _, now) => now is not none
+          or not after.service_log.has_fitted(before.catalog, part, label),
       )
 
     tx.guard_rule("a revision that a repair fitted is on file", fitted_revisions_exist)

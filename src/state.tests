@@ -35,6 +35,7 @@ fn broken_by<E>(role: Role, make_edit: fn(edit State) fails E) -> Text? {
   var before = State { catalog: rocker_catalog() }
   add_drawing(edit before, "unused", "lines")
   add_repair(edit before)
+  file(edit before.catalog, "link", "late", 305)
 
   var after = copy before, tx = saved_state.fake_tx("ann", Moment.epoch(), role.level)
   make_edit(edit after)
@@ -90,9 +91,9 @@ test "what's published can't be edited" {
 test "a repair stays, and so does the revision that it fitted" {
   expect broken_by(:owner, state => { state.service_log = ServiceLog() })
     == "a repair is never edited or removed"
-  expect broken_by(:owner, state => state.catalog.withdraw("link", "D"))
-    == "a revision that a repair fitted is on file"
-  expect broken_by(:owner, state => state.catalog.withdraw("spring", "A"))
+
+  (part, label) = each(("link", "D"), ("spring", "A"), ("link", "late"))
+  expect broken_by(:owner, state => state.catalog.withdraw(part, label))
     == "a revision that a repair fitted is on file"
 }
 
