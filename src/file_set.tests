@@ -1,62 +1,52 @@
 // Compares all three file sets with a model that builds each chair as a tree, and swaps its
-// branches as a technician would. The model calls none of the code that it checks.
+// branches as a technician would. When the design changes, the model builds the chair again and
+// replays its repairs. It calls none of the code that it checks.
 import server/attachments
+import server/saved_state
+import ./access { Role }
 import ./catalog { Component, Contents, Drawing }
 import ./history { Revision }
-import ./service_log { Repair, ServiceLog }
+import ./refusal { Refusal }
+import ./service_log { Repair }
 import ./spares
+import ./state { State }
 import ./swaps { Swap }
 
-// There are few parts and serial numbers, so that they often coincide.
+// There are few parts, labels and serial numbers, so that they often coincide.
 type PartNumber = Int where 0 <= it <= 3
-type SmallSerial = Int where 0 <= it <= 3
+type LabelNumber = Int where 0 <= it <= 5
+type SmallSerial = Int where 0 <= it <= 5
+
+// ## The model
 
 data Design {
   part: PartNumber,
+  label: LabelNumber,
   from: SmallSerial,
-  is_interchangeable: Bool,
+  replaces: LabelNumber?,
   one: PartNumber?,
   pair: PartNumber?,
 }
 
-data Visit { position: u8, design: u8 }
+data Fitting { position: Text, part: PartNumber, label: LabelNumber, contents_serial: Int? }
 
-data Node {
-  position: Text,
-  part: PartNumber,
-  above: List<Int>,
-  design: Design?,
-  children: List<Node>,
+type Shown = design(Design) | gap(Gap)
+data Node { position: Text, part: PartNumber, above: List<Int>, shown: Shown, children: List<Node> }
+
+data Model {
+  serial: SmallSerial,
+  designs: List<Design> = [],
+  fittings: List<Fitting> = [],
+  ever_fitted: List<Text> = [],  // as each repair was recorded, by `Design.name`
 }
 
-fn Design.label(self) -> Text { "r{@from}" }
+fn Design.name(self) -> Text { "p{@part}-r{@label}" }
 
 fn Design.holds(self) -> List<(Text, PartNumber)> {
   var held = List<(Text, PartNumber)>()
   if @one is some(part) { held.push(("one", part)) }
   if @pair is some(part) { held += [("pair:1", part), ("pair:2", part)] }
   held
-}
-
-fn design_at(designs: [Design], part: Int, serial: Int) -> Design? {
-  designs.filter(each => each.part == part and each.from <= serial).max_by(each => each.from)
-}
-
-fn build(
-  designs: [Design],
-  position: Str,
-  part: PartNumber,
-  serial: Int,
-  above: [Int],
-  is_swap: Bool = false,
-) -> Node {
-  design = if above.has(part) and not is_swap { none } else { design_at(designs, part, serial) }
-  var children = List<Node>()
-  for (name, inner) in design?.holds() else [] {
-    children.push(build(designs, "{position}/{name}", inner, serial, above + [Int(part)]))
-  }
-
-  Node { position, part, above, design, children }
 }
 
 fn Node.all(self) -> List<Node> { [self] + @children.flat_map(child => child.all()) }
@@ -69,94 +59,255 @@ fn Node.fit(edit self, new: Node) {
   }
 }
 
-fn model_spare(designs: [Design], fitted: Design) -> Design {
-  later = designs.filter(each => each.part == fitted.part and each.from > fitted.from)
-  next = later.min_by(each => each.from) else return fitted
-  if next.is_interchangeable { model_spare(designs, next) } else { fitted }
+fn gap(position: Str, part: PartNumber, above: [Int], reason: Gap) -> Node {
+  Node { position, part, above, shown: :gap(reason), children: [] }
 }
 
-fn expect_same(set: FileSet, chair: Node, shown: fn(Design) -> Design) {
+fn Model.design_at(self, part: Int, serial: Int) -> Design? {
+  @designs.filter(each => each.part == part and each.from <= serial).max_by(each => each.from)
+}
+
+fn Model.find(self, part: Int, label: Int) -> Design? {
+  @designs.first_where(each => each.part == part and each.label == label)
+}
+
+fn Model.build(self, position: Str, part: PartNumber, serial: Int, above: [Int]) -> Node {
+  if above.has(part) { return gap(position, part, above, :contains_itself) }
+
+  design = @design_at(part, serial) else return gap(position, part, above, :no_revision_in_effect)
+  @assemble(position, design, serial, above)
+}
+
+fn Model.assemble(self, position: Str, design: Design, serial: Int, above: [Int]) -> Node {
+  children = design.holds().map(((name, inner)) => {
+    @build("{position}/{name}", inner, serial, above + [Int(design.part)])
+  })
+
+  Node { position, part: design.part, above, shown: :design(design), children }
+}
+
+// What came out of the box, for a position that's inside the parts `above`.
+fn Model.unpack(self, fitting: Fitting, above: [Int]) -> Node {
+  Fitting { position, part, label, contents_serial } = fitting
+  design = @find(part, label) else panic("a revision that was fitted is never withdrawn")
+  if design.holds().is_empty() { return @assemble(position, design, @serial, above) }
+  if contents_serial is some(serial) and @design_at(part, serial) == design {
+    return @assemble(position, design, serial, above)
+  }
+
+  gap(position, part, above, :repair_contents_are_unknown)
+}
+
+fn Model.names_in(self, fitting: Fitting) -> List<Text> {
+  nodes = @unpack(fitting, []).all()
+  nodes.filter_map(node => if node.shown is :design(design) { design.name() } else { none })
+}
+
+fn Model.as_built(self) -> Node { @build("mechanism", 0, @serial, []) }
+
+fn Model.as_repaired(self) -> List<Node> {
+  var chair = @as_built(), unlisted = List<Node>()
+  for fitting in @fittings {
+    Fitting { position, part, .. } = fitting
+    unlisted.retain(node => not "{node.position}/".starts_with("{position}/"))
+    nodes = chair.all()
+    match nodes.first_where(node => node.position == position) {
+      none => unlisted.push(gap(position, part, [], :repaired_position_is_unlisted))
+      some(node) if node.part == part => chair.fit(@unpack(fitting, node.above))
+      some(node) => chair.fit(gap(position, node.part, node.above, :repair_fitted_another_part))
+    }
+  }
+
+  chair.all() + unlisted
+}
+
+fn Model.spare(self, fitted: Design) -> Design {
+  later = @designs.filter(each => each.part == fitted.part and each.from > fitted.from)
+  next = later.min_by(each => each.from) else return fitted
+  if next.replaces == fitted.label { @spare(next) } else { fitted }
+}
+
+// ## Steps, each taken in the model and in the real State
+
+// A `u8` picks one of the choices that there are by then.
+type Step =
+  | file(draft: Design, is_interchangeable: Bool)
+  | correct(design: u8, from: SmallSerial, is_interchangeable: Bool)
+  | withdraw(design: u8)
+  | swap(position: u8, design: u8, made_later_by: u8?)
+
+// A refused change is thrown away, as it is in the store. One that's kept has to pass its rules.
+fn expect_outcome(edit state: State, refusal: Refusal?, change: fn(edit State) fails Refusal) {
+  var after = copy state, tx = saved_state.fake_tx("olive", Moment.epoch(), Role.owner.level)
+  change(edit after) catch actual {
+    expect refusal == actual
+    return
+  }
+
+  saved_state.run_rules(state, after, edit tx)
+  expect refusal is none and tx.broken_rule is none
+  state = after
+}
+
+fn Design.revision(self) -> Revision {
+  Revision { label: "r{@label}", from_serial: @from, replaces: @replaces.map(label => "r{label}") }
+}
+
+fn publish(edit catalog: Catalog, design: Design) {
+  name = design.name()
+  if not catalog.drawings.has(name) {
+    catalog.add_drawing(name, Drawing { name, file: attachments.fake_file(name) })
+  }
+
+  var components = List<Component>()
+  if design.one is some(part) { components.push(Component { name: "one", part: "p{part}" }) }
+  if design.pair is some(part) {
+    components.push(Component { name: "pair", part: "p{part}", quantity: 2 })
+  }
+
+  catalog.publish("p{design.part}", design.revision(), Contents { drawings: [name], components })
+}
+
+fn Model.linked(self, draft: Design, is_interchangeable: Bool) -> Design {
+  previous = @design_at(draft.part, draft.from - 1)
+  Design { ..draft, replaces: if is_interchangeable { previous?.label } else { none } }
+}
+
+fn Model.clash(self, new: Design) -> Refusal? {
+  if @find(new.part, new.label) is not none { return :label_taken }
+  if @design_at(new.part, new.from)?.from == new.from { :serial_taken } else { none }
+}
+
+fn Model.file(edit self, edit state: State, draft: Design, is_interchangeable: Bool) {
+  new = @linked(draft, is_interchangeable)
+  refusal = @clash(new)
+  expect_outcome(edit state, refusal, after => publish(edit after.catalog, new))
+  if refusal is none { @designs.push(new) }
+}
+
+fn Model.correct(
+  edit self,
+  edit state: State,
+  at: Size,
+  from: SmallSerial,
+  is_interchangeable: Bool,
+) {
+  was = @designs.remove(at)
+  new = @linked(Design { ..was, from }, is_interchangeable)
+  refusal = @clash(new)
+  expect_outcome(edit state, refusal, after => after.catalog.correct("p{new.part}", new.revision()))
+  @designs.push(if refusal is none { new } else { was })
+}
+
+fn Model.withdraw(edit self, edit state: State, at: Size) {
+  design = @designs[at]
+  fitted = @ever_fitted + @fittings.flat_map(fitting => @names_in(fitting))
+  refusal: Refusal? = if fitted.has(design.name()) {
+    :revision_was_fitted
+  } else if @designs.any(other => other.part == design.part and other.replaces == design.label) {
+    :revision_is_replaced
+  } else {
+    none
+  }
+
+  expect_outcome(edit state, refusal, after => after.withdraw("p{design.part}", "r{design.label}"))
+  if refusal is none { @designs.remove(at) }
+}
+
+fn Model.swap(edit self, edit state: State, node: Node, design: Design, contents_serial: Int?) {
+  Design { part, label, .. } = design
+  refusal: Refusal? = if node.shown is :gap(:repaired_position_is_unlisted) {
+    :no_such_position
+  } else if contents_serial is some(serial) {
+    if @design_at(part, serial) == design { none } else { :wrong_contents_serial }
+  } else if design.holds().is_empty() {
+    none
+  } else {
+    :contents_serial_needed
+  }
+
+  swap = Swap { position: node.position, part: "p{part}", revision: "r{label}", contents_serial }
+  repair = Repair { swap, note: "", recorded_by: "sam", recorded_at: Moment.epoch() }
+  expect_outcome(edit state, refusal, after => {
+    _ = after.service_log.record(after.catalog, "p0", @serial, repair)
+  })
+
+  if refusal is none {
+    fitting = Fitting { position: node.position, part, label, contents_serial }
+    @ever_fitted += @names_in(fitting)
+    @fittings.push(fitting)
+  }
+}
+
+fn Model.follow(edit self, edit state: State, step: Step) {
+  count = @designs.size
+  match step {
+    :file(draft, is_interchangeable) => @file(edit state, draft, is_interchangeable)
+    :correct(pick, from, is_interchangeable) => if count > 0 {
+      @correct(edit state, pick % count, from, is_interchangeable)
+    }
+    :withdraw(pick) => if count > 0 { @withdraw(edit state, pick % count) }
+    :swap(position, pick, made_later_by) => {
+      nodes = @as_repaired()
+      node = nodes[position % nodes.size]
+      choices = @designs.filter(each => each.part == node.part)
+      if choices.is_empty() { return }
+
+      design = choices[pick % choices.size]
+      @swap(edit state, node, design, made_later_by.map(later => design.from + later % 3))
+    }
+  }
+}
+
+// ## The comparison
+
+fn expect_same(set: FileSet, nodes: [Node], offered: fn(Design) -> Design) {
   var parts = List<Text>(), gaps = List<Text>(), files = Set<Text>()
-  for node in chair.all() {
-    if node.design is some(design) {
-      parts.push("{node.position} p{node.part} {shown(design).label()}")
-      files.add("p{node.part}-{shown(design).label()}")
-    } else {
-      gaps.push("{node.position} p{node.part}")
+  for node in nodes {
+    match node.shown {
+      :design(design) => {
+        parts.push("{node.position} p{node.part} r{offered(design).label}")
+        files.add(offered(design).name())
+      }
+      :gap(reason) => gaps.push("{node.position} p{node.part} {reason}")
     }
   }
 
   expect set.parts.map(each => "{each.position} {each.part} {each.revision}").sorted()
     == parts.sorted()
-  expect set.gaps.map(each => "{each.position} {each.part}").sorted() == gaps.sorted()
+  expect set.gaps.map(each => "{each.position} {each.part} {each.reason}").sorted() == gaps.sorted()
   expect set.files.map(each => each.drawing.value.name).sorted() == files.keys().sorted()
   expect set.complete == gaps.is_empty()
 }
 
-fn catalog_of(designs: [Design]) -> Catalog {
-  var catalog = Catalog()
-  for design in designs.sorted_by(each => each.from) {
-    name = "p{design.part}-{design.label()}"
-    catalog.add_drawing(name, Drawing { name, file: attachments.fake_file(name) })
+fn Model.expect_same_sets(self, state: State) {
+  State { catalog, service_log, .. } = state
+  built = walk.as_built(catalog, "p0", @serial)
+  expect_same(FileSet(catalog, @serial, built), @as_built().all(), each => each)
 
-    var components = List<Component>()
-    if design.one is some(part) { components.push(Component { name: "one", part: "p{part}" }) }
-    if design.pair is some(part) {
-      components.push(Component { name: "pair", part: "p{part}", quantity: 2 })
-    }
+  nodes = @as_repaired()
+  pieces = walk.as_repaired(catalog, "p0", @serial, service_log.swaps_in(@serial))
+  expect_same(FileSet(catalog, @serial, pieces), nodes, each => each)
 
-    previous = design_at(designs, design.part, design.from - 1)
-    replaces = if design.is_interchangeable { previous?.label() } else { none }
-    revision = Revision { label: design.label(), from_serial: design.from, replaces }
-    catalog.publish("p{design.part}", revision, Contents { drawings: [name], components })
-  }
-
-  catalog
+  offered = spares.for_pieces(catalog, pieces)
+  expect_same(FileSet(catalog, @serial, offered), nodes, each => @spare(each))
 }
 
-test "the file sets agree with a model chair" (
-  drafts: [Design; 10],
+// The drafts are filed in order, so that the chair starts with long chains of spares.
+test "the file sets agree with a model chair, as it's repaired and its design changes" (
+  drafts: [(Design, Bool); 12],
   serial: SmallSerial,
-  visits: [Visit; 6],
+  visits: [(u8, u8); 6],
+  steps: [Step; 10],
 ) {
-  var designs = List<Design>()
-  for draft in drafts {
-    if not designs.any(each => each.part == draft.part and each.from == draft.from) {
-      designs.push(draft)
-    }
+  var model = Model { serial }, state = State {}
+  for (draft, is_interchangeable) in drafts.sorted_by(((draft, _)) => draft.from) {
+    model.file(edit state, draft, is_interchangeable)
   }
 
-  catalog = catalog_of(designs)
-  built = build(designs, "mechanism", 0, serial, [])
-  expect_same(FileSet(catalog, serial, walk.as_built(catalog, "p0", serial)), built, each => each)
-
-  var chair = copy built, log = ServiceLog()
-  for visit in visits {
-    nodes = chair.all()
-    node = nodes[visit.position % nodes.size]
-    choices = designs.filter(each => each.part == node.part)
-    if choices.is_empty() { continue }
-
-    design = choices[visit.design % choices.size]
-    chair.fit(build(designs, node.position, node.part, design.from, node.above, is_swap: true))
-    swap = Swap {
-      position: node.position,
-      part: "p{node.part}",
-      revision: design.label(),
-      contents_serial: design.from,
-    }
-
-    _ = log.record(catalog, "p0", serial, Repair {
-      swap,
-      note: "",
-      recorded_by: "sam",
-      recorded_at: Moment.epoch(),
-    })
-
-    pieces = walk.as_repaired(catalog, "p0", serial, log.swaps_in(serial))
-    expect_same(FileSet(catalog, serial, pieces), chair, each => each)
-
-    offered = spares.for_pieces(catalog, pieces)
-    expect_same(FileSet(catalog, serial, offered), chair, each => model_spare(designs, each))
+  model.expect_same_sets(state)
+  for step in visits.map(((position, design)) => Step.swap(position, design, 0)) + steps[..] {
+    model.follow(edit state, step)
+    model.expect_same_sets(state)
   }
 }

@@ -8,7 +8,6 @@ import ./catalog { Catalog, Component, Components, Contents, DrawingIds }
 import ./drawing_routes { DrawingView }
 import ./history { Name, Revision, Serial }
 import ./paging { Paging }
-import ./refusal { Refusal }
 import ./state { database }
 
 pub fn add_routes(edit router: http.Router<Text>) {
@@ -98,11 +97,8 @@ fn correct(
 fn withdraw(designer: Designer, request: Request, part: Name, label: Name) -> Response {
   database.write(request, designer.caller, (state, _) => {
     if not state.catalog.contents.has((part, label)) { fail error.not_found() }
-    if state.service_log.has_fitted(state.catalog, part, label) {
-      fail Refusal.revision_was_fitted.to_error()
-    }
 
-    state.catalog.withdraw(part, label) catch refusal { fail refusal.to_error() }
+    state.withdraw(part, label) catch refusal { fail refusal.to_error() }
     http.empty(204)
   })
 }

@@ -6,6 +6,7 @@ import ./access
 import ./catalog { Catalog }
 import ./history { Name, Serial }
 import ./production { Production }
+import ./refusal { Refusal }
 import ./service_log { ServiceLog }
 
 // The catalog and the production runs are "the design", which alone decides what was built.
@@ -21,6 +22,12 @@ pub const database = saved_state.Database<State>.new()
 
 pub fn State.mechanism_of(self, serial: Serial) -> Name {
   @production.mechanism_of(serial) else fail error.not_found("No run has that serial number.")
+}
+
+pub fn State.withdraw(edit self, part: Name, label: Name) {
+  if @service_log.has_fitted(@catalog, part, label) { fail Refusal.revision_was_fitted }
+
+  @catalog.withdraw(part, label)
 }
 
 pub State is saved_state.Stored {
