@@ -25,10 +25,18 @@ pub const max_revisions = 500
 
 pub type History { pub readonly revisions: List<Revision> = [] }
   claim every i in 1..@revisions.size { @revisions[i - 1].from_serial < @revisions[i].from_serial }
+  // allow(slow-guard): a part has at most 500 revisions, and only the store reads a History.
+  claim every i in 0..@revisions.size {
+    every j in 0..i { @revisions[j].label != @revisions[i].label }
+  }
 
 pub History is store.Row
 
 pub fn History.new() -> History { History {} }
+
+pub spec fn History.has(self, label: Text) -> Bool {
+  any revision in @revisions { revision.label == label }
+}
 
 pub fn History.find(self, label: Str) -> Size? {
   @revisions.find_where(revision => revision.label == label)
@@ -59,6 +67,13 @@ pub fn History.next_change(self, serial: Serial) -> Serial? {
 // reason, the earliest one may say that it replaces a revision that isn't on file yet.
 pub fn History.add(edit self, take new: Revision) {
   claim if succeeds { is_permutation(@revisions, old @revisions + [new]) }
+  claim if fails { self == old self }
+  claim if new.replaces is none {
+    succeeds
+      == (old @revisions.size < max_revisions and every other in old @revisions {
+        other.label != new.label and other.from_serial != new.from_serial
+      })
+  }
 
   if @find(new.label) is not none { fail Refusal.label_taken }
   if @revisions.size >= max_revisions { fail Refusal.too_many_revisions }
@@ -81,6 +96,26 @@ pub fn History.add(edit self, take new: Revision) {
 
 // Changes when the revision with this label takes effect, and what it replaces.
 pub fn History.correct(edit self, take corrected: Revision) {
+  claim if fails { self == old self }
+  claim if succeeds {
+    (old self).has(corrected.label) and every revision: Revision {
+      @revisions.has(revision)
+        == if revision.label == corrected.label {
+          revision == corrected
+        } else {
+          (old @revisions).has(revision)
+        }
+    }
+  }
+
+  // A designer can always take back that a revision is interchangeable.
+  claim if corrected.replaces is none and old @revisions.size <= max_revisions {
+    succeeds
+      == ((old self).has(corrected.label) and every other in old @revisions {
+        other.label == corrected.label or other.from_serial != corrected.from_serial
+      })
+  }
+
   var others = copy self
   others.revisions.remove(@find(corrected.label) else fail Refusal.no_such_revision)
   others.add(corrected)
@@ -88,6 +123,15 @@ pub fn History.correct(edit self, take corrected: Revision) {
 }
 
 pub fn History.withdraw(edit self, label: Name) {
+  claim succeeds
+    == ((old self).has(label) and (old @revisions).all(other => other.replaces != label))
+  claim if fails { self == old self }
+  claim if succeeds {
+    every revision: Revision {
+      @revisions.has(revision) == ((old @revisions).has(revision) and revision.label != label)
+    }
+  }
+
   // The label may be used again, and the new revision mustn't inherit a link to this one.
   if @revisions.any(other => other.replaces == label) { fail Refusal.revision_is_replaced }
 

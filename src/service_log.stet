@@ -40,7 +40,7 @@ pub ServiceLog is store.Tables
 pub fn ServiceLog.new() -> ServiceLog { ServiceLog {} }
 
 // Whether any repair put this revision in a chair, by itself or inside an assembly.
-pub fn ServiceLog.has_fitted(self, catalog: Catalog, part: Str, label: Str) -> Bool {
+pub fn ServiceLog.has_fitted(self, catalog: Catalog, part: Name, label: Name) -> Bool {
   @repairs.count_by(it => it.fitted, (part, label)) > 0
     or @brought_in.has((part, label))
     or @is_in_swapped_assembly(catalog, part, label)
@@ -48,7 +48,7 @@ pub fn ServiceLog.has_fitted(self, catalog: Catalog, part: Str, label: Str) -> B
 
 // Goes by the design as it is now, so it finds a revision that was filed after the repair. Once
 // it has looked at an assembly, it skips those that were made before anything in it changed.
-fn ServiceLog.is_in_swapped_assembly(self, catalog: Catalog, part: Str, label: Str) -> Bool {
+fn ServiceLog.is_in_swapped_assembly(self, catalog: Catalog, part: Name, label: Name) -> Bool {
   history = catalog.history(part)
   var from: (Text, Text, Int) = ("", "", 0)
   while @repairs.all_by(it => it.assemblies).from(from).limit(1).values() is [Repair { swap, .. }] {

@@ -32,6 +32,16 @@ fn newest_spare(history: History, fitted: Name) -> Name {
       and result == history.revisions[chain_end(history.revisions, start)].label
   }
 
+  // Whoever looks up the two labels finds an unbroken chain between them, and no longer one.
+  spec revisions = history.revisions
+  claim every start in 0..revisions.size {
+    every end in 0..revisions.size {
+      if revisions[start].label == fitted and revisions[end].label == result {
+        is_unbroken(revisions, start, end) and not is_unbroken(revisions, start, end + 1)
+      }
+    }
+  }
+
   start = history.find(fitted) else panic("a revision that's in a chair is on file")
   history.revisions[chain_end(history.revisions, start)].label
 }
