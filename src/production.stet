@@ -19,7 +19,7 @@ pub fn Production.new() -> Production {
 }
 
 // Each run ends at or after its start, and before any later run starts.
-spec fn Production.has_no_overlap(self) -> Bool {
+pub spec fn Production.has_no_overlap(self) -> Bool {
   every first: Int {
     if @runs.row(first) is some(run) {
       first <= run.last_serial and every later: Int {
@@ -30,7 +30,7 @@ spec fn Production.has_no_overlap(self) -> Bool {
 }
 
 // Runs don't overlap, so this is the only one that could reach as far as `serial`.
-fn Production.last_started_by(self, serial: Serial) -> (Int, Run)? {
+fn Production.last_started_by(self, serial: Int) -> (Int, Run)? {
   claim if result is some((first, run)) { first <= serial and @runs.row(first) == run }
   claim every other: Int {
     if other <= serial and @runs.row(other) is not none {
@@ -44,6 +44,14 @@ fn Production.last_started_by(self, serial: Serial) -> (Int, Run)? {
 }
 
 pub fn Production.mechanism_of(self, serial: Serial) -> Name? {
+  claim if result is some(mechanism) {
+    any first: Int {
+      @runs.row(first) is some(run)
+        and first <= serial <= run.last_serial
+        and run.mechanism == mechanism
+    }
+  }
+
   claim if @has_no_overlap() {
     every first: Int {
       if @runs.row(first) is some(run) and first <= serial <= run.last_serial {
@@ -56,9 +64,29 @@ pub fn Production.mechanism_of(self, serial: Serial) -> Name? {
   if serial <= run.last_serial { run.mechanism } else { none }
 }
 
+// Whether this stored run is clear of the runs on either side of it.
+pub fn Production.is_apart(self, first_serial: Int, run: Run) -> Bool {
+  claim if @has_no_overlap() and @runs.row(first_serial) == run { result }
+
+  if @last_started_by(run.last_serial)?.0 != first_serial { return false }
+
+  @last_started_by(first_serial - 1) is not some((_, earlier)) or earlier.last_serial < first_serial
+}
+
 pub fn Production.add_run(edit self, first_serial: Serial, take run: Run) {
   require first_serial <= run.last_serial
   claim if (old self).has_no_overlap() { @has_no_overlap() }
+  claim if succeeds { @runs.row(first_serial) == run }
+  claim @runs.differs_only_at(old @runs, first_serial)
+
+  // It's refused only if another run really has one of its serial numbers.
+  claim if fails {
+    any first: Int {
+      @runs.row(first) is some(other)
+        and first <= run.last_serial
+        and first_serial <= other.last_serial
+    }
+  }
 
   if @last_started_by(run.last_serial) is some((_, other)) and other.last_serial >= first_serial {
     fail Refusal.runs_overlap

@@ -1,3 +1,7 @@
+import server/saved_state
+import ./access { Role }
+import ./state { State }
+
 type SmallSerial = Int where 0 <= it <= 12
 
 test "runs agree with a list of each serial number's mechanism" (
@@ -16,4 +20,19 @@ test "runs agree with a list of each serial number's mechanism" (
   }
 
   for serial in 0..=13 { expect production.mechanism_of(serial) == model.get(serial) }
+}
+
+// This rule is tested here because only this module can break it.
+test "the store refuses runs that overlap" (first: SmallSerial, last: SmallSerial) {
+  var before = State {}
+  before.production.add_run(4, Run { last_serial: 7, mechanism: "rocker" })
+
+  var after = copy before, tx = saved_state.fake_tx("dana", Moment.epoch(), Role.designer.level)
+  after.production.runs.put(first, Run { last_serial: last, mechanism: "glider" })
+  saved_state.run_rules(before, after, edit tx)
+  if first <= last and (last < 4 or first == 4 or first > 7) {
+    expect tx.broken_rule is none
+  } else {
+    expect tx.broken_rule is some(rule) and "{rule.text()}" == "runs don't overlap"
+  }
 }

@@ -30,6 +30,11 @@ pub fn State.withdraw(edit self, part: Name, label: Name) {
   @catalog.withdraw(part, label)
 }
 
+// What's true of all the stored rows. It's true at first, and `rules` proves that it stays so.
+spec fn State.is_valid(self) -> Bool { @production.has_no_overlap() }
+
+pub proof fn new_state_is_valid() { claim State {}.is_valid() }
+
 pub State is saved_state.Stored {
   keeps_members = true
   keeps_files = true
@@ -65,6 +70,12 @@ pub State is saved_state.Stored {
       )
 
     tx.guard_rule("a revision's drawings are on file", drawings_exist)
+
+    runs_are_apart = runs.all_changes(before.production.runs, (first_serial, _, now) => {
+      now is not some(run) or after.production.is_apart(first_serial, run)
+    })
+
+    tx.guard_rule("runs don't overlap", runs_are_apart)
 
     design_is_unchanged = drawings.all_changes(before.catalog.drawings, (_, _, _) => false)
       and parts.all_changes(before.catalog.parts, (_, _, _) => false)
@@ -104,5 +115,10 @@ pub State is saved_state.Stored {
     proved require kept_as_built
 
     tx.guard_rule("only service staff record repairs", not is_repair or access.may_repair(tx.role))
+
+    if not tx.skips_proof {
+      proved require if before.is_valid() { after.is_valid() }
+      proved require if before.is_valid() { runs_are_apart }
+    }
   }
 }
