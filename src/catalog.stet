@@ -59,6 +59,19 @@ pub Catalog is store.Tables
 
 pub fn Catalog.new() -> Catalog { Catalog {} }
 
+pub spec fn Catalog.lists(self, part: Text, label: Text) -> Bool {
+  @parts.row(part) is some(history) and history.has(label)
+}
+
+// The walk and the spares go from a history to the contents, and a repair goes the other way.
+pub spec fn Catalog.histories_match_contents(self) -> Bool {
+  every part: Text {
+    every label: Text {
+      @lists(part, label) == (@contents.row((part, label)) is not none)
+    }
+  }
+}
+
 // An assembly may list a part before it has any revisions.
 pub fn Catalog.history(self, part: Str) -> History {
   claim if @parts.row(part) is some(stored) {
@@ -118,6 +131,8 @@ pub fn Catalog.remove_drawing(edit self, id: Str) {
 }
 
 pub fn Catalog.publish(edit self, part: Name, revision: Revision, take contents: Contents) {
+  claim if (old self).histories_match_contents() { @histories_match_contents() }
+
   if not contents.drawings.all(id => @drawings.has(id)) { fail Refusal.no_such_drawing }
 
   var history = @history(part)
@@ -127,12 +142,24 @@ pub fn Catalog.publish(edit self, part: Name, revision: Revision, take contents:
 }
 
 pub fn Catalog.correct(edit self, part: Name, take revision: Revision) {
+  claim if (old self).histories_match_contents() { @histories_match_contents() }
+  claim identical(self, Catalog { ..old self, parts: @parts })
+  claim @parts.differs_only_at(old @parts, part)
+  claim if succeeds {
+    @parts.row(part) is some(stored) and stored.revisions.has(revision)
+  }
+
   var history = @history(part)
   history.correct(revision)
   @parts.put(part, history)
 }
 
 pub fn Catalog.withdraw(edit self, part: Name, label: Name) {
+  claim if (old self).histories_match_contents() { @histories_match_contents() }
+  claim @parts.differs_only_at(old @parts, part)
+  claim @contents.differs_only_at(old @contents, (part, label))
+  claim if succeeds { not @lists(part, label) }
+
   var history = @history(part)
   history.withdraw(label)
   if history.revisions.is_empty() { @parts.remove(part) } else { @parts.put(part, history) }

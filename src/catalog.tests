@@ -1,8 +1,9 @@
 import server/saved_state
 import ./access { Role }
+import ./samples { rocker_catalog }
 import ./state { State }
 
-// This rule is tested here because only this module can break it.
+// These rules are tested here because only this module can break them.
 test "a revision's drawings have to be on file" {
   var before = State {}
   before.catalog.add_drawing("used", Drawing {
@@ -21,4 +22,19 @@ test "a revision's drawings have to be on file" {
 
   saved_state.run_rules(before, after, edit tx)
   expect tx.broken_rule is some(rule) and "{rule.text()}" == "a revision's drawings are on file"
+}
+
+test "a history and the contents can't go separate ways" {
+  before = State { catalog: rocker_catalog() }
+  var after = copy before, tx = saved_state.fake_tx("dana", Moment.epoch(), Role.designer.level)
+  match each(0..4) {
+    0 => after.catalog.contents.remove(("link", "D"))
+    1 => after.catalog.contents.insert(("link", "E"), Contents { drawings: [], components: [] })
+    2 => after.catalog.parts.remove("link")
+    else => after.catalog.parts.put("cam", before.catalog.history("link"))
+  }
+
+  saved_state.run_rules(before, after, edit tx)
+  expect tx.broken_rule is some(rule)
+    and "{rule.text()}" == "a history lists just the revisions that have contents"
 }

@@ -4,7 +4,7 @@ import server/saved_state { Tx }
 import server/store
 import ./access
 import ./catalog { Catalog }
-import ./history { Name, Serial }
+import ./history { History, Name, Serial }
 import ./production { Production }
 import ./refusal { Refusal }
 import ./service_log { ServiceLog }
@@ -31,7 +31,9 @@ pub fn State.withdraw(edit self, part: Name, label: Name) {
 }
 
 // What's true of all the stored rows. It's true at first, and `rules` proves that it stays so.
-spec fn State.is_valid(self) -> Bool { @production.has_no_overlap() }
+spec fn State.is_valid(self) -> Bool {
+  @production.has_no_overlap() and @catalog.histories_match_contents()
+}
 
 pub proof fn new_state_is_valid() { claim State {}.is_valid() }
 
@@ -70,6 +72,18 @@ pub State is saved_state.Stored {
       )
 
     tx.guard_rule("a revision's drawings are on file", drawings_exist)
+
+    revisions_are_whole = parts.all_changes(before.catalog.parts, (part, was, now) => {
+      listed = now else History()
+      ((was?.revisions else []) + listed.revisions).all(revision => {
+        contents.has((part, revision.label)) == (listed.find(revision.label) is not none)
+      })
+    })
+      and contents.all_changes(before.catalog.contents, ((part, label), _, now) => {
+        (now is not none) == (after.catalog.history(part).find(label) is not none)
+      })
+
+    tx.guard_rule("a history lists just the revisions that have contents", revisions_are_whole)
 
     runs_are_apart = runs.all_changes(before.production.runs, (first_serial, _, now) => {
       now is not some(run) or after.production.is_apart(first_serial, run)
@@ -119,6 +133,7 @@ pub State is saved_state.Stored {
     if not tx.skips_proof {
       proved require if before.is_valid() { after.is_valid() }
       proved require if before.is_valid() { runs_are_apart }
+      proved require if before.is_valid() { revisions_are_whole }
     }
   }
 }
