@@ -9,13 +9,51 @@ pub data Swap { position: Text, part: Name, revision: Name, contents_serial: Ser
 // Whether the line was fitting this revision at `contents_serial`, by the design as it is now. If
 // it wasn't, that serial number says nothing about what's inside.
 pub fn Swap.was_in_effect(self, catalog: Catalog) -> Bool {
+  spec revisions = catalog.history(@part).revisions
+  claim result
+    == (@contents_serial is some(serial) and any found in revisions {
+      found.label == @revision and found.from_serial <= serial and every other in revisions {
+        other.from_serial <= found.from_serial or other.from_serial > serial
+      }
+    })
+
   @contents_serial is some(serial) and catalog.history(@part).in_effect(serial)?.label == @revision
 }
 
-// Returns, by position, each swap that no later one has taken out, by itself or with an assembly.
+pub spec fn is_inside(position: [u8], assembly: [u8]) -> Bool {
+  position.starts_with(assembly + "/")
+}
+
+// No later swap took this one out, either by itself or with an assembly.
+pub spec fn is_still_in(swaps: [Swap], at: Int) -> Bool {
+  0 <= at < swaps.size and every later in at + 1..swaps.size {
+    swaps[later].position != swaps[at].position
+      and not is_inside(swaps[at].position, swaps[later].position)
+  }
+}
+
+// `swaps` are oldest first. Returns those that are still in the chair, by position.
 pub fn still_fitted(swaps: [Swap]) -> Map<Text, Swap> {
+  claim every i, swap in swaps {
+    if is_still_in(swaps, i) { result.get(swap.position) == swap }
+  }
+
+  claim every position, swap in result {
+    swap.position == position
+      and any i in 0..swaps.size { swaps[i] == swap and is_still_in(swaps, i) }
+  }
+
   var fitted = Map<Text, Swap>()
-  for swap in swaps {
+  for done, swap in swaps {
+    invariant every i in 0..done {
+      if is_still_in(swaps[..done], i) { fitted.get(swaps[i].position) == swaps[i] }
+    }
+
+    invariant every position, kept in fitted {
+      kept.position == position
+        and any i in 0..done { swaps[i] == kept and is_still_in(swaps[..done], i) }
+    }
+
     inside = "{swap.position}/"
     fitted.retain((position, _) => not position.starts_with(inside))
     fitted[swap.position] = swap

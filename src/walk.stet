@@ -2,7 +2,7 @@
 import ./catalog { Catalog, Component, max_pieces }
 import ./history { Name, Serial }
 import ./refusal { Refusal }
-import ./swaps { Swap, still_fitted }
+import ./swaps { Swap, is_inside, is_still_in, still_fitted }
 
 const max_nesting = 20
 
@@ -23,6 +23,14 @@ pub type Gap =
 
 pub type Found = revision(Name) | gap(Gap)
 pub data Piece { slot: Slot, found: Found, swap: Swap? = none }
+
+spec fn Piece.is_listed(self) -> Bool { @found is not :gap(:repaired_position_is_unlisted) }
+
+// A plain part has nothing inside it, so its `contents_serial` doesn't matter.
+spec fn has_known_contents(catalog: Catalog, swap: Swap) -> Bool {
+  catalog.contents.row((swap.part, swap.revision)) is some(contents)
+    and (contents.components.is_empty() or swap.was_in_effect(catalog))
+}
 
 pub fn as_built(catalog: Catalog, mechanism: Name, serial: Serial) -> List<Piece> {
   claim if succeeds {
@@ -46,17 +54,98 @@ pub fn as_repaired(
   serial: Serial,
   swaps: [Swap],
 ) -> List<Piece> {
+  // A swap that's still in the chair is never dropped, and its position shows nothing else.
+  claim if succeeds {
+    every i, swap in swaps {
+      if is_still_in(swaps, i) {
+        result.any(piece => piece.slot.position == swap.position) and every piece in result {
+          if piece.slot.position == swap.position { piece.swap == swap }
+        }
+      }
+    }
+  }
+
+  // No other swap is shown. A position that has none has the revision that the line fitted.
+  claim if succeeds {
+    every piece in result {
+      if piece.swap is some(swap) {
+        swap.position == piece.slot.position
+          and any i in 0..swaps.size { swaps[i] == swap and is_still_in(swaps, i) }
+      } else {
+        piece.found == resolve(catalog, piece.slot)
+      }
+    }
+  }
+
+  // A swap shows its own revision if the design agrees with it, and otherwise a gap that says why.
+  claim if succeeds {
+    every piece in result {
+      if piece.swap is some(swap) {
+        match piece.found {
+          :revision(label) => label == swap.revision
+            and swap.part == piece.slot.part
+            and has_known_contents(catalog, swap)
+          :gap(:repair_fitted_another_part) => swap.part != piece.slot.part
+          :gap(:repair_contents_are_unknown) => not has_known_contents(catalog, swap)
+          :gap(:repaired_position_is_unlisted) =>
+            result.all(other => other.slot.position != swap.position or not other.is_listed())
+          :gap(_) => false
+        }
+      }
+    }
+  }
+
+  // Apart from those unlisted repairs, it's the mechanism and just what each piece holds.
+  claim if succeeds {
+    result.filter(piece => piece.is_listed()).map(piece => piece.slot)
+      == [top_slot(mechanism, serial)] + result.flat_map(piece => slots_in(catalog, piece))
+  }
+
   fitted = still_fitted(swaps)
-  var pieces = walk(catalog, mechanism, serial, fitted)
-  reached = Set.of(pieces.filter_map(piece => piece.swap?.position))
+  walked = walk(catalog, mechanism, serial, fitted)
+  prove every piece in walked {
+    piece.is_listed() and piece.swap == fitted.get(piece.slot.position)
+  }
+
+  unlisted = unlisted_repairs(fitted, walked, serial)
+  prove walked.filter(piece => piece.is_listed()) == walked
+  prove unlisted.filter(piece => piece.is_listed()).is_empty()
+  prove every piece in unlisted { slots_in(catalog, piece).is_empty() }
+  prove unlisted.flat_map(piece => slots_in(catalog, piece)).is_empty()
+  prove every piece in walked + unlisted { piece.swap == fitted.get(piece.slot.position) }
+  prove every position, _ in fitted {
+    (walked + unlisted).any(piece => piece.slot.position == position)
+  }
+
+  walked + unlisted
+}
+
+// A gap for each swap whose position the walk didn't reach.
+fn unlisted_repairs(fitted: Map<Text, Swap>, walked: [Piece], serial: Serial) -> List<Piece> {
+  claim every position, _ in fitted {
+    walked.any(piece => piece.slot.position == position)
+      or result.any(piece => piece.slot.position == position)
+  }
+
+  claim every piece in result {
+    not piece.is_listed()
+      and piece.swap is not none
+      and piece.swap == fitted.get(piece.slot.position)
+      and walked.all(other => other.slot.position != piece.slot.position)
+  }
+
+  reached = Set.of(
+    walked.filter(piece => fitted.has(piece.slot.position)).map(piece => piece.slot.position)
+  )
+  var unlisted = List<Piece>()
   for position, swap in fitted {
     if reached.has(position) { continue }
 
     slot = Slot { position, part: swap.part, serial, assemblies: [] }
-    pieces.push(Piece { slot, found: :gap(:repaired_position_is_unlisted), swap })
+    unlisted.push(Piece { slot, found: :gap(:repaired_position_is_unlisted), swap })
   }
 
-  pieces
+  unlisted
 }
 
 pub fn is_too_large(catalog: Catalog, mechanism: Name, serial: Serial, swaps: [Swap]) -> Bool {
@@ -173,6 +262,7 @@ fn slots_in(catalog: Catalog, piece: Piece) -> List<Slot> {
   claim every slot in result {
     slot.serial == (piece.swap?.contents_serial else piece.slot.serial)
       and slot.assemblies == piece.slot.assemblies + [piece.slot.part]
+      and is_inside(slot.position, piece.slot.position)
   }
 
   claim if piece.found is :revision(label) {
