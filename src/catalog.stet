@@ -43,6 +43,8 @@ pub data ContentsIndexes { drawing: store.Index<Text> }
 
 pub ContentsIndexes is store.Indexes<(Text, Text), Contents> {
   fn add_keys(edit self, _key: (Text, Text), contents: Contents) {
+    claim every id in contents.drawings { @drawing.has(id) }
+
     for id in contents.drawings { @drawing.add(id) }
   }
 }
@@ -72,6 +74,14 @@ pub spec fn Catalog.histories_match_contents(self) -> Bool {
   }
 }
 
+pub spec fn Catalog.has_all_drawings(self) -> Bool {
+  every key: (Text, Text) {
+    if @contents.row(key) is some(contents) {
+      contents.drawings.all(id => @drawings.row(id) is not none)
+    }
+  }
+}
+
 // An assembly may list a part before it has any revisions.
 pub fn Catalog.history(self, part: Str) -> History {
   claim if @parts.row(part) is some(stored) {
@@ -97,10 +107,29 @@ pub data Lineup {
   next_change: Serial? = none,         // It's the same at every later serial number before this.
 }
 
+spec fn Lineup.covers(self, catalog: Catalog, part: Name, serial: Serial) -> Bool {
+  catalog.history(part).in_effect(serial) is not some(revision)
+    or @revisions.has((part, revision.label))
+}
+
 // Visits each part once, so it needs no limit on pieces or levels.
 pub fn Catalog.lineup(self, part: Name, serial: Serial) -> Lineup {
+  // Nothing is left out, at any depth.
+  claim result.covers(self, part, serial)
+  claim every (assembly, label) in result.revisions {
+    @contents.row((assembly, label)) is some(contents)
+      and contents.components.all(line => result.covers(self, line.part, serial))
+  }
+
   var lineup = Lineup {}, waiting: List<Name> = [part], seen = Set.of(waiting)
   while waiting.pop() is some(next) {
+    invariant seen.has(part)
+    invariant every each in seen { waiting.has(each) or lineup.covers(self, each, serial) }
+    invariant every (assembly, label) in lineup.revisions {
+      @contents.row((assembly, label)) is some(contents)
+        and contents.components.all(line => seen.has(line.part))
+    }
+
     history = @history(next)
     if history.next_change(serial) is some(change) {
       lineup.next_change = min(change, lineup.next_change else change)
@@ -108,7 +137,13 @@ pub fn Catalog.lineup(self, part: Name, serial: Serial) -> Lineup {
 
     revision = history.in_effect(serial) else continue
     lineup.revisions.push((next, revision.label))
-    for line in @contents_of(next, revision.label).components {
+    lines = @contents_of(next, revision.label).components
+    spec seen_before = seen
+    for at, line in lines {
+      invariant every each in seen_before { seen.has(each) }
+      invariant every i in 0..at { seen.has(lines[i].part) }
+      invariant every each in seen { waiting.has(each) or lineup.covers(self, each, serial) }
+
       if seen.add(line.part) { waiting.push(line.part) }
     }
   }

@@ -31,7 +31,7 @@ data RepairList is Json { repairs: List<RepairView> }
 
 fn list(_: SignedIn<Text>, request: Request, serial: Serial) -> RepairList {
   database.read(request, state => {
-    rows = state.service_log.repairs.all().under(serial).to_list()
+    rows = state.service_log.repairs_to(serial)
     RepairList { repairs: rows.map((((_, number), repair)) => RepairView(number, repair)) }
   })
 }

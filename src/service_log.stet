@@ -39,6 +39,18 @@ pub ServiceLog is store.Tables
 
 pub fn ServiceLog.new() -> ServiceLog { ServiceLog {} }
 
+// Each revision that a repair named, or that its assembly held at the time, is still on file.
+pub spec fn ServiceLog.is_covered_by(self, catalog: Catalog) -> Bool {
+  (every key: (Int, Int) {
+    if @repairs.row(key) is some(repair) {
+      catalog.contents.row((repair.swap.part, repair.swap.revision)) is not none
+    }
+  })
+    and every key: (Text, Text) {
+      if @brought_in.row(key) is not none { catalog.contents.row(key) is not none }
+    }
+}
+
 // Whether any repair put this revision in a chair, by itself or inside an assembly.
 pub fn ServiceLog.has_fitted(self, catalog: Catalog, part: Name, label: Name) -> Bool {
   @repairs.count_by(it => it.fitted, (part, label)) > 0
@@ -67,9 +79,22 @@ fn ServiceLog.is_in_swapped_assembly(self, catalog: Catalog, part: Name, label: 
   false
 }
 
-// Oldest first.
+// One chair's repairs, oldest first, each with its key.
+pub fn ServiceLog.repairs_to(self, serial: Serial) -> List<((Int, Int), Repair)> {
+  claim every (key, repair) in result { key.0 == serial and @repairs.row(key) == repair }
+  claim every number: Int {
+    if @repairs.row((serial, number)) is not none { result.any(row => row.0 == (serial, number)) }
+  }
+
+  claim every i in 1..result.size { result[i - 1].0.1 < result[i].0.1 }
+
+  @repairs.all().under(serial).to_list()
+}
+
 pub fn ServiceLog.swaps_in(self, serial: Serial) -> List<Swap> {
-  @repairs.all().under(serial).values().map(repair => repair.swap)
+  claim result == @repairs_to(serial).map(row => row.1.swap)
+
+  @repairs_to(serial).map(((_, repair)) => repair.swap)
 }
 
 // Returns the repair's number. The revision needn't be interchangeable with the one that it
@@ -81,6 +106,17 @@ pub fn ServiceLog.record(
   serial: Serial,
   take repair: Repair,
 ) -> Int {
+  claim if succeeds {
+    @repairs.row((serial, result)) == repair
+      and @repairs.differs_only_at(old @repairs, (serial, result))
+  }
+
+  claim if succeeds and repair.swap.contents_serial is some(contents_serial) {
+    every key in catalog.lineup(repair.swap.part, contents_serial).revisions {
+      @brought_in.row((key.0, key.1)) is not none
+    }
+  }
+
   earlier = @swaps_in(serial)
   if earlier.size >= max_repairs_per_chair { fail Refusal.too_many_repairs }
 

@@ -1,4 +1,7 @@
+import server/saved_state
+import ./access { Role }
 import ./samples { file, line, rocker_catalog }
+import ./state { State }
 
 test "a chair has at most 1,000 repairs, whatever other chairs have" {
   catalog = rocker_catalog()
@@ -93,4 +96,15 @@ test "a late revision is found in the one swapped assembly that holds it, among 
   file(edit catalog, "rivet", "after", 21)
   expect log.has_fitted(catalog, "rivet", "inside")
   expect not log.has_fitted(catalog, "rivet", each("before", "after"))
+}
+
+// This rule is tested here because only this module can break it.
+test "the store keeps what a swapped assembly held" {
+  var before = State { catalog: frame_catalog() }
+  fit(edit before.service_log, before.catalog, "/side:1", "side", "B", 10)
+
+  var after = copy before, tx = saved_state.fake_tx("sam", Moment.epoch(), Role.service.level)
+  after.service_log.brought_in.remove(("strip", "A"))
+  saved_state.run_rules(before, after, edit tx)
+  expect tx.broken_rule is some(rule) and "{rule.text()}" == "a repair is never edited or removed"
 }

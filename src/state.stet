@@ -32,7 +32,10 @@ pub fn State.withdraw(edit self, part: Name, label: Name) {
 
 // What's true of all the stored rows. It's true at first, and `rules` proves that it stays so.
 spec fn State.is_valid(self) -> Bool {
-  @production.has_no_overlap() and @catalog.histories_match_contents()
+  @production.has_no_overlap()
+    and @catalog.histories_match_contents()
+    and @catalog.has_all_drawings()
+    and @service_log.is_covered_by(@catalog)
 }
 
 pub proof fn new_state_is_valid() { claim State {}.is_valid() }
