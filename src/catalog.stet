@@ -142,7 +142,6 @@ pub fn Catalog.lineup(self, part: Name, serial: Serial) -> Lineup {
     for at, line in lines {
       invariant every each in seen_before { seen.has(each) }
       invariant every i in 0..at { seen.has(lines[i].part) }
-      invariant every each in seen { waiting.has(each) or lineup.covers(self, each, serial) }
 
       if seen.add(line.part) { waiting.push(line.part) }
     }

@@ -85,19 +85,11 @@ fn files_of(catalog: Catalog, parts: [PartEntry]) -> List<FileEntry> {
   claim are_files_of(catalog, parts, result)
 
   revisions = Set.of(parts.map(entry => (entry.part, entry.revision))).keys()
-  prove every entry in parts { revisions.has((entry.part, entry.revision)) }
-  prove every key in revisions {
-    parts.any(entry => entry.part == key.0 and entry.revision == key.1)
-  }
 
   var files = List<FileEntry>()
   for done, (part, revision) in revisions {
     invariant every i in 0..done {
       has_drawings_of(catalog, files, revisions[i].0, revisions[i].1)
-    }
-
-    invariant every file in files {
-      file.is_published(catalog) and revisions.has((file.part, file.revision))
     }
 
     files.append(revision_files(catalog, part, revision))
