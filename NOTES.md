@@ -13,6 +13,11 @@
   each position that the chair has now, since a newer assembly's own parts may not fit by themselves.
 - **May a repair fit a revision that isn't interchangeable?** Here it may, and an older one too, since
   the record says what was done. Spares then follow from it. It can't fit another part number.
+- **Should a swapped assembly's contents be fixed when the repair is recorded?** Here they aren't. Like
+  as-built, they follow corrections to the parts inside it, but the first ones' drawings stay on file.
+- **Should a repair be voidable?** Here it isn't, and only another swap puts it right. So a gap that a
+  mistaken repair filled can't be reopened, a chair's 1,000th repair is final, and an unlisted one goes
+  only when the design lists it again or an assembly around it is swapped.
 - **Is a file set wanted as one archive?** It's a list of links and hashes, with a download for each.
 
 ## Rules that must always hold

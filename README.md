@@ -61,19 +61,48 @@ An error is `{"error": code, "message": text}`. To retry a write safely, send it
 
 These trust the store library, and are about requests that get an answer.
 
+**Of each step in making a file set:**
 - As built, each position has the one revision that's in effect at the serial number. It's a gap only
   if there's no such revision, or the assembly contains itself.
-- The walk reaches every part that an assembly lists, in its quantity, and nothing else. A set is
-  called complete exactly when it has no gap.
+- As repaired, each position shows the last swap that no later one took out, or else what the line
+  fitted. Inside a swapped assembly, that goes by its `contents_serial`.
+- A swap that's still in the chair is never dropped. It shows its revision if the design agrees with
+  it, and otherwise a gap with a reason that's true.
+- The swaps come from all of that chair's stored repairs and no others, in the order of their numbers.
+- Both walks reach every part that an assembly lists, in its quantity. They add nothing else, apart
+  from the gaps for repairs whose positions are unlisted.
 - A spare is the newest revision that an unbroken chain reaches from the one that's fitted, and a gap
-  gets no spare. Working out what's fitted after repairs is only tested.
+  gets no spare.
+- A reply's `parts` and `gaps` are the walk's, or the spares'. Its `files` are all of those revisions'
+  drawings and no others, each with its link and its stored name, size and hash. It's called complete
+  exactly when it has no gap.
+- A serial number in a run gets that run's mechanism, and one that's in no run gets none.
+
+**Of each change:**
+- Correcting or withdrawing a revision alters no other. If a filing or a correction has no `replaces`,
+  it passes its history's checks whenever its label and serial number are free and the part has room.
+- A run is refused as overlapping only if it shares a serial number with another.
+- A repair is saved as it was given, with every revision that its assembly holds then, at any depth.
+
+**Of the stored data, whichever route is called:**
+- No two runs overlap, and no two of a part's revisions share a label or a serial number.
+- Each revision in a history has its contents, no other has, and its drawings are on file.
+- A revision stays on file if a repair named it, or saved it as being inside its assembly.
 - Recording a repair changes no drawing, revision or run, which are all that as-built is made from.
-- No route edits or removes a repair, or edits a stored drawing or a revision's drawings or list.
-- Adding or removing a run never makes two overlap, and a serial number in a run gets its mechanism.
+- No repair is edited or removed. No stored drawing is edited, nor a revision's drawings or list.
 
-**Checked on every change:** the writer's role, that a revision's drawings are on file, and that a
-revision which a repair fitted stays on file.
+The first three of those are proved for a store that starts empty, and rows from an earlier version
+are taken to obey them. All five are also checked at run time.
 
-**Only tested:** the as-repaired set, the names of positions, and turning a walk into the reply's parts
-and files (all against a model chair); which requests are refused; sign-in; downloads; races, crashes
-and disk faults; and the largest sizes.
+**Checked at run time, and not proved:** the writer's role; that a revision isn't withdrawn while the
+design puts it inside a swapped assembly; and that a swap doesn't make a chair too large. The search
+behind the second and the count behind the third are only tested.
+
+**Only tested:**
+- Against a model chair whose design changes between repairs: the steps above working together, that
+  positions have the right names and no two share one, that a file is listed once, that a new repair
+  gets the next number, and which repairs and withdrawals are refused.
+- By examples: that a chair within the limits gets its file sets, and that one over them can be put
+  right by repairs.
+- Through the server: that each handler passes on the right values, and its JSON; the other refusals;
+  sign-in; that a download is the uploaded bytes; races, crashes and disk faults; and the largest sizes.

@@ -85,7 +85,6 @@ fn files_of(catalog: Catalog, parts: [PartEntry]) -> List<FileEntry> {
   claim are_files_of(catalog, parts, result)
 
   revisions = Set.of(parts.map(entry => (entry.part, entry.revision))).keys()
-
   var files = List<FileEntry>()
   for done, (part, revision) in revisions {
     invariant every i in 0..done {
