@@ -92,7 +92,8 @@ These trust the store library, and are about requests that get an answer.
 - No repair is edited or removed. No stored drawing is edited, nor a revision's drawings or list.
 
 The first three of those are proved for a store that starts empty, and rows from an earlier version
-are taken to obey them. All five are also checked at run time.
+are taken to obey them. Stored rules also check them on each change, except that a history's labels and
+serial numbers are checked when it's read from disk.
 
 **Checked at run time, and not proved:** the writer's role; that a revision isn't withdrawn while the
 design puts it inside a swapped assembly; and that a swap doesn't make a chair too large. The search

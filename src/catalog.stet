@@ -175,6 +175,13 @@ pub fn Catalog.publish(edit self, part: Name, revision: Revision, take contents:
   @contents.insert((part, revision.label), contents)
 }
 
+// Each of the part's revisions that has another label is just as it was.
+spec fn Catalog.keeps_other_revisions(self, was: Catalog, part: Text, label: Text) -> Bool {
+  was.parts.row(part) is not some(history) or every other in history.revisions {
+    other.label == label or (@parts.row(part) is some(now) and now.revisions.has(other))
+  }
+}
+
 pub fn Catalog.correct(edit self, part: Name, take revision: Revision) {
   claim if (old self).histories_match_contents() { @histories_match_contents() }
   claim identical(self, Catalog { ..old self, parts: @parts })
@@ -182,6 +189,8 @@ pub fn Catalog.correct(edit self, part: Name, take revision: Revision) {
   claim if succeeds {
     @parts.row(part) is some(stored) and stored.revisions.has(revision)
   }
+
+  claim @keeps_other_revisions(old self, part, revision.label)
 
   var history = @history(part)
   history.correct(revision)
@@ -193,6 +202,7 @@ pub fn Catalog.withdraw(edit self, part: Name, label: Name) {
   claim @parts.differs_only_at(old @parts, part)
   claim @contents.differs_only_at(old @contents, (part, label))
   claim if succeeds { not @lists(part, label) }
+  claim @keeps_other_revisions(old self, part, label)
 
   var history = @history(part)
   history.withdraw(label)
