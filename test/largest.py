@@ -3,42 +3,8 @@
 and checks that both survive a kill."""
 import hashlib
 import json
-import os
-import subprocess
-import urllib.error
-import urllib.request
 
-OWNER = {"name": "olive", "password": "olive password"}
-headers = {"content-type": "application/json"}
-opener = urllib.request.build_opener(urllib.request.ProxyHandler({}))
-
-
-def start():
-    environment = dict(os.environ, OWNER_NAME=OWNER["name"], OWNER_PASSWORD=OWNER["password"])
-    server = subprocess.Popen([os.environ["PROGRAM"]], env=environment, stdout=subprocess.PIPE)
-    assert server.stdout.readline(), "the server didn't start"
-    return server
-
-
-def send(path, body=None):
-    request = urllib.request.Request(os.environ["URL"] + path, body, headers)
-    with opener.open(request, timeout=120) as response:
-        return response.read()
-
-
-def get(path):
-    return json.loads(send(path))
-
-
-def post(path, **fields):
-    return json.loads(send(path, json.dumps(fields).encode()))
-
-
-def refusal(call, *arguments, **fields):
-    try:
-        call(*arguments, **fields)
-    except urllib.error.HTTPError as error:
-        return json.load(error)["error"]
+from client import get, log_in, post, refusal, send, start
 
 
 def longest(name):
@@ -66,7 +32,7 @@ def design_mechanism(drawing):
 
 server = start()
 try:
-    headers["authorization"] = "Bearer " + post("/login", **OWNER)["token"]
+    log_in()
     contents = bytes(range(256)) * (1 << 20)
     drawing = json.loads(send("/drawings?name=rivet.dwg", contents))
     assert drawing["sha256"] == hashlib.sha256(contents).hexdigest()

@@ -1,0 +1,42 @@
+"""Starts the built server and calls it, for the scripts in this folder."""
+import json
+import os
+import subprocess
+import urllib.error
+import urllib.request
+
+OWNER = {"name": "olive", "password": "olive password"}
+headers = {"content-type": "application/json"}
+opener = urllib.request.build_opener(urllib.request.ProxyHandler({}))
+
+
+def start():
+    environment = dict(os.environ, OWNER_NAME=OWNER["name"], OWNER_PASSWORD=OWNER["password"])
+    server = subprocess.Popen([os.environ["PROGRAM"]], env=environment, stdout=subprocess.PIPE)
+    assert server.stdout.readline(), "the server didn't start"
+    return server
+
+
+def log_in():
+    headers["authorization"] = "Bearer " + post("/login", **OWNER)["token"]
+
+
+def send(path, body=None, method=None):
+    request = urllib.request.Request(os.environ["URL"] + path, body, headers, method=method)
+    with opener.open(request, timeout=120) as response:
+        return response.read()
+
+
+def get(path):
+    return json.loads(send(path))
+
+
+def post(path, **fields):
+    return json.loads(send(path, json.dumps(fields).encode()))
+
+
+def refusal(call, *arguments, **fields):
+    try:
+        call(*arguments, **fields)
+    except urllib.error.HTTPError as error:
+        return json.load(error)["error"]
