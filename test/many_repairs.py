@@ -1,6 +1,11 @@
 #!/usr/bin/env python3
 """Runs the built server with the thousands of repairs that years of service leave behind."""
+import ctypes
 import json
+import os
+import random
+import tempfile
+import time
 from concurrent.futures import ThreadPoolExecutor
 
 from client import log_in, post, refusal, send, start
@@ -35,10 +40,81 @@ def test_a_mistyped_part_can_still_be_withdrawn():
     assert error is None, error
 
 
-server = start()
-try:
-    log_in()
-    drawing = json.loads(send("/drawings?name=link.dwg", b"lines"))["id"]
-    test_a_mistyped_part_can_still_be_withdrawn()
-finally:
-    server.kill()
+def cpu_seconds():
+    """The server's own CPU time, which a busy machine disturbs less than a reply's delay."""
+    clock = ctypes.c_int()
+    assert ctypes.CDLL(None).clock_getcpuclockid(server.pid, ctypes.byref(clock)) == 0
+    return time.clock_gettime(clock.value)
+
+
+def costs_of_requests(parts):
+    """Makes each request about parts, runs and chairs five times, and returns its least cost."""
+    costs = {}
+
+    def measure(method, path, **fields):
+        began = cpu_seconds()
+        send(path, json.dumps(fields).encode() if fields else None, method)
+        costs.setdefault(f"{method} {path}", []).append(cpu_seconds() - began)
+
+    for _ in range(5):
+        for part, serial in parts:
+            path = f"/parts/{part}/revisions"
+            measure("POST", path, label="new", from_serial=9_999, drawings=[drawing])
+            measure("PUT", f"{path}/new/effectivity", from_serial=serial)
+            measure("GET", f"/parts/{part}")
+            measure("GET", f"{path}/new")
+            measure("DELETE", f"{path}/new")
+
+        measure("POST", "/runs", first_serial=9_000, last_serial=9_000, mechanism="p0")
+        swap = {"position": "mechanism", "part": "p0", "revision": "r0", "contents_serial": 0}
+        measure("POST", "/units/9000/repairs", **swap)
+        for view in ["as-built", "as-repaired", "spares", "repairs"]:
+            measure("GET", f"/units/9000/{view}")
+        measure("GET", "/parts")
+        measure("GET", "/runs")
+        measure("DELETE", "/runs/9000")
+
+    return {request: min(tries) for request, tries in costs.items()}
+
+
+def test_no_request_pays_for_other_chairs_repairs(seed):
+    """Draws a nested design whose parts change all through the run, and repairs every chair."""
+    rng, serials, count = random.Random(seed), range(1_000), 200
+    parents = {f"p{i}": f"p{rng.randrange(i)}" for i in range(1, count)}
+    lists = {f"p{i}": [part for part in parents if parents[part] == f"p{i}"] for i in range(count)}
+    changes = [(rng.choice(list(parents)), serial) for serial in serials[1:]]
+    revisions = [(part, 0) for part in lists] + changes
+    for_each(revisions, lambda revision: publish(*revision, lists[revision[0]]))
+    publish("p0", len(serials), lists["p0"] + ["listed-later"])
+    publish("glider", 0, ["listed-elsewhere"])
+    post("/runs", first_serial=0, last_serial=serials[-1], mechanism="p0")
+
+    parts = [(part, 0) for part in ["unlisted", "listed-later", "listed-elsewhere"]]
+    parts += [(part, len(serials)) for part in rng.sample(list(parents), 3)]
+    before = costs_of_requests(parts)
+    for_each(serials, lambda serial: swap_mechanism(serial, "p0", "r0", serial))
+    slower = [
+        f"{request} went from {before[request]:.4f} s to {cost:.4f} s"
+        for request, cost in costs_of_requests(parts).items()
+        if cost > 3 * before[request] + 0.015
+    ]
+    assert not slower, "\n".join(slower)
+
+
+def run(test, *arguments):
+    """Gives the test a server that has just one drawing."""
+    global server, drawing
+    os.environ["DATA"] = tempfile.mkdtemp(dir=os.getcwd())
+    server = start()
+    try:
+        log_in()
+        drawing = json.loads(send("/drawings?name=link.dwg", b"lines"))["id"]
+        test(*arguments)
+    finally:
+        server.kill()
+        server.wait()
+
+
+for seed in range(3):
+    run(test_no_request_pays_for_other_chairs_repairs, seed)
+run(test_a_mistyped_part_can_still_be_withdrawn)
