@@ -39,13 +39,14 @@ pub type DrawingIds = List<Text>
 // What a revision consists of. It's kept apart from the History, which is read whole.
 pub data Contents { drawings: DrawingIds, components: Components }
 
-pub data ContentsIndexes { drawing: store.Index<Text> }
+pub data ContentsIndexes { drawing: store.Index<Text>, listed_part: store.Index<Text> }
 
 pub ContentsIndexes is store.Indexes<(Text, Text), Contents> {
   fn add_keys(edit self, _key: (Text, Text), contents: Contents) {
     claim every id in contents.drawings { @drawing.has(id) }
 
     for id in contents.drawings { @drawing.add(id) }
+    for line in contents.components { @listed_part.add(line.part) }
   }
 }
 
@@ -101,42 +102,36 @@ pub fn Catalog.is_assembly(self, part: Str, label: Str) -> Bool {
   not @contents_of(part, label).components.is_empty()
 }
 
-// What the line was fitting at a serial number, for one part and all that's inside it.
-pub data Lineup {
-  revisions: List<(Name, Name)> = [],  // part numbers and labels
-  next_change: Serial? = none,         // It's the same at every later serial number before this.
+// The assemblies' revisions that have a line for this part, as part numbers and labels.
+pub fn Catalog.revisions_that_list(self, part: Str) -> List<(Text, Text)> {
+  @contents.all_with_key(it => it.listed_part, part).keys()
 }
 
-spec fn Lineup.covers(self, catalog: Catalog, part: Name, serial: Serial) -> Bool {
-  catalog.history(part).in_effect(serial) is not some(revision)
-    or @revisions.has((part, revision.label))
+spec fn Catalog.is_in_lineup(self, lineup: [(Name, Name)], part: Name, serial: Serial) -> Bool {
+  @history(part).in_effect(serial) is not some(revision) or lineup.has((part, revision.label))
 }
 
-// Visits each part once, so it needs no limit on pieces or levels.
-pub fn Catalog.lineup(self, part: Name, serial: Serial) -> Lineup {
+// What the line was fitting at a serial number, for one part and all that's inside it, as part
+// numbers and labels. It visits each part once, so it needs no limit on pieces or levels.
+pub fn Catalog.lineup(self, part: Name, serial: Serial) -> List<(Name, Name)> {
   // Nothing is left out, at any depth.
-  claim result.covers(self, part, serial)
-  claim every (assembly, label) in result.revisions {
+  claim @is_in_lineup(result, part, serial)
+  claim every (assembly, label) in result {
     @contents.row((assembly, label)) is some(contents)
-      and contents.components.all(line => result.covers(self, line.part, serial))
+      and contents.components.all(line => @is_in_lineup(result, line.part, serial))
   }
 
-  var lineup = Lineup {}, waiting: List<Name> = [part], seen = Set.of(waiting)
+  var lineup = List<(Name, Name)>(), waiting: List<Name> = [part], seen = Set.of(waiting)
   while waiting.pop() is some(next) {
     invariant seen.has(part)
-    invariant every each in seen { waiting.has(each) or lineup.covers(self, each, serial) }
-    invariant every (assembly, label) in lineup.revisions {
+    invariant every each in seen { waiting.has(each) or @is_in_lineup(lineup, each, serial) }
+    invariant every (assembly, label) in lineup {
       @contents.row((assembly, label)) is some(contents)
         and contents.components.all(line => seen.has(line.part))
     }
 
-    history = @history(next)
-    if history.next_change(serial) is some(change) {
-      lineup.next_change = min(change, lineup.next_change else change)
-    }
-
-    revision = history.in_effect(serial) else continue
-    lineup.revisions.push((next, revision.label))
+    revision = @history(next).in_effect(serial) else continue
+    lineup.push((next, revision.label))
     lines = @contents_of(next, revision.label).components
     spec seen_before = seen
     for at, line in lines {

@@ -1,6 +1,7 @@
 // One part's revisions, and which of them is in effect for a serial number.
 import server/store
 import ./refusal { Refusal }
+import ./spans { Span }
 
 // Fifteen digits, which any JSON reader keeps exactly.
 pub type Serial = Int where 0 <= it <= 999_999_999_999_999
@@ -58,9 +59,15 @@ pub fn History.in_effect(self, serial: Serial) -> Revision? {
   @revisions.last_where(revision => revision.from_serial <= serial)
 }
 
-// The first serial number after this one at which a revision takes effect, if there is one.
-pub fn History.next_change(self, serial: Serial) -> Serial? {
-  @revisions.first_where(revision => revision.from_serial > serial)?.from_serial
+// When each revision is in effect, by label.
+pub fn History.spans(self) -> Map<Text, Span> {
+  var by_label = Map<Text, Span>()
+  for at, revision in @revisions {
+    end: Int = @revisions.get(at + 1)?.from_serial else Int.max_value()
+    by_label[revision.label] = Span { start: revision.from_serial, end }
+  }
+
+  by_label
 }
 
 // A revision may go anywhere in the order, so that older drawings can be filed late. For the same

@@ -5,6 +5,7 @@ import ./history { Name, Serial }
 import ./refusal { Refusal }
 import ./swaps { Swap }
 import ./walk
+import ./where_used
 
 const max_repairs_per_chair = 1_000
 
@@ -58,25 +59,16 @@ pub fn ServiceLog.has_fitted(self, catalog: Catalog, part: Name, label: Name) ->
     or @is_in_swapped_assembly(catalog, part, label)
 }
 
-// Goes by the design as it is now, so it finds a revision that was filed after the repair. Once
-// it has looked at an assembly, it skips those that were made before anything in it changed.
+// Goes by the design as it is now, so it finds a revision that was filed after the repair. Other
+// writers wait for this, and repairs only pile up, so it mustn't visit each of them.
 fn ServiceLog.is_in_swapped_assembly(self, catalog: Catalog, part: Name, label: Name) -> Bool {
-  history = catalog.history(part)
-  var from: (Text, Text, Int) = ("", "", 0)
-  while @repairs.all_by(it => it.assemblies).from(from).limit(1).values() is [Repair { swap, .. }] {
-    serial = swap.contents_serial else panic("the index has only swaps with a contents_serial")
-    var next_change = history.next_change(serial)
-    if history.in_effect(serial)?.label == label {
-      lineup = catalog.lineup(swap.part, serial)
-      if swap.was_in_effect(catalog) and lineup.revisions.has((part, label)) { return true }
-
-      next_change = lineup.next_change
-    }
-
-    from = (swap.part, swap.revision, next_change else Int.max_value())
-  }
-
-  false
+  where_used.holders_of(catalog, part, label).any(holder => {
+    swapped = @repairs
+      .all_by(it => it.assemblies)
+      .from((holder.assembly, holder.label, holder.serials.start))
+      .before((holder.assembly, holder.label, holder.serials.end))
+    swapped.count() > 0
+  })
 }
 
 // One chair's repairs, oldest first, each with its key.
@@ -112,7 +104,7 @@ pub fn ServiceLog.record(
   }
 
   claim if succeeds and repair.swap.contents_serial is some(contents_serial) {
-    every key in catalog.lineup(repair.swap.part, contents_serial).revisions {
+    every key in catalog.lineup(repair.swap.part, contents_serial) {
       @brought_in.row((key.0, key.1)) is not none
     }
   }
@@ -132,7 +124,7 @@ pub fn ServiceLog.record(
   }
 
   if repair.swap.contents_serial is some(contents_serial) {
-    for key in catalog.lineup(repair.swap.part, contents_serial).revisions {
+    for key in catalog.lineup(repair.swap.part, contents_serial) {
       if not @brought_in.has(key) { @brought_in.insert(key, repair.recorded_at) }
     }
   }

@@ -98,6 +98,15 @@ test "a late revision is found in the one swapped assembly that holds it, among 
   expect not log.has_fitted(catalog, "rivet", each("before", "after"))
 }
 
+test "a late revision counts as fitted just if it's in effect at the swap's contents_serial" {
+  var catalog = frame_catalog(), log = ServiceLog()
+  fit(edit log, catalog, "/side:1", "side", "B", 20)
+  for serial in 19..=21 { file(edit catalog, "strip", "from-{serial}", serial) }
+
+  expect log.has_fitted(catalog, "strip", "from-20")
+  expect not log.has_fitted(catalog, "strip", each("from-19", "from-21"))
+}
+
 // This rule is tested here because only this module can break it.
 test "the store keeps what a swapped assembly held" {
   var before = State { catalog: frame_catalog() }

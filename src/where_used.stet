@@ -1,0 +1,51 @@
+// Which assemblies hold a revision, at any depth, and at which serial numbers. The search goes up
+// from the part, so it reads nothing but the assemblies that have listed it or one of its holders.
+import ./catalog { Catalog }
+import ./spans { Span, merged }
+
+// Made at any of these serial numbers, this revision of the assembly holds the one asked about.
+pub data Holder { assembly: Text, label: Text, serials: Span }
+
+// A revision counts as holding itself.
+pub fn holders_of(catalog: Catalog, part: Text, label: Text) -> List<Holder> {
+  if not catalog.contents.has((part, label)) { return [] }
+
+  var holders = List<Holder>()
+  for assembly, holding in serials_by_assembly(catalog, part, label) {
+    for revision, in_effect in catalog.history(assembly).spans() {
+      for serials in holding.filter_map(span => span.overlap(in_effect)) {
+        holders.push(Holder { assembly, label: revision, serials })
+      }
+    }
+  }
+
+  holders
+}
+
+// A part is looked at again only if it has gained serial numbers, so a cycle ends.
+fn serials_by_assembly(catalog: Catalog, part: Text, label: Text) -> Map<Text, List<Span>> {
+  var holding = Map.of_pairs([(part, serials_of(catalog, part, [label]))])
+  var changed = Set.of([part])
+  while not changed.is_empty() {
+    for inner in replace(edit changed, Set()) {
+      for assembly, keys in catalog.revisions_that_list(inner).group_by(key => key.0) {
+        listing = serials_of(catalog, assembly, keys.map(key => key.1))
+        found = holding[inner].flat_map(held => listing.filter_map(span => span.overlap(held)))
+        edit known = holding.get_or_insert(assembly, [])
+        both = merged(found + copy known)
+        if both != known {
+          known = both
+          changed.add(assembly)
+        }
+      }
+    }
+  }
+
+  holding
+}
+
+// When one of these revisions of the part is in effect.
+fn serials_of(catalog: Catalog, part: Str, labels: [Text]) -> List<Span> {
+  in_effect = catalog.history(part).spans()
+  merged(labels.map(label => in_effect.get(label) else panic("the revision is on file")))
+}

@@ -1,0 +1,48 @@
+import ./samples { file, line }
+
+// There are few parts and serial numbers, so that lists often share parts or go round in a circle.
+type PartNumber = Int where 0 <= it <= 5
+type SmallSerial = Int where 0 <= it <= 7
+
+data Draft { part: PartNumber, from: SmallSerial, lines: [PartNumber?; 3] }
+
+test "an assembly is found just at the serial numbers whose line-up has the revision" (
+  drafts: [Draft; 24],
+) {
+  var catalog = Catalog()
+  for Draft { part, from, lines } in drafts {
+    if catalog.contents.has(("p{part}", "r{from}")) { continue }
+
+    listed = lines.filter_map(each => each)
+    components = List.filled_by(listed.size, i => line("line{i}", "p{listed[i]}"))
+    file(edit catalog, "p{part}", "r{from}", from, components)
+  }
+
+  for (part, label) in catalog.contents.all().keys() {
+    holders = holders_of(catalog, part, label)
+    for assembly in catalog.parts.all().keys() {
+      for serial in [0, 1, 2, 3, 4, 5, 6, 7, 999_999_999_999_999] {
+        found = holders.filter(
+          each => each.assembly == assembly and each.serials.start <= serial < each.serials.end
+        )
+        lineup = catalog.lineup(assembly, serial)
+        expected: List<Text> = if lineup.has((part, label)) { [lineup[0].1] } else { [] }
+        expect found.map(each => each.label) == expected
+      }
+    }
+  }
+}
+
+test "an assembly is found once, however many paths lead to it" {
+  var catalog = Catalog()
+  for level in 0..=60 {
+    for side in ["a", "b"] {
+      file(edit catalog, "{side}{level}", "A", 0, [
+        line("a", "a{level + 1}"),
+        line("b", "b{level + 1}"),
+      ])
+    }
+  }
+
+  expect holders_of(catalog, "a60", "A").size == 121
+}
