@@ -79,10 +79,14 @@ These trust the store library, and are about requests that get an answer.
 - A serial number in a run gets that run's mechanism, and one that's in no run gets none.
 
 **Of each change:**
-- Correcting or withdrawing a revision alters no other. If a filing or a correction has no `replaces`,
-  it passes its history's checks whenever its label and serial number are free and the part has room.
-- A run is refused as overlapping only if it shares a serial number with another.
+- A revision is filed with just the serial number, `replaces`, drawings and list that it was given.
+- Filing, correcting or withdrawing a revision alters no other.
+- If a filing or a correction has no `replaces`, it passes its history's checks whenever its label and
+  serial number are free and the part has room.
+- A run is refused as overlapping only if it shares a serial number with another. Adding or removing
+  one alters no other.
 - A repair is saved as it was given, with every revision that its assembly holds then, at any depth.
+  An assembly is accepted only with a `contents_serial` at which its revision is in effect.
 
 **Of the stored data, whichever route is called:**
 - No two runs overlap, and no two of a part's revisions share a label or a serial number.

@@ -121,6 +121,8 @@ pub fn Catalog.lineup(self, part: Name, serial: Serial) -> List<(Name, Name)> {
       and contents.components.all(line => @is_in_lineup(result, line.part, serial))
   }
 
+  claim every (each, label) in result { @history(each).in_effect(serial)?.label == label }
+
   var lineup = List<(Name, Name)>(), waiting: List<Name> = [part], seen = Set.of(waiting)
   while waiting.pop() is some(next) {
     invariant seen.has(part)
@@ -161,6 +163,15 @@ pub fn Catalog.remove_drawing(edit self, id: Str) {
 
 pub fn Catalog.publish(edit self, part: Name, revision: Revision, take contents: Contents) {
   claim if (old self).histories_match_contents() { @histories_match_contents() }
+  claim if succeeds {
+    @parts.row(part) is some(stored)
+      and stored.revisions.has(revision)
+      and @contents.row((part, revision.label)) == contents
+  }
+
+  claim @parts.differs_only_at(old @parts, part)
+  claim @contents.differs_only_at(old @contents, (part, revision.label))
+  claim @keeps_other_revisions(old self, part, revision.label)
 
   if not contents.drawings.all(id => @drawings.has(id)) { fail Refusal.no_such_drawing }
 

@@ -97,6 +97,7 @@ pub fn Production.add_run(edit self, first_serial: Serial, take run: Run) {
 
 pub fn Production.remove_run(edit self, first_serial: Serial) {
   claim if (old self).has_no_overlap() { @has_no_overlap() }
+  claim @runs.row(first_serial) is none and @runs.differs_only_at(old @runs, first_serial)
 
   @runs.remove(first_serial)
 }

@@ -103,6 +103,8 @@ pub fn ServiceLog.record(
       and @repairs.differs_only_at(old @repairs, (serial, result))
   }
 
+  // An assembly can't get around the next claim by leaving out its `contents_serial`.
+  claim if succeeds { walk.has_known_contents(catalog, repair.swap) }
   claim if succeeds and repair.swap.contents_serial is some(contents_serial) {
     every key in catalog.lineup(repair.swap.part, contents_serial) {
       @brought_in.row((key.0, key.1)) is not none

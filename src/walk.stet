@@ -27,7 +27,7 @@ pub data Piece { slot: Slot, found: Found, swap: Swap? = none }
 spec fn Piece.is_listed(self) -> Bool { @found is not :gap(:repaired_position_is_unlisted) }
 
 // A plain part has nothing inside it, so its `contents_serial` doesn't matter.
-spec fn has_known_contents(catalog: Catalog, swap: Swap) -> Bool {
+pub spec fn has_known_contents(catalog: Catalog, swap: Swap) -> Bool {
   catalog.contents.row((swap.part, swap.revision)) is some(contents)
     and (contents.components.is_empty() or swap.was_in_effect(catalog))
 }
