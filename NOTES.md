@@ -1,6 +1,12 @@
 # Notes
 
 ## Open questions
+- **Should a swapped assembly's contents be fixed when the repair is recorded?** Here they follow the
+  design, as as-built does, and that can offer a spare that doesn't fit. Say side B starts at 1000, and
+  is fitted early, with link A inside and a `contents_serial` of 1000. A designer then starts link Z at
+  900, which can't replace A. The chair now shows Z, is called complete, and is offered Z. That would be
+  right if Z were late paperwork, and the service can't tell which it is. The alternatives are to keep
+  what the repair first showed, or to report a gap when the design comes to differ, which is safest.
 - **Which mechanism does a serial number have?** The spec doesn't say. Here designers register
   production runs, each a range of serial numbers with its top assembly. Serial numbers are whole
   numbers, in one sequence for all mechanisms.
@@ -8,16 +14,21 @@
   only service staff record repairs, and an admin does both and manages the accounts.
 - **May a designer change what an existing chair was built with?** Here, yes. The service doesn't know
   how far the line has got, and paperwork can be late or wrong. So a revision can be backdated,
-  moved or withdrawn, and as-built follows. Earlier answers aren't kept.
+  moved or withdrawn, and as-built follows. Earlier answers aren't kept. Chairs that were built with a
+  withdrawn revision show the one before it, and are offered that one's spares.
 - **Should spares include the insides of a spare assembly?** Here they don't. There's one spare for
   each position that the chair has now, since a newer assembly's own parts may not fit by themselves.
 - **May a repair fit a revision that isn't interchangeable?** Here it may, and an older one too, since
   the record says what was done. Spares then follow from it. It can't fit another part number.
-- **Should a swapped assembly's contents be fixed when the repair is recorded?** Here they aren't. Like
-  as-built, they follow corrections to the parts inside it, but the first ones' drawings stay on file.
+- **Are there repairs that were saved by a version before 2027-01-08?** Those have no record of what
+  their assemblies held, so a revision inside one can be moved out, then withdrawn and its drawing
+  deleted, against rule 4. If there are any, a one-time upgrade should save what they hold now.
 - **Should a repair be voidable?** Here it isn't, and only another swap puts it right. So a gap that a
   mistaken repair filled can't be reopened, a chair's 1,000th repair is final, and an unlisted one goes
-  only when the design lists it again or an assembly around it is swapped.
+  only when the design lists it again or an assembly around it is swapped. If a list is corrected from
+  one link to two, a chair whose `link` was repaired stays incomplete, even once `link:1` is recorded.
+- **How is an owner who leaves shut out?** Here they can't be, even by another owner. So keep that
+  account for emergencies, and make people admins. The alternative is to let owners remove each other.
 - **Is a file set wanted as one archive?** It's a list of links and hashes, with a download for each.
 
 ## Rules that must always hold

@@ -54,6 +54,9 @@ A file set has `parts` (the revision at each position), `gaps` (each position wi
 | `PUT /me/password` | any member | `password`, `new_password` |
 | `POST /logout` | any member | |
 
+A swapped assembly holds what the design has at its `contents_serial`. So where you can, give a serial
+number that the line has already passed, or later changes to the design will show up in that chair.
+
 An error is `{"error": code, "message": text}`. To retry a write safely, send it with an
 `Idempotency-Key` header.
 
@@ -110,4 +113,5 @@ behind the second and the count behind the third are only tested.
 - By examples: that a chair within the limits gets its file sets, and that one over them can be put
   right by repairs.
 - Through the server: that each handler passes on the right values, and its JSON; the other refusals;
-  sign-in; that a download is the uploaded bytes; races, crashes and disk faults; and the largest sizes.
+  sign-in; that a download is the uploaded bytes; races, crashes and disk faults; the largest sizes;
+  and that other chairs' repairs don't slow a request down.
