@@ -422,14 +422,18 @@ fn design_side(designer: TestClient) {
   expect replies.all(reply => reply.status() == 201)
 }
 
-// Swaps the side of chair 150.
-fn swap_side(technician: TestClient, revision: Str, contents_serial: Int) -> Reply {
+fn swap_side(
+  technician: TestClient,
+  revision: Str,
+  contents_serial: Int,
+  serial: Int = 150,
+) -> Reply {
   body = json.object()
     .put("position", "mechanism/side")
     .put("part", "side")
     .put("revision", revision)
     .put("contents_serial", contents_serial)
-  technician.post("/units/150/repairs", body.finish())
+  technician.post("/units/{serial}/repairs", body.finish())
 }
 
 fn move_revision(designer: TestClient, part: Str, label: Str, from_serial: Int) {
@@ -502,6 +506,101 @@ test "a revision is either withdrawn or fitted, if both are tried at once" {
     }))
 
     expect statuses == [204, 409] or statuses == [409, 201]
+  })
+}
+
+// ## What a swapped assembly holds
+
+// Chairs 100 to 1999 have a side and a spring. Side B starts at 1000, and either side has one link.
+fn design_sprung_rocker(designer: TestClient) {
+  replies = [
+    add_run(designer, 100, 1999, "rocker"),
+    publish(designer, "rocker", "A", 100, none, [line("side", "side"), line("spring", "spring")]),
+    publish(designer, "side", "A", 100, none, [line("link", "link")]),
+    publish(designer, "side", "B", 1000, "A", [line("link", "link")]),
+    publish(designer, "link", "A", 100),
+    publish(designer, "spring", "A", 100),
+    publish(designer, "spring", "B", 500, "A"),
+  ]
+
+  expect replies.all(reply => reply.status() == 201)
+}
+
+// Side C starts at 1500, and also has a bush, which has no revisions.
+fn publish_side_c(designer: TestClient) {
+  lines: List<Component> = [line("link", "link"), line("bush", "bush")]
+  expect publish(designer, "side", "C", 1500, components: lines).status() == 201
+}
+
+// Lists the parts and then the gaps, as in "=A /side=B /side/link=no_revision_in_effect".
+fn summary(file_set: Reply) -> Text {
+  expect file_set.json_at("complete") == "{file_set.int_at("gaps.size") == 0}"
+
+  var words = List<Text>()
+  for (list, field) in [("parts", "revision"), ("gaps", "reason")] {
+    for i in 0..file_set.int_at("{list}.size") {
+      position = file_set.text_at("{list}.{i}.position")
+      words.push("{position.trim_prefix("mechanism")}={file_set.text_at("{list}.{i}.{field}")}")
+    }
+  }
+
+  words.join(" ")
+}
+
+test "a part that came inside an assembly is a gap while the design gives another revision" {
+  with_server(() => {
+    olive = log_in("olive")
+    design_sprung_rocker(olive)
+    expect swap_side(olive, "B", 1000).status() == 201
+    expect publish(olive, "link", "Z", 900).status() == 201
+
+    (repaired, offered) = (olive.get("/units/150/as-repaired"), olive.get("/units/150/spares"))
+    expect summary(repaired) == "=A /side=B /spring=A /side/link=repair_contents_changed"
+    expect file_names(repaired) == "rocker-A.pdf side-B.pdf spring-A.pdf"
+    expect summary(offered) == "=A /side=B /spring=B /side/link=repair_contents_changed"
+    expect file_names(offered) == "rocker-A.pdf side-B.pdf spring-B.pdf"
+    expect summary(olive.get("/units/150/as-built")) == "=A /side=A /spring=A /side/link=A"
+
+    move_revision(olive, "link", "Z", 1001)
+    expect summary(olive.get("/units/150/as-repaired")) == "=A /side=B /spring=A /side/link=A"
+    expect summary(olive.get("/units/150/spares")) == "=A /side=B /spring=B /side/link=A"
+  })
+}
+
+test "each repair keeps its own contents, and a later repair settles a gap in them" {
+  with_server(() => {
+    olive = log_in("olive")
+    design_sprung_rocker(olive)
+    expect swap_side(olive, "B", 1000).status() == 201
+    expect publish(olive, "link", "Z", 900, "A").status() == 201
+    expect swap_side(olive, "B", 1000, serial: 151).status() == 201
+
+    for _ in 0..2 {
+      expect summary(olive.get("/units/150/as-repaired"))
+        == "=A /side=B /spring=A /side/link=repair_contents_changed"
+      expect summary(olive.get("/units/151/as-repaired")) == "=A /side=B /spring=A /side/link=Z"
+      kill()
+      start([])
+    }
+
+    expect repair(olive, 150, "/side/link", "link", "A").status() == 201
+    expect summary(olive.get("/units/150/as-repaired")) == "=A /side=B /spring=A /side/link=A"
+    expect summary(olive.get("/units/150/spares")) == "=A /side=B /spring=B /side/link=Z"
+  })
+}
+
+test "a part of which the repair brought in no revision follows the design" {
+  with_server(() => {
+    olive = log_in("olive")
+    design_sprung_rocker(olive)
+    publish_side_c(olive)
+    expect swap_side(olive, "C", 1500).status() == 201
+    expect summary(olive.get("/units/150/as-repaired"))
+      == "=A /side=C /spring=A /side/link=A /side/bush=no_revision_in_effect"
+
+    expect publish(olive, "bush", "A", 1500).status() == 201
+    expect summary(olive.get("/units/150/as-repaired"))
+      == "=A /side=C /spring=A /side/link=A /side/bush=A"
   })
 }
 
