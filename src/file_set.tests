@@ -294,6 +294,12 @@ fn Model.expect_same_sets(self, state: State) {
 }
 
 // The drafts are filed in order, so that the chair starts with long chains of spares.
+fn Model.file_all(edit self, edit state: State, drafts: [(Design, Bool)]) {
+  for (draft, is_interchangeable) in drafts.sorted_by(((draft, _)) => draft.from) {
+    @file(edit state, draft, is_interchangeable)
+  }
+}
+
 test "the file sets agree with a model chair, as it's repaired and its design changes" (
   drafts: [(Design, Bool); 12],
   serial: SmallSerial,
@@ -301,13 +307,45 @@ test "the file sets agree with a model chair, as it's repaired and its design ch
   steps: [Step; 10],
 ) {
   var model = Model { serial }, state = State {}
-  for (draft, is_interchangeable) in drafts.sorted_by(((draft, _)) => draft.from) {
-    model.file(edit state, draft, is_interchangeable)
-  }
-
+  model.file_all(edit state, drafts)
   model.expect_same_sets(state)
   for step in visits.map(((position, design)) => Step.swap(position, design, 0)) + steps[..] {
     model.follow(edit state, step)
     model.expect_same_sets(state)
+  }
+}
+
+// ## The harm, which is judged by the real file sets alone
+
+fn repaired_set(state: State, serial: SmallSerial) -> FileSet {
+  State { catalog, service_log, .. } = state
+  FileSet(catalog, serial, walk.as_repaired(catalog, "p0", serial, service_log.swaps_in(serial)))
+}
+
+fn is_at_or_inside(position: Str, outer: Str) -> Bool { "{position}/".starts_with("{outer}/") }
+
+test "whatever designers do, each part that a repair brought in still shows, or there's a gap" (
+  drafts: [(Design, Bool); 12],
+  serial: SmallSerial,
+  visits: [(u8, u8, u8); 3],
+  changes: [Step; 12],
+) {
+  var model = Model { serial }, state = State {}, brought_in = List<PartEntry>()
+  model.file_all(edit state, drafts)
+  for (position, design, made_later_by) in visits {
+    model.follow(edit state, :swap(position, design, made_later_by))
+    swapped = model.fittings.last()?.position else continue
+    brought_in.retain(entry => not is_at_or_inside(entry.position, swapped))
+    shown = repaired_set(state, serial).parts
+    brought_in += shown.filter(entry => is_at_or_inside(entry.position, swapped))
+  }
+
+  for change in changes.filter(step => step is :file(_, _) | :correct(_, _, _) | :withdraw(_)) {
+    model.follow(edit state, change)
+    set = repaired_set(state, serial)
+    for entry in brought_in {
+      expect set.parts.has(entry)
+        or set.gaps.any(each => is_at_or_inside(entry.position, each.position))
+    }
   }
 }
