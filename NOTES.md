@@ -1,12 +1,6 @@
 # Notes
 
 ## Open questions
-- **Should a swapped assembly's contents be fixed when the repair is recorded?** Here they follow the
-  design, as as-built does, and that can offer a spare that doesn't fit. Say side B starts at 1000, and
-  is fitted early, with link A inside and a `contents_serial` of 1000. A designer then starts link Z at
-  900, which can't replace A. The chair now shows Z, is called complete, and is offered Z. That would be
-  right if Z were late paperwork, and the service can't tell which it is. The alternatives are to keep
-  what the repair first showed, or to report a gap when the design comes to differ, which is safest.
 - **Which mechanism does a serial number have?** The spec doesn't say. Here designers register
   production runs, each a range of serial numbers with its top assembly. Serial numbers are whole
   numbers, in one sequence for all mechanisms.
@@ -42,6 +36,8 @@
 5. The drawing that I download is the one that was published with that revision, byte for byte.
 6. A serial number belongs to one mechanism at most.
 7. Only designers change the design, and only service staff record repairs. Admins count as both.
+8. A change to the design never makes a part that a repair brought in show as another revision. I'm
+   told of a gap instead.
 
 ## Other rules
 - A revision is in effect from its serial number until the next revision's. No two of a part's
@@ -69,6 +65,13 @@
   the gap `repair_fitted_another_part` or `repaired_position_is_unlisted`. A swapped assembly that's no
   longer in effect at its `contents_serial` is the gap `repair_contents_are_unknown`. No gap is opened
   up, so a later repair inside one is reported as unlisted.
+- If a repair brought in one revision of a part, at any depth, and the design now gives another at its
+  `contents_serial`, each position of that part inside that assembly is the gap
+  `repair_contents_changed`, even if the two are interchangeable. It goes when the design agrees again,
+  or a later repair is recorded at that position or around it. A position that's `no_revision_in_effect`
+  or `contains_itself` keeps that reason.
+- A part of which the repair brought in no revision follows the design. So does all that's inside an
+  assembly whose repair was saved by a version without that gap. Such data opens, and isn't upgraded.
 - Part numbers, labels and lines' names are case-sensitive: 1 to 40 letters, digits, `-`, `_` or `.`,
   with no leading dot. A file's name has up to 200 bytes, with no slash or leading dot.
 - An owner is an admin who can remove admins. Nobody can remove an owner. To change someone's role or

@@ -54,8 +54,10 @@ A file set has `parts` (the revision at each position), `gaps` (each position wi
 | `PUT /me/password` | any member | `password`, `new_password` |
 | `POST /logout` | any member | |
 
-A swapped assembly holds what the design has at its `contents_serial`. So where you can, give a serial
-number that the line has already passed, or later changes to the design will show up in that chair.
+A swapped assembly holds what the design had at its `contents_serial` when the repair was recorded. If
+the design later gives another revision there, that part is the gap `repair_contents_changed`. Correct
+the design, or see what the chair has and record that as a repair. Each repair keeps its own list of
+revisions, which takes 120 to 200 bytes of memory for each different part in the assembly.
 
 An error is `{"error": code, "message": text}`. To retry a write safely, send it with an
 `Idempotency-Key` header.
@@ -69,6 +71,9 @@ These trust the store library, and are about requests that get an answer.
   if there's no such revision, or the assembly contains itself.
 - As repaired, each position shows the last swap that no later one took out, or else what the line
   fitted. Inside a swapped assembly, that goes by its `contents_serial`.
+- Whatever the design says now, a part that a repair saved as being inside its assembly shows that
+  revision or a gap, unless it's been swapped since. It's `repair_contents_changed` only if the design
+  gives another revision.
 - A swap that's still in the chair is never dropped. It shows its revision if the design agrees with
   it, and otherwise a gap with a reason that's true.
 - The swaps come from all of that chair's stored repairs and no others, in the order of their numbers.

@@ -28,17 +28,18 @@ data Design {
   pair: PartNumber?,
 }
 
-data Fitting { position: Text, part: PartNumber, label: LabelNumber, contents_serial: Int? }
+data Fitting {
+  position: Text,
+  part: PartNumber,
+  label: LabelNumber,
+  contents_serial: Int?,
+  first_held: List<Design> = [],  // when the repair was recorded
+}
 
 type Shown = design(Design) | gap(Gap)
 data Node { position: Text, part: PartNumber, above: List<Int>, shown: Shown, children: List<Node> }
 
-data Model {
-  serial: SmallSerial,
-  designs: List<Design> = [],
-  fittings: List<Fitting> = [],
-  ever_fitted: List<Text> = [],  // as each repair was recorded, by `Design.name`
-}
+data Model { serial: SmallSerial, designs: List<Design> = [], fittings: List<Fitting> = [] }
 
 fn Design.name(self) -> Text { "p{@part}-r{@label}" }
 
@@ -88,7 +89,7 @@ fn Model.assemble(self, position: Str, design: Design, serial: Int, above: [Int]
 
 // What came out of the box, for a position that's inside the parts `above`.
 fn Model.unpack(self, fitting: Fitting, above: [Int]) -> Node {
-  Fitting { position, part, label, contents_serial } = fitting
+  Fitting { position, part, label, contents_serial, .. } = fitting
   design = @find(part, label) else panic("a revision that was fitted is never withdrawn")
   if design.holds().is_empty() { return @assemble(position, design, @serial, above) }
   if contents_serial is some(serial) and @design_at(part, serial) == design {
@@ -98,9 +99,19 @@ fn Model.unpack(self, fitting: Fitting, above: [Int]) -> Node {
   gap(position, part, above, :repair_contents_are_unknown)
 }
 
-fn Model.names_in(self, fitting: Fitting) -> List<Text> {
+fn Model.designs_in(self, fitting: Fitting) -> List<Design> {
   nodes = @unpack(fitting, []).all()
-  nodes.filter_map(node => if node.shown is :design(design) { design.name() } else { none })
+  nodes.filter_map(node => if node.shown is :design(design) { design } else { none })
+}
+
+// Cuts off each branch whose part came out of the box as another revision.
+fn Node.compared_with(self, first_held: [Design]) -> Node {
+  if @shown is :design(now)
+      and first_held.any(was => was.part == @part and was.label != now.label) {
+    return gap(@position, @part, @above, :repair_contents_changed)
+  }
+
+  Node { ..self, children: @children.map(child => child.compared_with(first_held)) }
 }
 
 fn Model.as_built(self) -> Node { @build("mechanism", 0, @serial, []) }
@@ -113,7 +124,8 @@ fn Model.as_repaired(self) -> List<Node> {
     nodes = chair.all()
     match nodes.first_where(node => node.position == position) {
       none => unlisted.push(gap(position, part, [], :repaired_position_is_unlisted))
-      some(node) if node.part == part => chair.fit(@unpack(fitting, node.above))
+      some(node) if node.part == part =>
+        chair.fit(@unpack(fitting, node.above).compared_with(fitting.first_held))
       some(node) => chair.fit(gap(position, node.part, node.above, :repair_fitted_another_part))
     }
   }
@@ -201,8 +213,8 @@ fn Model.correct(
 
 fn Model.withdraw(edit self, edit state: State, at: Size) {
   design = @designs[at]
-  fitted = @ever_fitted + @fittings.flat_map(fitting => @names_in(fitting))
-  refusal: Refusal? = if fitted.has(design.name()) {
+  fitted = @fittings.flat_map(fitting => @designs_in(fitting) + fitting.first_held)
+  refusal: Refusal? = if fitted.any(each => each.name() == design.name()) {
     :revision_was_fitted
   } else if @designs.any(other => other.part == design.part and other.replaces == design.label) {
     :revision_is_replaced
@@ -234,8 +246,7 @@ fn Model.swap(edit self, edit state: State, node: Node, design: Design, contents
 
   if refusal is none {
     fitting = Fitting { position: node.position, part, label, contents_serial }
-    @ever_fitted += @names_in(fitting)
-    @fittings.push(fitting)
+    @fittings.push(Fitting { ..fitting, first_held: @designs_in(fitting) })
   }
 }
 

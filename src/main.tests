@@ -477,13 +477,14 @@ test "a revision that came inside a swapped assembly stays on file, even if it's
   })
 }
 
-test "a revision that's filed late stays on file while a swapped assembly is shown to hold it" {
+test "a revision that's filed late stays on file while the design puts it in a swapped assembly" {
   with_server(() => {
     olive = log_in("olive")
     design_side(olive)
     expect swap_side(olive, "B", 350).status() == 201
     expect publish(olive, "link", "C", 350).status() == 201
-    expect olive.get("/units/150/as-repaired").contains("link-C.pdf")
+    expect summary(olive.get("/units/150/as-repaired"))
+      == "=A /side=B /side/link=repair_contents_changed"
     expect olive.delete("/parts/link/revisions/C").text_at("error") == "revision_was_fitted"
 
     move_revision(olive, "link", "C", 351)

@@ -1,5 +1,4 @@
 // Recording and listing a chair's repairs.
-import format
 import json { Json }
 import server/http { Created, Reply, Request, Response, SignedIn }
 import server/verbs { Verbs }
@@ -16,7 +15,10 @@ pub fn add_routes(edit router: http.Router<Text>) {
 
 data RepairView is Json {
   number: Int,
-  swap: format.Flat<Swap>,
+  position: Text,
+  part: Text,
+  revision: Text,
+  contents_serial: Serial?,
   note: Text,
   recorded_by: Text,
   recorded_at: Moment,
@@ -24,7 +26,8 @@ data RepairView is Json {
 
 fn RepairView.new(number: Int, repair: Repair) -> RepairView {
   Repair { swap, note, recorded_by, recorded_at } = repair
-  RepairView { number, swap: format.Flat(swap), note, recorded_by, recorded_at }
+  Swap { position, part, revision, contents_serial, .. } = swap
+  RepairView { number, position, part, revision, contents_serial, note, recorded_by, recorded_at }
 }
 
 data RepairList is Json { repairs: List<RepairView> }

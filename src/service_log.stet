@@ -89,8 +89,8 @@ pub fn ServiceLog.swaps_in(self, serial: Serial) -> List<Swap> {
   @repairs_to(serial).map(((_, repair)) => repair.swap)
 }
 
-// Returns the repair's number. The revision needn't be interchangeable with the one that it
-// replaced, since this records what was done.
+// Saves the repair with its swap's `lineup`, and returns its number. The revision needn't be
+// interchangeable with the one that it replaced, since this records what was done.
 pub fn ServiceLog.record(
   edit self,
   catalog: Catalog,
@@ -99,7 +99,7 @@ pub fn ServiceLog.record(
   take repair: Repair,
 ) -> Int {
   claim if succeeds {
-    @repairs.row((serial, result)) == repair
+    @repairs.row((serial, result)) == Repair { ..repair, swap: repair.swap.with_lineup(catalog) }
       and @repairs.differs_only_at(old @repairs, (serial, result))
   }
 
@@ -118,21 +118,24 @@ pub fn ServiceLog.record(
     else fail Refusal.no_such_position
   if slot.part != repair.swap.part { fail Refusal.wrong_part }
   check_revision(catalog, repair.swap)
+  swap = repair.swap.with_lineup(catalog)
 
   // A change to the design can make a chair too large, and it may take several swaps to mend that.
-  if walk.is_too_large(catalog, mechanism, serial, earlier + [repair.swap])
+  if walk.is_too_large(catalog, mechanism, serial, earlier + [swap])
       and not walk.is_too_large(catalog, mechanism, serial, earlier) {
     fail Refusal.too_large
   }
 
-  if repair.swap.contents_serial is some(contents_serial) {
-    for key in catalog.lineup(repair.swap.part, contents_serial) {
-      if not @brought_in.has(key) { @brought_in.insert(key, repair.recorded_at) }
+  if swap.lineup is some(lineup) {
+    for part, label in lineup.value {
+      if not @brought_in.has((part, label)) {
+        @brought_in.insert((part, label), repair.recorded_at)
+      }
     }
   }
 
   number = earlier.size + 1
-  @repairs.insert((serial, number), repair)
+  @repairs.insert((serial, number), Repair { ..repair, swap })
   number
 }
 

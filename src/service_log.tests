@@ -65,6 +65,7 @@ test "a swap can't put a piece inside more than 20 assemblies" {
 
 test "a chair that's already too large can be put right, one swap at a time" {
   var catalog = frame_catalog(), log = ServiceLog()
+  catalog.withdraw("strip", "A")  // so that the swapped sides' strips follow the design
   for side in 1..=2 { fit(edit log, catalog, "/side:{side}", "side", "B", 10) }
 
   file(edit catalog, "strip", "B", 10, [line("rivet", "rivet", 101)])

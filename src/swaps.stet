@@ -2,9 +2,31 @@
 import ./catalog { Catalog }
 import ./history { Name, Serial }
 
+// The label of each part's revision. It's frozen because every piece of an assembly refers to it.
+pub type Lineup = Frozen<Map<Name, Name>>
+
 // An assembly's revision doesn't say which revisions are inside it. So a swapped assembly has a
-// `contents_serial`, and holds what the line was fitting at that serial number.
-pub data Swap { position: Text, part: Name, revision: Name, contents_serial: Serial? = none }
+// `contents_serial`, and holds what the line was fitting at that serial number. `lineup` is what
+// the design gave there when the repair was recorded. Earlier versions of this program saved none.
+pub data Swap {
+  position: Text,
+  part: Name,
+  revision: Name,
+  contents_serial: Serial? = none,
+  lineup: Lineup? = none,
+}
+
+pub fn Swap.with_lineup(self, catalog: Catalog) -> Swap {
+  claim result == Swap { ..self, lineup: result.lineup }
+  claim if @contents_serial is some(serial) {
+    result.lineup is some(saved)
+      and (every (part, label) in catalog.lineup(@part, serial) { saved.value.get(part) == label })
+      and every part, label in saved.value { catalog.lineup(@part, serial).has((part, label)) }
+  }
+
+  lineup = @contents_serial.map(serial => Frozen.of(Map.of_pairs(catalog.lineup(@part, serial))))
+  Swap { ..self, lineup }
+}
 
 // Whether the line was fitting this revision at `contents_serial`, by the design as it is now. If
 // it wasn't, that serial number says nothing about what's inside.
@@ -35,23 +57,23 @@ pub spec fn is_still_in(swaps: [Swap], at: Int) -> Bool {
 // `swaps` are oldest first. Returns those that are still in the chair, by position.
 pub fn still_fitted(swaps: [Swap]) -> Map<Text, Swap> {
   claim every i, swap in swaps {
-    if is_still_in(swaps, i) { result.get(swap.position) == swap }
+    if is_still_in(swaps, i) { identical(result.get(swap.position), some(swap)) }
   }
 
   claim every position, swap in result {
     swap.position == position
-      and any i in 0..swaps.size { swaps[i] == swap and is_still_in(swaps, i) }
+      and any i in 0..swaps.size { identical(swaps[i], swap) and is_still_in(swaps, i) }
   }
 
   var fitted = Map<Text, Swap>()
   for done, swap in swaps {
     invariant every i in 0..done {
-      if is_still_in(swaps[..done], i) { fitted.get(swaps[i].position) == swaps[i] }
+      if is_still_in(swaps[..done], i) { identical(fitted.get(swaps[i].position), some(swaps[i])) }
     }
 
     invariant every position, kept in fitted {
       kept.position == position
-        and any i in 0..done { swaps[i] == kept and is_still_in(swaps[..done], i) }
+        and any i in 0..done { identical(swaps[i], kept) and is_still_in(swaps[..done], i) }
     }
 
     inside = "{swap.position}/"

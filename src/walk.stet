@@ -2,7 +2,7 @@
 import ./catalog { Catalog, Component, max_pieces }
 import ./history { Name, Serial }
 import ./refusal { Refusal }
-import ./swaps { Swap, is_inside, is_still_in, still_fitted }
+import ./swaps { Lineup, Swap, is_inside, is_still_in, still_fitted }
 
 const max_nesting = 20
 
@@ -11,20 +11,41 @@ const max_nesting = 20
 //   has numbers.
 // - `serial` decides which revision is there.
 // - `assemblies` has the parts that it's inside, outermost first.
-pub data Slot { position: Text, part: Name, serial: Serial, assemblies: List<Name> }
+// - `lineup` is that of the innermost swapped assembly that it's inside.
+pub data Slot {
+  position: Text,
+  part: Name,
+  serial: Serial,
+  assemblies: List<Name>,
+  lineup: Lineup? = none,
+}
 
-// The last three arise when the design is corrected after a repair, and no longer agrees with it.
+// The revision of this part that came inside a swapped assembly, if one did.
+fn Slot.brought_in(self) -> Name? { (try @lineup).value.get(@part) }
+
+// The last four arise when the design is corrected after a repair, and no longer agrees with it.
 pub type Gap =
   | no_revision_in_effect
   | contains_itself
   | repair_fitted_another_part
   | repair_contents_are_unknown
+  | repair_contents_changed
   | repaired_position_is_unlisted
 
 pub type Found = revision(Name) | gap(Gap)
 pub data Piece { slot: Slot, found: Found, swap: Swap? = none }
 
 spec fn Piece.is_listed(self) -> Bool { @found is not :gap(:repaired_position_is_unlisted) }
+
+// If a repair put a revision here, by itself or inside an assembly, this is that one or a gap.
+spec fn Piece.agrees_with_repairs(self) -> Bool {
+  :revision(shown) = @found else return true
+  if @swap is some(swap) { return shown == swap.revision }
+
+  @slot.lineup is not some(lineup)
+    or lineup.value.get(@slot.part) is not some(label)
+    or shown == label
+}
 
 // A plain part has nothing inside it, so its `contents_serial` doesn't matter.
 pub spec fn has_known_contents(catalog: Catalog, swap: Swap) -> Bool {
@@ -35,13 +56,17 @@ pub spec fn has_known_contents(catalog: Catalog, swap: Swap) -> Bool {
 pub fn as_built(catalog: Catalog, mechanism: Name, serial: Serial) -> List<Piece> {
   claim if succeeds {
     every piece in result {
-      piece.slot.serial == serial and piece.found == resolve(catalog, piece.slot)
+      piece.slot.serial == serial
+        and piece.slot.lineup is none
+        and piece.found == resolve(catalog, piece.slot)
     }
   }
 
   claim if succeeds {
-    result.map(piece => piece.slot)
-      == [top_slot(mechanism, serial)] + result.flat_map(piece => slots_in(catalog, piece))
+    identical(
+      result.map(piece => piece.slot),
+      [top_slot(mechanism, serial)] + result.flat_map(piece => slots_in(catalog, piece)),
+    )
   }
 
   walk(catalog, mechanism, serial, Map())
@@ -59,7 +84,7 @@ pub fn as_repaired(
     every i, swap in swaps {
       if is_still_in(swaps, i) {
         result.any(piece => piece.slot.position == swap.position) and every piece in result {
-          if piece.slot.position == swap.position { piece.swap == swap }
+          if piece.slot.position == swap.position { identical(piece.swap, some(swap)) }
         }
       }
     }
@@ -70,11 +95,16 @@ pub fn as_repaired(
     every piece in result {
       if piece.swap is some(swap) {
         swap.position == piece.slot.position
-          and any i in 0..swaps.size { swaps[i] == swap and is_still_in(swaps, i) }
+          and any i in 0..swaps.size { identical(swaps[i], swap) and is_still_in(swaps, i) }
       } else {
         piece.found == resolve(catalog, piece.slot)
       }
     }
+  }
+
+  // Whatever the design says now, nothing that a repair brought in shows as another revision.
+  claim if succeeds {
+    every piece in result { piece.agrees_with_repairs() }
   }
 
   // A swap shows its own revision if the design agrees with it, and otherwise a gap that says why.
@@ -97,14 +127,16 @@ pub fn as_repaired(
 
   // Apart from those unlisted repairs, it's the mechanism and just what each piece holds.
   claim if succeeds {
-    result.filter(piece => piece.is_listed()).map(piece => piece.slot)
-      == [top_slot(mechanism, serial)] + result.flat_map(piece => slots_in(catalog, piece))
+    identical(
+      result.filter(piece => piece.is_listed()).map(piece => piece.slot),
+      [top_slot(mechanism, serial)] + result.flat_map(piece => slots_in(catalog, piece)),
+    )
   }
 
   fitted = still_fitted(swaps)
   walked = walk(catalog, mechanism, serial, fitted)
   prove every piece in walked {
-    piece.is_listed() and piece.swap == fitted.get(piece.slot.position)
+    piece.is_listed() and identical(piece.swap, fitted.get(piece.slot.position))
   }
 
   unlisted = unlisted_repairs(fitted, walked, serial)
@@ -112,7 +144,7 @@ pub fn as_repaired(
   prove unlisted.filter(piece => piece.is_listed()).is_empty()
   prove every piece in unlisted { slots_in(catalog, piece).is_empty() }
   prove unlisted.flat_map(piece => slots_in(catalog, piece)).is_empty()
-  prove every piece in walked + unlisted { piece.swap == fitted.get(piece.slot.position) }
+  prove every piece in walked + unlisted { identical(piece.swap, fitted.get(piece.slot.position)) }
   prove every position, _ in fitted {
     (walked + unlisted).any(piece => piece.slot.position == position)
   }
@@ -130,7 +162,7 @@ fn unlisted_repairs(fitted: Map<Text, Swap>, walked: [Piece], serial: Serial) ->
   claim every piece in result {
     not piece.is_listed()
       and piece.swap is not none
-      and piece.swap == fitted.get(piece.slot.position)
+      and identical(piece.swap, fitted.get(piece.slot.position))
       and walked.all(other => other.slot.position != piece.slot.position)
   }
 
@@ -186,28 +218,36 @@ pub fn slot_at(
 fn walk(catalog: Catalog, mechanism: Name, serial: Serial, fitted: Map<Text, Swap>) -> List<Piece> {
   // The pieces are the mechanism and what each of them holds, with none left out, added or doubled.
   claim if succeeds {
-    result.map(piece => piece.slot)
-      == [top_slot(mechanism, serial)] + result.flat_map(piece => slots_in(catalog, piece))
+    identical(
+      result.map(piece => piece.slot),
+      [top_slot(mechanism, serial)] + result.flat_map(piece => slots_in(catalog, piece)),
+    )
   }
 
   claim if succeeds {
-    every piece in result { piece == fill(catalog, piece.slot, fitted) }
+    every piece in result { identical(piece, fill(catalog, piece.slot, fitted)) }
+  }
+
+  claim if succeeds {
+    every piece in result { piece.agrees_with_repairs() }
   }
 
   claim if succeeds and fitted.is_empty() {
-    every piece in result { piece.slot.serial == serial }
+    every piece in result { piece.slot.serial == serial and piece.slot.lineup is none }
   }
 
   var slots: List<Slot> = [top_slot(mechanism, serial)], pieces = List<Piece>()
   while slots.get(pieces.size) is some(slot) {
     invariant pieces.size <= slots.size
     invariant if fitted.is_empty() {
-      every each in slots { each.serial == serial }
+      every each in slots { each.serial == serial and each.lineup is none }
     }
 
-    invariant every i in 0..pieces.size { pieces[i].slot == slots[i] }
-    invariant slots
-      == [top_slot(mechanism, serial)] + pieces.flat_map(piece => slots_in(catalog, piece))
+    invariant every i in 0..pieces.size { identical(pieces[i].slot, slots[i]) }
+    invariant identical(
+      slots,
+      [top_slot(mechanism, serial)] + pieces.flat_map(piece => slots_in(catalog, piece)),
+    )
 
     if slots.size > max_pieces or slot.assemblies.size > max_nesting { fail Refusal.too_large }
 
@@ -226,6 +266,8 @@ fn top_slot(mechanism: Name, serial: Serial) -> Slot {
 }
 
 fn fill(catalog: Catalog, slot: Slot, fitted: Map<Text, Swap>) -> Piece {
+  claim result.agrees_with_repairs()
+
   swap = fitted.get(slot.position) else return Piece { slot, found: resolve(catalog, slot) }
   found: Found = if swap.part != slot.part {
     :gap(:repair_fitted_another_part)
@@ -248,6 +290,9 @@ fn resolve(catalog: Catalog, slot: Slot) -> Found {
     }
     :gap(:no_revision_in_effect) => revisions.all(revision => revision.from_serial > slot.serial)
     :gap(:contains_itself) => slot.assemblies.has(slot.part)
+    :gap(:repair_contents_changed) => slot.brought_in() is some(label)
+      and catalog.history(slot.part).in_effect(slot.serial) is some(now)
+      and now.label != label
     :gap(_) => false
   }
 
@@ -255,12 +300,19 @@ fn resolve(catalog: Catalog, slot: Slot) -> Found {
 
   revision =
     catalog.history(slot.part).in_effect(slot.serial) else return :gap(:no_revision_in_effect)
+
+  // The design may be late paperwork or a later change, so neither revision can be trusted.
+  if slot.brought_in() is some(label) and label != revision.label {
+    return :gap(:repair_contents_changed)
+  }
+
   :revision(revision.label)
 }
 
 fn slots_in(catalog: Catalog, piece: Piece) -> List<Slot> {
   claim every slot in result {
     slot.serial == (piece.swap?.contents_serial else piece.slot.serial)
+      and slot.lineup == (if piece.swap is some(swap) { swap.lineup } else { piece.slot.lineup })
       and slot.assemblies == piece.slot.assemblies + [piece.slot.part]
       and is_inside(slot.position, piece.slot.position)
   }
@@ -304,5 +356,6 @@ fn Piece.inner_slot(self, line: Component, number: Int) -> Slot {
   if line.quantity > 1 { position += ":{number}" }
 
   serial = @swap?.contents_serial else @slot.serial
-  Slot { position, part: line.part, serial, assemblies: @slot.assemblies + [@slot.part] }
+  lineup = if @swap is some(swap) { swap.lineup } else { @slot.lineup }
+  Slot { position, part: line.part, serial, assemblies: @slot.assemblies + [@slot.part], lineup }
 }

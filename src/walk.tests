@@ -1,3 +1,4 @@
+import ./history { Revision }
 import ./samples { file, line, rocker_catalog }
 
 // For example, "=A /left=A /left/link=no_revision_in_effect".
@@ -102,4 +103,44 @@ test "an assembly that isn't in effect at its contents_serial is a gap, but a pl
       + " /left/link=repaired_position_is_unlisted"
   expect repaired([swap("/left/link", "link", "D", 100)])
     == "=A /left=A /right=A /left/link=D /right/link=A"
+}
+
+// ## Changes to the design after a repair
+
+fn recorded(path: Str, part: Name, revision: Name, contents_serial: Serial) -> Swap {
+  swap(path, part, revision, contents_serial).with_lineup(rocker_catalog())
+}
+
+test "a changed part is a gap at each of its positions, until a repair at it or around it" {
+  var catalog = rocker_catalog(), swaps: List<Swap> = [recorded("", "rocker", "A", 250)]
+  file(edit catalog, "link", "Z", 250, replaces: "B")
+  expect summary(as_repaired(catalog, "rocker", 100, swaps))
+    == "=A /left=A /right=A /left/link=repair_contents_changed /right/link=repair_contents_changed"
+
+  swaps.push(swap("/left/link", "link", "B"))
+  swaps.push(swap("/right", "side", "A", 250).with_lineup(catalog))
+  expect summary(as_repaired(catalog, "rocker", 100, swaps))
+    == "=A /left=A /right=A /left/link=B /right/link=Z"
+}
+
+test "a changed inner assembly isn't opened up, so a repair inside it is unlisted" {
+  var catalog = rocker_catalog()
+  file(edit catalog, "side", "Z", 250, [line("link", "link")])
+  swaps = [recorded("", "rocker", "A", 250), swap("/left/link", "link", "D")]
+  expect summary(as_repaired(catalog, "rocker", 100, swaps))
+    == "=A /left=repair_contents_changed /right=repair_contents_changed"
+      + " /left/link=repaired_position_is_unlisted"
+}
+
+test "a part that was brought in, and now has no revision in effect, is reported as that" {
+  var catalog = rocker_catalog()
+  catalog.correct("link", Revision { label: "A", from_serial: 160 })
+  expect summary(as_repaired(catalog, "side", 200, [recorded("", "side", "A", 150)]))
+    == "=A /link=no_revision_in_effect"
+}
+
+test "an assembly that was saved with no line-up follows the design" {
+  var catalog = rocker_catalog()
+  file(edit catalog, "link", "Z", 250)
+  expect summary(as_repaired(catalog, "side", 100, [swap("", "side", "A", 250)])) == "=A /link=Z"
 }
