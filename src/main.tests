@@ -3,7 +3,7 @@ import json
 import tasks
 import server/access_test { Customer }
 import server/request_search
-import server/scenarios { Reply, TestClient, anonymous, as_user, kill, start }
+import server/scenarios { Reply, TestClient, anonymous, as_user, kill, start, wait }
 import ./catalog { Component }
 import ./samples { line }
 
@@ -602,6 +602,97 @@ test "a part of which the repair brought in no revision follows the design" {
     expect publish(olive, "bush", "A", 1500).status() == 201
     expect summary(olive.get("/units/150/as-repaired"))
       == "=A /side=C /spring=A /side/link=A /side/bush=A"
+  })
+}
+
+// ## Voiding
+
+fn void(technician: TestClient, serial: Int, number: Int, reason: Str = "a mistake") -> Reply {
+  body = json.object().put("reason", reason).finish()
+  technician.post("/units/{serial}/repairs/{number}/void", body)
+}
+
+test "a stranded repair can be voided, and stays in the list with its number" {
+  with_server(() => {
+    (olive, sam) = (log_in("olive"), hire("sam", :service))
+    design_sprung_rocker(olive)
+    first = repair(olive, 160, "/spring", "spring", "B")
+    lines: List<Component> = [line("side", "side"), line("spring", "spring", 2)]
+    expect publish(olive, "rocker", "B", 155, components: lines).status() == 201
+    second = repair(olive, 160, "/spring:1", "spring", "B")
+
+    wait(1h)
+    voided = void(sam, 160, 1, "recorded again")
+    expect summary(sam.get("/units/160/as-repaired"))
+      == "=B /side=A /spring:1=B /spring:2=A /side/link=A"
+    expect voided.status() == 200 and voided.text_at("voided.reason") == "recorded again"
+    expect voided.text_at("voided.by") == "sam"
+    expect voided.text_at("voided.at").starts_with("2027-03-01T10:")
+    expect voided.body.replace(`,"voided":` + voided.json_at("voided"), "") == first.body
+
+    expect sam.get("/units/160/repairs").json_at("repairs") == "[{voided.body},{second.body}]"
+    expect not second.contains("voided")
+    expect repair(sam, 160, "/spring:2", "spring", "B").int_at("number") == 3
+  })
+}
+
+test "voiding an assembly's repair brings back the ones that it took out, and keeps it on file" {
+  with_server(() => {
+    olive = log_in("olive")
+    design_sprung_rocker(olive)
+    expect publish(olive, "link", "B", 1200, "A").status() == 201
+    expect repair(olive, 150, "/side/link", "link", "B").status() == 201
+    expect swap_side(olive, "B", 1000).status() == 201
+    expect summary(olive.get("/units/150/as-repaired")) == "=A /side=B /spring=A /side/link=A"
+
+    expect void(olive, 150, 2).int_at("contents_serial") == 1000
+    for _ in 0..2 {
+      expect summary(olive.get("/units/150/as-repaired")) == "=A /side=A /spring=A /side/link=B"
+      expect olive.delete("/parts/side/revisions/B").text_at("error") == "revision_was_fitted"
+      kill()
+      start([])
+    }
+  })
+}
+
+test "a later repair stays when the assembly around it is voided" {
+  with_server(() => {
+    olive = log_in("olive")
+    design_sprung_rocker(olive)
+    publish_side_c(olive)
+    expect publish(olive, "bush", "A", 1500).status() == 201
+    expect swap_side(olive, "C", 1500).status() == 201
+    expect repair(olive, 150, "/side/bush", "bush", "A").status() == 201
+
+    expect void(olive, 150, 1).status() == 200
+    expect summary(olive.get("/units/150/as-repaired"))
+      == "=A /side=A /spring=A /side/link=A /side/bush=repaired_position_is_unlisted"
+    expect repair(olive, 150, "/side/bush", "bush", "A").text_at("error") == "no_such_position"
+
+    expect void(olive, 150, 2).status() == 200
+    expect olive.get("/units/150/as-repaired").body == olive.get("/units/150/as-built").body
+  })
+}
+
+test "service staff void a repair once, with a reason, even if the chair is in no run" {
+  with_server(() => {
+    (dana, sam) = (hire("dana", :designer), hire("sam", :service))
+    design_sprung_rocker(dana)
+    expect swap_side(sam, "B", 1000).status() == 201
+    for other in [dana, hire("rita", :reader)] { expect void(other, 150, 1).status() == 403 }
+
+    longest = "é".repeat(1_000)
+    for reason in ["", longest + "."] { expect void(sam, 150, 1, reason).status() == 400 }
+    expect sam.post("/units/150/repairs/1/void", `{}`).status() == 400
+    for (serial, number) in [(150, 2), (150, 0), (150, -1), (151, 1)] {
+      expect void(sam, serial, number).status() == 404
+    }
+
+    expect dana.delete("/runs/100").status() == 204
+    expect void(sam, 150, 1, longest).status() == 200
+    again = void(sam, 150, 1, "another reason")
+    expect again.status() == 409 and again.text_at("error") == "already_voided"
+    expect sam.get("/units/150/repairs").text_at("repairs.0.voided.reason") == longest
   })
 }
 
