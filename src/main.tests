@@ -696,6 +696,53 @@ test "service staff void a repair once, with a reason, even if the chair is in n
   })
 }
 
+type Job = old_link | new_link | old_side | new_side | new_spring
+
+fn carry_out(technician: TestClient, serial: Int, job: Job) {
+  reply = match job {
+    :old_link => repair(technician, serial, "/side/link", "link", "A")
+    :new_link => repair(technician, serial, "/side/link", "link", "B")
+    :old_side => swap_side(technician, "A", 900, serial)
+    :new_side => swap_side(technician, "B", 1200, serial)
+    :new_spring => repair(technician, serial, "/spring", "spring", "B")
+  }
+
+  expect reply.status() == 201
+}
+
+test "once its mistakes are voided, a chair has the file sets of a twin that never had them" (
+  jobs: [(Job, Bool); 6],
+  has_late_paperwork: Bool,
+) {
+  set_time_limit(5m)
+  with_server(() => {
+    olive = log_in("olive")
+    design_sprung_rocker(olive)
+    expect publish(olive, "link", "B", 1200).status() == 201
+    for (job, is_mistake) in jobs {
+      carry_out(olive, 160, job)
+      if not is_mistake { carry_out(olive, 161, job) }
+    }
+
+    if has_late_paperwork {
+      lines: List<Component> = [line("side", "side"), line("spring", "spring", 2)]
+      expect publish(olive, "rocker", "B", 155, components: lines).status() == 201
+      expect publish(olive, "link", "Z", 800).status() == 201
+    }
+
+    for i, (_, is_mistake) in jobs {
+      if is_mistake { expect void(olive, 160, i + 1).status() == 200 }
+    }
+
+    for view in ["as-built", "as-repaired", "spares"] {
+      (chair, twin) = (olive.get("/units/160/{view}"), olive.get("/units/161/{view}"))
+      for field in ["complete", "parts", "gaps", "files"] {
+        expect chair.json_at(field) == twin.json_at(field)
+      }
+    }
+  })
+}
+
 // ## Every route
 
 fn design_and_repair(name: Str, designer: TestClient, technician: TestClient) {
