@@ -17,10 +17,6 @@
 - **Are there repairs that were saved by a version before 2027-01-08?** Those have no record of what
   their assemblies held, so a revision inside one can be moved out, then withdrawn and its drawing
   deleted, against rule 4. If there are any, a one-time upgrade should save what they hold now.
-- **Should a repair be voidable?** Here it isn't, and only another swap puts it right. So a gap that a
-  mistaken repair filled can't be reopened, a chair's 1,000th repair is final, and an unlisted one goes
-  only when the design lists it again or an assembly around it is swapped. If a list is corrected from
-  one link to two, a chair whose `link` was repaired stays incomplete, even once `link:1` is recorded.
 - **How is an owner who leaves shut out?** Here they can't be, even by another owner. So keep that
   account for emergencies, and make people admins. The alternative is to let owners remove each other.
 - **Is a file set wanted as one archive?** It's a list of links and hashes, with a download for each.
@@ -31,13 +27,14 @@
 2. I'm offered a spare only if each revision from the one in my chair up to that spare can replace
    the one before it, and it's the newest such revision.
 3. A repair never changes what any chair was built with.
-4. A recorded repair is never lost or rewritten, and the drawings of the revision that it fitted stay.
-   So do those of every revision that came inside it.
+4. A recorded repair is never lost or rewritten, voided or not, and nor is its voiding. The drawings of
+   the revision that it fitted stay. So do those of every revision that came inside it.
 5. The drawing that I download is the one that was published with that revision, byte for byte.
 6. A serial number belongs to one mechanism at most.
-7. Only designers change the design, and only service staff record repairs. Admins count as both.
+7. Only designers change the design, and only service staff record or void repairs. Admins count as both.
 8. A change to the design never makes a part that a repair brought in show as another revision. I'm
    told of a gap instead.
+9. A voided repair has no effect on any file set, and voiding never changes what a chair was built with.
 
 ## Other rules
 - A revision is in effect from its serial number until the next revision's. No two of a part's
@@ -55,8 +52,13 @@
 - A serial number that's in no run has no file sets, and gets 404. Its repairs can still be listed.
 - A position is a path from `mechanism`. A line whose quantity is over 1 has `name:1`, `name:2` and so
   on, which are swapped one at a time. Positions are listed level by level.
-- Repairs apply in the order that they're recorded. A mistaken one is put right by recording another,
-  which counts toward the chair's 1,000.
+- Repairs apply in the order that they're recorded. As-repaired, spares and the checks on a new repair's
+  position go as if a voided one had never been recorded. Earlier repairs that it took out come back,
+  and later ones stay, with the usual gaps if they no longer agree.
+- A voided repair keeps its number, counts toward the chair's 1,000, and keeps on file every revision
+  that it would keep unvoided.
+- Voiding is final, and a second one gets 409 `already_voided`. It works whatever the design says, even
+  if the chair is in no run, or is or becomes too large. An unknown repair gets 404.
 - A swap that would make a chair too large is refused. A chair that's too large already, as after a
   change to the design, still takes repairs, so that it can be put right.
 - Swapping an assembly takes out earlier repairs inside it. It holds what the line was fitting at its

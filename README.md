@@ -48,6 +48,7 @@ A file set has `parts` (the revision at each position), `gaps` (each position wi
 | `POST /runs` | designer | `first_serial`, `last_serial`, `mechanism` |
 | `DELETE /drawings/:id`, `/parts/:part/revisions/:label`, `/runs/:first_serial` | designer | |
 | `POST /units/:serial/repairs` | service | `position`, `part`, `revision`, an optional `note`, and `contents_serial` for an assembly |
+| `POST /units/:serial/repairs/:number/void` | service | `reason`, of 1 to 2,000 bytes |
 | `POST /members` | admin | `name`, `password`, `role` (reader, service, designer, admin or owner) |
 | `GET /members`, `DELETE /members/:id` | admin | |
 | `POST /login` | anyone | `name`, `password` |
@@ -58,6 +59,9 @@ A swapped assembly holds what the design had at its `contents_serial` when the r
 the design later gives another revision there, that part is the gap `repair_contents_changed`. Correct
 the design, or see what the chair has and record that as a repair. Each repair keeps its own list of
 revisions, which takes 120 to 200 bytes of memory for each different part in the assembly.
+
+To take back a mistaken or stranded repair, void it. It then has no effect on any file set. It stays in
+the chair's list of repairs, where its `voided` has the `reason`, `by` and `at`.
 
 An error is `{"error": code, "message": text}`. To retry a write safely, send it with an
 `Idempotency-Key` header.
@@ -76,7 +80,8 @@ These trust the store library, and are about requests that get an answer.
   gives another revision.
 - A swap that's still in the chair is never dropped. It shows its revision if the design agrees with
   it, and otherwise a gap with a reason that's true.
-- The swaps come from all of that chair's stored repairs and no others, in the order of their numbers.
+- The swaps come from all of that chair's stored repairs that aren't voided, and no others, in the order
+  of their numbers.
 - Both walks reach every part that an assembly lists, in its quantity. They add nothing else, apart
   from the gaps for repairs whose positions are unlisted.
 - A spare is the newest revision that an unbroken chain reaches from the one that's fitted, and a gap
@@ -95,13 +100,17 @@ These trust the store library, and are about requests that get an answer.
   one alters no other.
 - A repair is saved as it was given, with every revision that its assembly holds then, at any depth.
   An assembly is accepted only with a `contents_serial` at which its revision is in effect.
+- A recorded repair can be voided just if it hasn't been already. That saves the voiding as it was
+  given, and changes nothing else.
 
 **Of the stored data, whichever route is called:**
 - No two runs overlap, and no two of a part's revisions share a label or a serial number.
 - Each revision in a history has its contents, no other has, and its drawings are on file.
 - A revision stays on file if a repair named it, or saved it as being inside its assembly.
-- Recording a repair changes no drawing, revision or run, which are all that as-built is made from.
-- No repair is edited or removed. No stored drawing is edited, nor a revision's drawings or list.
+- Recording or voiding a repair changes no drawing, revision or run, which are all that as-built is
+  made from.
+- No repair or voiding is edited or removed, and only a recorded repair is voided.
+- No stored drawing is edited, nor a revision's drawings or list.
 
 The first three of those are proved for a store that starts empty, and rows from an earlier version
 are taken to obey them. Stored rules also check them on each change, except that a history's labels and

@@ -7,7 +7,7 @@ import ./access { Role }
 import ./catalog { Component, Contents, Drawing }
 import ./history { Revision }
 import ./refusal { Refusal }
-import ./service_log { Repair }
+import ./service_log { Repair, Voiding }
 import ./spares
 import ./state { State }
 import ./swaps { Swap }
@@ -34,6 +34,7 @@ data Fitting {
   label: LabelNumber,
   contents_serial: Int?,
   first_held: List<Design> = [],  // when the repair was recorded
+  is_voided: Bool = false,
 }
 
 type Shown = design(Design) | gap(Gap)
@@ -118,7 +119,7 @@ fn Model.as_built(self) -> Node { @build("mechanism", 0, @serial, []) }
 
 fn Model.as_repaired(self) -> List<Node> {
   var chair = @as_built(), unlisted = List<Node>()
-  for fitting in @fittings {
+  for fitting in @fittings.filter(each => not each.is_voided) {
     Fitting { position, part, .. } = fitting
     unlisted.retain(node => not "{node.position}/".starts_with("{position}/"))
     nodes = chair.all()
@@ -147,6 +148,7 @@ type Step =
   | correct(design: u8, from: SmallSerial, is_interchangeable: Bool)
   | withdraw(design: u8)
   | swap(position: u8, design: u8, made_later_by: u8?)
+  | void(fitting: u8)
 
 // A refused change is thrown away, as it is in the store. One that's kept has to pass its rules.
 fn expect_outcome(edit state: State, refusal: Refusal?, change: fn(edit State) fails Refusal) {
@@ -250,6 +252,13 @@ fn Model.swap(edit self, edit state: State, node: Node, design: Design, contents
   }
 }
 
+fn Model.void(edit self, edit state: State, at: Size) {
+  refusal: Refusal? = if @fittings[at].is_voided { :already_voided } else { none }
+  voiding = Voiding { reason: "a mistake", by: "sam", at: Moment.epoch() }
+  expect_outcome(edit state, refusal, after => after.service_log.void(@serial, at + 1, voiding))
+  @fittings[at].is_voided = true
+}
+
 fn Model.follow(edit self, edit state: State, step: Step) {
   count = @designs.size
   match step {
@@ -258,6 +267,7 @@ fn Model.follow(edit self, edit state: State, step: Step) {
       @correct(edit state, pick % count, from, is_interchangeable)
     }
     :withdraw(pick) => if count > 0 { @withdraw(edit state, pick % count) }
+    :void(pick) => if @fittings.size > 0 { @void(edit state, pick % @fittings.size) }
     :swap(position, pick, made_later_by) => {
       nodes = @as_repaired()
       node = nodes[position % nodes.size]

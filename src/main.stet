@@ -46,7 +46,7 @@ fn main() {
   http_config = http.Config {
     max_body: 256 << 10,
     staff_role: Role.admin.level,
-    logged_params: ["id", "part", "label", "serial"],
+    logged_params: ["id", "part", "label", "serial", "number"],
   }
 
   // Check the settings first, since opening the data may upgrade it, and that can't be undone.

@@ -754,6 +754,8 @@ fn design_and_repair(name: Str, designer: TestClient, technician: TestClient) {
     publish(designer, "{name}-link", "B", 2, "A"),
     designer.put("/parts/{name}/revisions/A/effectivity", `{"from_serial":1}`),
     repair(technician, serial, "/link", "{name}-link", "B"),
+    repair(technician, serial, "/link", "{name}-link", "A"),
+    void(technician, serial, 2),
   ]
 
   expect replies.all(reply => reply.status() is 200 | 201)
@@ -768,8 +770,12 @@ fn set_up_team(name: Str) -> Customer {
     people: [hire("{name}-owner", :owner), admin, designer, technician, reader],
     refused: [
       (reader, "POST PUT DELETE /* except /login /logout /me/password"),
-      (technician, "POST PUT DELETE /* except /login /logout /me/password /units/:serial/repairs"),
+      (
+        technician,
+        "POST PUT DELETE /* except /login /logout /me/password /units/:serial/repairs /units/:serial/repairs/:number/void",
+      ),
       (designer, "POST /units/:serial/repairs"),
+      (designer, "POST /units/:serial/repairs/:number/void"),
       (designer, "/members/*"),
     ],
   }

@@ -18,6 +18,7 @@ pub type Refusal =
   | no_such_revision
   | contents_serial_needed
   | wrong_contents_serial
+  | already_voided
 
 // The case's name is the error's code.
 pub fn Refusal.to_error(self) -> error.Error { error.new(409, message(self), code: "{self}") }
@@ -39,4 +40,5 @@ table message(refusal: Refusal) -> error.Sentence {
   :no_such_revision          => "The part has no such revision."
   :contents_serial_needed    => "An assembly needs a contents_serial, to say what's inside it."
   :wrong_contents_serial     => "That revision isn't in effect at contents_serial."
+  :already_voided            => "That repair has already been voided."
 }

@@ -1,4 +1,5 @@
-// The repairs that service staff have recorded.
+// The repairs that service staff have recorded, and which of them they've voided.
+import json { Json }
 import server/store
 import ./catalog { Catalog }
 import ./history { Name, Serial }
@@ -13,6 +14,13 @@ pub type Remark = Text where it.size <= 2_000, "must be at most 2,000 bytes"
 
 // `recorded_by` is a name, so that it still means something once the account is removed.
 pub data Repair { swap: Swap, note: Remark, recorded_by: Text, recorded_at: Moment }
+
+pub type Reason = Text where 1 <= it.size <= 2_000, "must be 1 to 2,000 bytes"
+
+// `by` is a name too.
+pub data Voiding { reason: Reason, by: Text, at: Moment }
+
+pub Voiding is Json
 
 pub data RepairIndexes {
   fitted: store.Index<(Text, Text)>,           // by part number and label
@@ -34,6 +42,8 @@ pub type ServiceLog {
   // Each revision that a swapped assembly held when its repair was recorded, by part number and
   // label. A row has the time of the first such repair.
   pub readonly brought_in: store.Table<(Text, Text), Moment> = store.Table(),
+  // By the repair's key. The repair's own row stays, and so goes on keeping its revisions on file.
+  pub readonly voidings: store.Table<(Int, Int), Voiding> = store.Table(),
 }
 
 pub ServiceLog is store.Tables
@@ -83,10 +93,14 @@ pub fn ServiceLog.repairs_to(self, serial: Serial) -> List<((Int, Int), Repair)>
   @repairs.all().under(serial).to_list()
 }
 
+// Leaves out the voided repairs, so a walk goes as if they had never been recorded.
 pub fn ServiceLog.swaps_in(self, serial: Serial) -> List<Swap> {
-  claim result == @repairs_to(serial).map(row => row.1.swap)
+  claim identical(
+    result,
+    @repairs_to(serial).filter(row => @voidings.row(row.0) is none).map(row => row.1.swap),
+  )
 
-  @repairs_to(serial).map(((_, repair)) => repair.swap)
+  @repairs_to(serial).filter(((key, _)) => not @voidings.has(key)).map(((_, repair)) => repair.swap)
 }
 
 // Saves the repair with its swap's `lineup`, and returns its number. The revision needn't be
@@ -111,9 +125,10 @@ pub fn ServiceLog.record(
     }
   }
 
-  earlier = @swaps_in(serial)
-  if earlier.size >= max_repairs_per_chair { fail Refusal.too_many_repairs }
+  number = @repairs.count_under(serial) + 1  // Voided repairs count too.
+  if number > max_repairs_per_chair { fail Refusal.too_many_repairs }
 
+  earlier = @swaps_in(serial)
   slot = walk.slot_at(catalog, mechanism, serial, earlier, repair.swap.position)
     else fail Refusal.no_such_position
   if slot.part != repair.swap.part { fail Refusal.wrong_part }
@@ -134,9 +149,21 @@ pub fn ServiceLog.record(
     }
   }
 
-  number = earlier.size + 1
   @repairs.insert((serial, number), Repair { ..repair, swap })
   number
+}
+
+// This takes no catalog, since a repair can be voided whatever the design says.
+pub fn ServiceLog.void(edit self, serial: Serial, number: Int, take voiding: Voiding) {
+  require @repairs.has((serial, number))
+  claim succeeds == ((old @voidings).row((serial, number)) is none)
+  claim if succeeds { @voidings.row((serial, number)) == voiding }
+  claim @voidings.differs_only_at(old @voidings, (serial, number))
+  claim identical(self, ServiceLog { ..old self, voidings: @voidings })
+
+  if @voidings.has((serial, number)) { fail Refusal.already_voided }
+
+  @voidings.insert((serial, number), voiding)
 }
 
 fn check_revision(catalog: Catalog, swap: Swap) {

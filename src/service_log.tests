@@ -108,13 +108,64 @@ test "a late revision counts as fitted just if it's in effect at the swap's cont
   expect not log.has_fitted(catalog, "strip", each("from-19", "from-21"))
 }
 
-// This rule is tested here because only this module can break it.
-test "the store keeps what a swapped assembly held" {
+// ## Voiding
+
+const mistake = Voiding { reason: "a mistake", by: "sam", at: Moment.epoch() }
+
+test "a voided repair still counts toward the chair's 1,000" {
+  catalog = frame_catalog()
+  var log = ServiceLog()
+  fit(edit log, catalog, "/side:1/strip", "strip", "A")
+  (_, repair) = log.repairs_to(0)[0]
+  for number in 2..=1_000 { log.repairs.insert((0, number), repair) }
+
+  log.void(0, 1_000, mistake)
+  expect fit(edit log, catalog, "/side:1/strip", "strip", "A") fails :too_many_repairs
+}
+
+test "a repair can be voided even if the chair becomes too large, or is already" {
+  var catalog = frame_catalog(), log = ServiceLog()
+  file(edit catalog, "strip", "B", 5)
+  fit(edit log, catalog, "/side:1/strip", "strip", "B")
+  fit(edit log, catalog, "", "frame", "A", 5)
+  catalog.withdraw("strip", "A")
+  file(edit catalog, "strip", "late", 0, [line("row", "row", 100)])
+  file(edit catalog, "row", "A", 0, [line("rivet", "rivet", 100)])
+  expect piece_count(log, catalog) == 5
+
+  for number in [2, 1] {
+    log.void(0, number, mistake)
+    expect piece_count(log, catalog) fails :too_large
+  }
+}
+
+// ## The store's rules that only this module can break
+
+// Returns the name of the rule that the edit breaks. The log has two repairs, the first voided.
+fn broken_by(make_edit: fn(edit ServiceLog)) -> Text? {
   var before = State { catalog: frame_catalog() }
-  fit(edit before.service_log, before.catalog, "/side:1", "side", "B", 10)
+  for side in 1..=2 {
+    fit(edit before.service_log, before.catalog, "/side:{side}", "side", "B", 10)
+  }
+
+  before.service_log.void(0, 1, mistake)
 
   var after = copy before, tx = saved_state.fake_tx("sam", Moment.epoch(), Role.service.level)
-  after.service_log.brought_in.remove(("strip", "A"))
+  make_edit(edit after.service_log)
   saved_state.run_rules(before, after, edit tx)
-  expect tx.broken_rule is some(rule) and "{rule.text()}" == "a repair is never edited or removed"
+  tx.broken_rule.map(rule => "{rule.text()}")
+}
+
+test "the store keeps what a swapped assembly held" {
+  expect broken_by(log => log.brought_in.remove(("strip", "A")))
+    == "a repair is never edited or removed"
+}
+
+test "the store keeps a voiding and its repair, and takes none for a repair that's yet to come" {
+  expect broken_by(log => log.voidings.remove((0, 1))) == "a voiding is never edited or removed"
+  expect broken_by(log => log.voidings.put((0, 1), Voiding { ..mistake, by: "sue" }))
+    == "a voiding is never edited or removed"
+  expect broken_by(log => log.repairs.remove((0, 1))) == "a repair is never edited or removed"
+  expect broken_by(log => log.voidings.insert((0, 3), mistake))
+    == "only a recorded repair is voided"
 }

@@ -49,7 +49,7 @@ pub State is saved_state.Stored {
     State {
       catalog: Catalog { drawings, parts, contents },
       production: Production { runs },
-      service_log: ServiceLog { repairs, brought_in },
+      service_log: ServiceLog { repairs, brought_in, voidings },
     } = after
 
     drawings_are_fixed =
@@ -110,6 +110,15 @@ pub State is saved_state.Stored {
     kept_repairs = tx.keeps_rule("a repair is never edited or removed", repairs_are_fixed)
     proved require kept_repairs
 
+    voidings_are_fixed = voidings.all_old_rows(before.service_log.voidings, _ => false)
+    kept_voidings = tx.keeps_rule("a voiding is never edited or removed", voidings_are_fixed)
+    proved require kept_voidings
+
+    voided_repairs_exist =
+      voidings.all_changes(before.service_log.voidings, (key, _, _) => repairs.has(key))
+    kept_voided_repairs = tx.keeps_rule("only a recorded repair is voided", voided_repairs_exist)
+    proved require kept_voided_repairs
+
     fitted_revisions_exist = repairs.all_new_values(
       before.service_log.repairs,
       row => (row.swap.part, row.swap.revision),
@@ -124,8 +133,10 @@ pub State is saved_state.Stored {
 
     tx.guard_rule("a revision that a repair fitted is on file", fitted_revisions_exist)
 
+    // Voiding a repair follows the same two rules as recording one.
     is_repair = not repairs.all_changes(before.service_log.repairs, (_, _, _) => false)
       or not brought_in.all_changes(before.service_log.brought_in, (_, _, _) => false)
+      or not voidings.all_changes(before.service_log.voidings, (_, _, _) => false)
 
     kept_as_built =
       tx.keeps_rule("a repair leaves the design alone", not is_repair or design_is_unchanged)

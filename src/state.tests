@@ -6,7 +6,7 @@ import ./catalog { Contents, Drawing }
 import ./history { Revision }
 import ./production { Run }
 import ./samples { file, rocker_catalog }
-import ./service_log { Repair }
+import ./service_log { Repair, Voiding }
 import ./swaps { Swap }
 
 fn add_drawing(edit state: State, id: Str, contents: Str) {
@@ -28,6 +28,10 @@ fn add_repair(edit state: State) {
     repair = Repair { swap, note: "", recorded_by: "sam", recorded_at: Moment.epoch() }
     _ = state.service_log.record(state.catalog, "rocker", 100, repair)
   }
+}
+
+fn void_repair(edit state: State) {
+  state.service_log.void(100, 1, Voiding { reason: "a mistake", by: "sam", at: Moment.epoch() })
 }
 
 // Returns the name of the rule that the edit breaks, if someone in that role makes it.
@@ -70,6 +74,7 @@ test "each role changes only its own tables" {
   }
 
   expect broken_by(role, state => add_repair(edit state)) == repair_rule
+  expect broken_by(role, state => void_repair(edit state)) == repair_rule
 }
 
 test "what's published can't be edited" {
@@ -100,6 +105,15 @@ test "a repair stays, and so does the revision that it fitted" {
 test "a repair can't change the design" {
   both = broken_by(:owner, state => {
     add_repair(edit state)
+    file(edit state.catalog, "link", "E", 600)
+  })
+
+  expect both == "a repair leaves the design alone"
+}
+
+test "a voiding can't change the design" {
+  both = broken_by(:owner, state => {
+    void_repair(edit state)
     file(edit state.catalog, "link", "E", 600)
   })
 
