@@ -696,6 +696,25 @@ test "service staff void a repair once, with a reason, even if the chair is in n
   })
 }
 
+test "whatever fails while two people void a repair, just one voiding is kept" {
+  set_time_limit(5m)
+  with_server(() => {
+    design_sprung_rocker(log_in("olive"))
+    staff = ["sam", "sue"].map(name => hire(name, :service))
+    expect swap_side(staff[0], "B", 1000).status() == 201
+
+    keyed = staff.map(each => each.with_header("idempotency-key", "voiding"))
+    replies = simulate(() => tasks.map_index(2, i => void(keyed[i], 150, 1, "reason {i}")))
+    retries = tasks.map_index(2, i => void(keyed[i], 150, 1, "reason {i}"))
+    expect retries.map(reply => reply.status()).sorted() == [200, 409]
+
+    saved = staff[0].get("/units/150/repairs").json_at("repairs")
+    for reply in replies + retries {
+      if reply.end is :status(200) { expect saved == "[{reply.body}]" }
+    }
+  })
+}
+
 type Job = old_link | new_link | old_side | new_side | new_spring
 
 fn carry_out(technician: TestClient, serial: Int, job: Job) {

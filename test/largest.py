@@ -49,6 +49,11 @@ try:
     larger = dict(strip, revision=longest(1), contents_serial=1)
     assert refusal(post, "/units/0/repairs", **larger) == "too_large"
 
+    # Voiding a swap of the whole mechanism brings back the first repair.
+    post("/units/0/repairs", contents_serial=0, **built["parts"][0])
+    assert get("/units/0/as-repaired") == built
+    post("/units/0/repairs/2/void", reason="r" * 2_000)
+
     server.kill()
     server.wait()
     server = start()
