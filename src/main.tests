@@ -57,6 +57,18 @@ test "the owner can remove an admin, who is then shut out" {
   })
 }
 
+test "not even the owner can add another owner" {
+  with_server(() => {
+    olive = log_in("olive")
+    expect add_member(olive, "oscar", :owner).status() == 403
+    expect olive.get("/members").int_at("members.size") == 1
+
+    added = add_member(olive, "oscar", :admin)
+    expect added.status() == 201
+    expect olive.delete("/members/{added.text_at("id")}").status() == 204
+  })
+}
+
 test "a new password or a logout ends a session" {
   with_server(() => {
     sam = hire("sam", :service)
