@@ -23,6 +23,9 @@ const store_options = saved_state.Options {
   files: attachments.Options { max_bytes_per_owner: 1 << 40, max_files_per_owner: 1_000_000 },
 }
 
+// The first account outranks everyone who's given a role later, so that it can remove them.
+claim before members.set_role(role: level) { level < Role.owner.level }
+
 fn add_routes(edit router: http.Router<Text>) {
   account_routes.add_routes(edit router)
   drawing_routes.add_routes(edit router)

@@ -69,6 +69,39 @@ test "not even the owner can add another owner" {
   })
 }
 
+test "whoever is added, by whomever and in whatever role, the owner can shut them out" {
+  with_server(() => {
+    olive = log_in("olive")
+    staff = [Role.reader, :service, :designer, :admin].map(role => hire(role.name, role))
+    for i, asker in [olive] + staff {
+      for role in Role.all {
+        name = "{role.name}-{i}"
+        added = add_member(asker, name, role)
+        if added.status() == 403 { continue }
+
+        leaver = log_in(name)
+        expect olive.delete("/members/{added.text_at("id")}").status() == 204
+        expect leaver.get("/parts").status() == 401
+      }
+    }
+
+    expect olive.get("/members").int_at("members.size") == 1 + staff.size
+  })
+}
+
+test "changing the first account's password shuts out its keeper, even after a restart" {
+  with_server(() => {
+    keeper = log_in("olive")
+    change = `{"password":"olive password","new_password":"a better one"}`
+    expect log_in("olive").put("/me/password", change).status() == 200
+
+    kill()
+    start([])
+    expect keeper.get("/parts").status() == 401
+    expect anonymous().post("/login", "name=olive&password=olive+password", :form).status() == 401
+  })
+}
+
 test "a new password or a logout ends a session" {
   with_server(() => {
     sam = hire("sam", :service)
