@@ -17,8 +17,6 @@
 - **Are there repairs that were saved by a version before 2027-01-08?** Those have no record of what
   their assemblies held, so a revision inside one can be moved out, then withdrawn and its drawing
   deleted, against rule 4. If there are any, a one-time upgrade should save what they hold now.
-- **How is an owner who leaves shut out?** Here they can't be, even by another owner. So keep that
-  account for emergencies, and make people admins. The alternative is to let owners remove each other.
 - **Is a file set wanted as one archive?** It's a list of links and hashes, with a download for each.
 
 ## Rules that must always hold
@@ -76,8 +74,9 @@
   assembly whose repair was saved by a version without that gap. Such data opens, and isn't upgraded.
 - Part numbers, labels and lines' names are case-sensitive: 1 to 40 letters, digits, `-`, `_` or `.`,
   with no leading dot. A file's name has up to 200 bytes, with no slash or leading dot.
-- An owner is an admin who can remove admins. Nobody can remove an owner. To change someone's role or
-  replace a forgotten password, remove the account and add it again.
+- An owner is an admin who can remove admins. Nobody can remove an owner, and adding one gets 403,
+  whoever asks. To change someone's role or replace a forgotten password, remove the account and add it
+  again.
 - Limits: 15 digits in a serial number; 256 MiB in a drawing; 1 TiB and a million drawings for each
   designer; 10 drawings and 500 lines in a revision; a quantity of 1,000; 500 revisions of a part;
   10,000 pieces in a chair, inside at most 20 assemblies; 1,000 repairs to a chair; 2,000 bytes in a

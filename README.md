@@ -12,6 +12,10 @@ built, as repaired, and for the newest spares that would fit. NOTES.md has the f
 Those two settings make the first account. It listens on `HOST` (127.0.0.1) and `PORT` (8080), and
 saves to the folder `DATA` (data). If callers reach it by a domain name, put that in `HOSTS`.
 
+The first account is the firm's, and has the role `owner`, which can remove admins and can't be removed.
+People should be admins, with accounts of their own. When the first account's keeper leaves, change its
+password with `PUT /me/password`, which also ends its sessions. Changing `OWNER_PASSWORD` doesn't do that.
+
 In another shell, design a rocker whose link changes at chair 200, and repair chair 150:
 
 ```sh
@@ -49,7 +53,7 @@ A file set has `parts` (the revision at each position), `gaps` (each position wi
 | `DELETE /drawings/:id`, `/parts/:part/revisions/:label`, `/runs/:first_serial` | designer | |
 | `POST /units/:serial/repairs` | service | `position`, `part`, `revision`, an optional `note`, and `contents_serial` for an assembly |
 | `POST /units/:serial/repairs/:number/void` | service | `reason`, of 1 to 2,000 bytes |
-| `POST /members` | admin | `name`, `password`, `role` (reader, service, designer, admin or owner) |
+| `POST /members` | admin | `name`, `password`, `role` (reader, service, designer or admin) |
 | `GET /members`, `DELETE /members/:id` | admin | |
 | `POST /login` | anyone | `name`, `password` |
 | `PUT /me/password` | any member | `password`, `new_password` |
@@ -115,6 +119,8 @@ These trust the store library, and are about requests that get an answer.
 The first three of those are proved for a store that starts empty, and rows from an earlier version
 are taken to obey them. Stored rules also check them on each change, except that a history's labels and
 serial numbers are checked when it's read from disk.
+
+**Of accounts:** no route sets an account's role to `owner`.
 
 **Checked at run time, and not proved:** the writer's role; that a revision isn't withdrawn while the
 design puts it inside a swapped assembly; and that a swap doesn't make a chair too large. The search

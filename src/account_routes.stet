@@ -1,4 +1,5 @@
 // Logging in, and managing accounts. Nobody joins by themselves, since the drawings aren't public.
+import error
 import json { Json }
 import server/account { Password }
 import server/http { Anyone, Created, NoLimit, Reply, Request, Response, SignedIn, Staff }
@@ -54,13 +55,17 @@ fn list(_: Staff<Text>) -> MemberList {
   MemberList { members: views }
 }
 
+// Nobody could remove another owner.
+type BelowOwner = Int where it < Role.owner.level
+
 data NewMember is Json { name: Text, password: Text, role: Role }
 
 fn add(admin: Staff<Text>, request: Request, new: NewMember) -> Response {
+  level = BelowOwner.of(new.role.level) else fail error.forbidden("An owner can't be added.")
   hash = members.hash_password(new.password, database)
   database.write(request, admin, (_, tx) => {
     member = members.add_account(edit tx, new.name, hash, database)
-    members.set_role(edit tx, member.id, new.role.level, members.as_staff(admin), database)
+    members.set_role(edit tx, member.id, level, members.as_staff(admin), database)
     Created(MemberView { id: member.id, name: member.name, role: new.role }).respond()
   })
 }

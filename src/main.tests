@@ -831,7 +831,7 @@ fn set_up_team(name: Str) -> Customer {
   (technician, reader) = (hire("{name}-service", :service), hire("{name}-reader", :reader))
   design_and_repair(name, designer, technician)
   Customer {
-    people: [hire("{name}-owner", :owner), admin, designer, technician, reader],
+    people: [log_in("olive"), admin, designer, technician, reader],
     refused: [
       (reader, "POST PUT DELETE /* except /login /logout /me/password"),
       (
