@@ -1,23 +1,9 @@
 # Notes
 
 ## Open questions
-- **Which mechanism does a serial number have?** The spec doesn't say. Here designers register
-  production runs, each a range of serial numbers with its top assembly. Serial numbers are whole
-  numbers, in one sequence for all mechanisms.
-- **Who may do what?** Everyone signs in and may read everything. Only designers change the design,
-  only service staff record repairs, and an admin does both and manages the accounts.
-- **May a designer change what an existing chair was built with?** Here, yes. The service doesn't know
-  how far the line has got, and paperwork can be late or wrong. So a revision can be backdated,
-  moved or withdrawn, and as-built follows. Earlier answers aren't kept. Chairs that were built with a
-  withdrawn revision show the one before it, and are offered that one's spares.
-- **Should spares include the insides of a spare assembly?** Here they don't. There's one spare for
-  each position that the chair has now, since a newer assembly's own parts may not fit by themselves.
-- **May a repair fit a revision that isn't interchangeable?** Here it may, and an older one too, since
-  the record says what was done. Spares then follow from it. It can't fit another part number.
-- **Are there repairs that were saved by a version before 2027-01-08?** Those have no record of what
-  their assemblies held, so a revision inside one can be moved out, then withdrawn and its drawing
-  deleted, against rule 4. If there are any, a one-time upgrade should save what they hold now.
-- **Is a file set wanted as one archive?** It's a list of links and hashes, with a download for each.
+- **Was a second owner added while `POST /members` still allowed it?** `GET /members` would show one.
+  Such an account stays, and nobody can remove it. Treat it as the firm's too, and have its password
+  changed before its keeper leaves. The alternative is a one-time upgrade that makes it an admin.
 
 ## Rules that must always hold
 1. Every part in my chair has exactly one revision, or I'm told that there's a gap. None is guessed,
@@ -35,6 +21,14 @@
 9. A voided repair has no effect on any file set, and voiding never changes what a chair was built with.
 
 ## Other rules
+- A production run is a range of serial numbers with its top assembly, and gives those chairs their
+  mechanism. Serial numbers are whole numbers, in one sequence for all mechanisms.
+- Everyone signs in and may read every drawing, file set and repair. Admins manage the accounts.
+- A revision can be backdated, moved or withdrawn, and as-built follows. Earlier answers aren't kept.
+- A repair may fit a revision that isn't interchangeable, or an older one, since it records what was
+  done. Spares then follow from that revision. It can't fit another part number.
+- Spares list one for each position that the chair has now, so a spare assembly isn't opened up.
+- A file set is a list of links and hashes, with a download for each. There's no archive.
 - A revision is in effect from its serial number until the next revision's. No two of a part's
   revisions share a serial number or a label. "Newest" goes by serial number, even one not built yet.
 - `replaces` has to name the revision just before. The earliest may name one that isn't on file yet.
@@ -43,8 +37,8 @@
 - A revision can't be withdrawn if a repair fitted it or another says that it replaces it. Once it's
   withdrawn, its label is free. A drawing can't be removed while a revision has it.
 - A revision counts as fitted for good if it was inside a swapped assembly when the repair was recorded.
-  One that the design puts there later counts until it's moved out again, and so does one inside a
-  repair that was saved by a version before 2027-01-08. Later repairs don't release either.
+  One that the design puts there later counts until it's moved out again, even if it shows as a gap. So
+  does one inside a repair that was saved by a version before 2027-01-08. Later repairs release neither.
 - A list or a run may name a part that has no revisions yet. That's the gap `no_revision_in_effect`.
   An assembly that's inside itself is the gap `contains_itself`.
 - A serial number that's in no run has no file sets, and gets 404. Its repairs can still be listed.

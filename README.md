@@ -67,6 +67,9 @@ revisions, which takes 120 to 200 bytes of memory for each different part in the
 To take back a mistaken or stranded repair, void it. It then has no effect on any file set. It stays in
 the chair's list of repairs, where its `voided` has the `reason`, `by` and `at`.
 
+Withdraw a revision only if it was never built. Its chairs then show the one before it, and are offered
+that one's spares.
+
 An error is `{"error": code, "message": text}`. To retry a write safely, send it with an
 `Idempotency-Key` header.
 
@@ -129,9 +132,11 @@ behind the second and the count behind the third are only tested.
 **Only tested:**
 - Against a model chair whose design changes between repairs: the steps above working together, that
   positions have the right names and no two share one, that a file is listed once, that a new repair
-  gets the next number, and which repairs and withdrawals are refused.
-- By examples: that a chair within the limits gets its file sets, and that one over them can be put
-  right by repairs.
+  gets the next number, and which repairs and withdrawals are refused, with voidings among them.
+- By generated cases: that the parts which a repair first showed never show as other revisions, whatever
+  designers do; and that a chair with voided repairs has the file sets of one that never had them.
+- By examples: that a chair within the limits gets its file sets, that one over them can be put right by
+  repairs and have its repairs voided, and that voided repairs count toward the 1,000.
 - Through the server: that each handler passes on the right values, and its JSON; the other refusals;
-  sign-in; that a download is the uploaded bytes; races, crashes and disk faults; the largest sizes;
-  and that other chairs' repairs don't slow a request down.
+  sign-in, and shutting out someone who leaves; that a download is the uploaded bytes; races, crashes
+  and disk faults; the largest sizes; and that other chairs' repairs don't slow a request down.
