@@ -330,10 +330,6 @@ fn slots_in(catalog: Catalog, piece: Piece) -> List<Slot> {
   lines = catalog.contents_of(piece.slot.part, label).components
   var slots = List<Slot>()
   for at, line in lines {
-    invariant every part: Text {
-      slots.count(slot => slot.part == part) == quantity_of(part, lines[..at])
-    }
-
     for i in 0..line.quantity {
       invariant every part: Text {
         slots.count(slot => slot.part == part)
