@@ -83,8 +83,8 @@ These trust the store library, and are about requests that get an answer.
 - As repaired, each position shows the last swap that no later one took out, or else what the line
   fitted. Inside a swapped assembly, that goes by its `contents_serial`.
 - Whatever the design says now, a part that a repair saved as being inside its assembly shows that
-  revision or a gap, unless it's been swapped since. It's `repair_contents_changed` only if the design
-  gives another revision.
+  revision or a gap, unless it or an assembly around it has been swapped since. It's
+  `repair_contents_changed` only if the design gives another revision.
 - A swap that's still in the chair is never dropped. It shows its revision if the design agrees with
   it, and otherwise a gap with a reason that's true.
 - The swaps come from all of that chair's stored repairs that aren't voided, and no others, in the order

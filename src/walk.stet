@@ -290,7 +290,8 @@ fn resolve(catalog: Catalog, slot: Slot) -> Found {
     }
     :gap(:no_revision_in_effect) => revisions.all(revision => revision.from_serial > slot.serial)
     :gap(:contains_itself) => slot.assemblies.has(slot.part)
-    :gap(:repair_contents_changed) => slot.brought_in() is some(label)
+    :gap(:repair_contents_changed) => slot.lineup is some(lineup)
+      and lineup.value.get(slot.part) is some(label)
       and catalog.history(slot.part).in_effect(slot.serial) is some(now)
       and now.label != label
     :gap(_) => false
