@@ -1,9 +1,7 @@
 # Notes
 
 ## Open questions
-- **Was a second owner added while `POST /members` still allowed it?** `GET /members` would show one.
-  Such an account stays, and nobody can remove it. Treat it as the firm's too, and have its password
-  changed before its keeper leaves. The alternative is a one-time upgrade that makes it an admin.
+None.
 
 ## Rules that must always hold
 1. Every part in my chair has exactly one revision, or I'm told that there's a gap. None is guessed,
@@ -19,6 +17,11 @@
 8. A change to the design never makes a part that a repair brought in show as another revision. I'm
    told of a gap instead.
 9. A voided repair has no effect on any file set, and voiding never changes what a chair was built with.
+10. A recall never misses a chair. If its file set shows a revision sought, or has a gap that could hide
+    the part, it's listed, exactly once.
+11. A recall lists no other chair, unless that chair is too large, and its quantities and totals agree
+    with the chairs' own file sets.
+12. A revision that's being sought is never offered as the spare.
 
 ## Other rules
 - A production run is a range of serial numbers with its top assembly, and gives those chairs their
@@ -66,6 +69,13 @@
   or `contains_itself` keeps that reason.
 - A part of which the repair brought in no revision follows the design. So does all that's inside an
   assembly whose repair was saved by a version without that gap. Such data opens, and isn't upgraded.
+- A gap could hide a recalled part if its own part is that one, or lists it at any depth through any
+  revisions on file, whatever their serial numbers. For `repair_fitted_another_part`, the part that the
+  repair fitted is tried too.
+- A recall never lists a serial number that's in no run. A chair that's too large for the file set is
+  uncertain, with quantity 0, whatever is sought.
+- A recall gets 400 for no labels, an empty or repeated label, an empty or bad serial number, or a
+  backward pair. Otherwise a part or label that isn't on file gets 404, even if it couldn't be a name.
 - Part numbers, labels and lines' names are case-sensitive: 1 to 40 letters, digits, `-`, `_` or `.`,
   with no leading dot. A file's name has up to 200 bytes, with no slash or leading dot.
 - An owner is an admin who can remove admins. Nobody can remove an owner, and adding one gets 403,
