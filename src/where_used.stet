@@ -49,3 +49,15 @@ fn serials_of(catalog: Catalog, part: Str, labels: [Text]) -> List<Span> {
   in_effect = catalog.history(part).spans()
   merged(labels.map(label => in_effect.get(label) else panic("the revision is on file")))
 }
+
+// The part, and all that list it at any depth through any revisions, whatever their serial numbers.
+pub fn possible_holders(catalog: Catalog, part: Text) -> Set<Text> {
+  var waiting: List<Text> = [part], holders = Set.of(waiting)
+  while waiting.pop() is some(inner) {
+    for (assembly, _) in catalog.revisions_that_list(inner) {
+      if holders.add(assembly) { waiting.push(assembly) }
+    }
+  }
+
+  holders
+}

@@ -1,0 +1,36 @@
+// What a recall finds in one chair's file set.
+import ./catalog { Catalog }
+import ./walk { Piece }
+import ./where_used
+
+// A gap could hide the part if it's for one of the `holders`.
+pub data Sought { part: Text, labels: Set<Text>, holders: Set<Text> }
+
+pub fn Sought.new(catalog: Catalog, part: Text, labels: [Text]) -> Sought {
+  Sought { part, labels: Set.of(labels), holders: where_used.possible_holders(catalog, part) }
+}
+
+pub fn Sought.has(self, part: Text, label: Text) -> Bool { part == @part and @labels.has(label) }
+
+fn Sought.could_be_hidden_by(self, piece: Piece) -> Bool {
+  :gap(gap) = piece.found else return false
+  @holders.has(piece.slot.part)
+    or (gap is :repair_fitted_another_part and piece.swap is some(swap) and @holders.has(swap.part))
+}
+
+// `quantity` is how many positions show a revision sought, and `by_label` says which they show.
+pub data Finding { quantity: Int = 0, by_label: Map<Text, Int> = Map(), is_uncertain: Bool = false }
+
+// `file_set` is none if the chair is too large to have one.
+pub fn Finding.new(sought: Sought, file_set: List<Piece>?) -> Finding {
+  pieces = file_set else return Finding { is_uncertain: true }
+  var finding = Finding { is_uncertain: pieces.any(piece => sought.could_be_hidden_by(piece)) }
+  for piece in pieces {
+    if piece.found is :revision(label) and sought.has(piece.slot.part, label) {
+      finding.quantity += 1
+      finding.by_label.increment(label)
+    }
+  }
+
+  finding
+}
