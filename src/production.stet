@@ -64,6 +64,17 @@ pub fn Production.mechanism_of(self, serial: Serial) -> Name? {
   if serial <= run.last_serial { run.mechanism } else { none }
 }
 
+// The first serial number from this one on that's in a run, and that run.
+pub fn Production.next_built(self, serial: Int) -> (Int, Run)? {
+  if @last_started_by(serial) is some((_, run)) and serial <= run.last_serial {
+    return (serial, run)
+  }
+
+  for row in @runs.all().from(serial) { return (row.key(), row.value()) }
+
+  none
+}
+
 // Whether this stored run is clear of the runs on either side of it.
 pub fn Production.is_apart(self, first_serial: Int, run: Run) -> Bool {
   claim if @has_no_overlap() and @runs.row(first_serial) == run { result }

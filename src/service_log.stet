@@ -93,6 +93,13 @@ pub fn ServiceLog.repairs_to(self, serial: Serial) -> List<((Int, Int), Repair)>
   @repairs.all().under(serial).to_list()
 }
 
+// The first serial number from this one on that has a repair, voided or not.
+pub fn ServiceLog.next_repaired(self, serial: Serial) -> Int? {
+  for row in @repairs.all().from(serial) { return row.key().0 }
+
+  none
+}
+
 // Leaves out the voided repairs, so a walk goes as if they had never been recorded.
 pub fn ServiceLog.swaps_in(self, serial: Serial) -> List<Swap> {
   claim identical(

@@ -1,0 +1,99 @@
+// Divides the chairs that a recall covers into batches, so that a long run costs no more than a
+// short one. Each batch is judged by the walk that makes one chair's file set.
+import ./catalog { max_pieces }
+import ./changes { Changes }
+import ./finding { Finding, Sought }
+import ./history { Name, Serial }
+import ./production { Run }
+import ./refusal { Refusal }
+import ./state { State }
+import ./walk { Piece }
+
+pub type Kind = as_built | as_repaired
+pub data Search { sought: Sought, kind: Kind, first: Serial, last: Serial }
+
+// README.md gives these to users.
+pub data Limits { batches: Int = 1_000_000, pieces: Int = 20_000_000 }
+
+// Reading a repair and applying it can take as long as walking this many pieces.
+const pieces_per_repair = 10
+
+// Consecutive chairs of one run that all have the same finding.
+pub data Batch { first: Serial, last: Serial, mechanism: Name, finding: Frozen<Finding> }
+
+// What was found in a chair as built, which holds for its mechanism as far as `last`.
+data Sample { last: Serial, finding: Frozen<Finding> }
+
+// `samples` has each mechanism's latest, so that runs which take turns needn't each be walked.
+type Sweep { changes: Changes, samples: Map<Text, Sample> = Map(), pieces_walked: Int = 0 }
+
+// Returns the batches in order of serial number.
+pub fn batches_of(state: State, search: Search, limits: Limits = Limits {}) -> List<Batch> {
+  var sweep = Sweep { changes: Changes(state.catalog, search.sought, search.first, search.last) }
+  var batches = List<Batch>(), next: Int = search.first
+  while state.production.next_built(next) is some((serial, run)) and serial <= search.last {
+    if batches.size >= limits.batches or sweep.pieces_walked >= limits.pieces {
+      fail Refusal.too_large
+    }
+
+    batch = sweep.batch_at(state, search, serial, run)
+    next = batch.last + 1
+    batches.push(batch)
+  }
+
+  batches
+}
+
+fn Sweep.batch_at(edit self, state: State, search: Search, first: Serial, run: Run) -> Batch {
+  mechanism = run.mechanism
+  var last = run.last_serial
+  if search.kind is :as_repaired and state.service_log.next_repaired(first) is some(repaired) {
+    if repaired == first {
+      finding = @judge_repaired(state, search.sought, mechanism, first)
+      return Batch { first, last: first, mechanism, finding: Frozen.of(finding) }
+    }
+
+    last = min(last, repaired - 1)
+  }
+
+  sample = @sample(state, search.sought, mechanism, first)
+  Batch { first, last: min(last, sample.last), mechanism, finding: sample.finding }
+}
+
+fn Sweep.sample(
+  edit self,
+  state: State,
+  sought: Sought,
+  mechanism: Name,
+  serial: Serial,
+) -> Sample {
+  if @samples.get(mechanism) is some(earlier) and serial <= earlier.last { return earlier }
+
+  built: List<Piece>? = walk.as_built(state.catalog, mechanism, serial) catch :too_large { none }
+  @pieces_walked += built?.size else max_pieces
+  sample = Sample {
+    last: @changes.last_alike(serial, built),
+    finding: Frozen.of(Finding(sought, built)),
+  }
+
+  @samples[mechanism] = sample
+  sample
+}
+
+fn Sweep.judge_repaired(
+  edit self,
+  state: State,
+  sought: Sought,
+  mechanism: Name,
+  serial: Serial,
+) -> Finding {
+  State { catalog, service_log, .. } = state
+  swaps = service_log.swaps_in(serial)
+  fitted: List<Piece>? = walk.as_repaired(catalog, mechanism, serial, swaps) catch :too_large {
+    none
+  }
+
+  @pieces_walked += fitted?.size else max_pieces
+  @pieces_walked += pieces_per_repair * service_log.repairs.count_under(serial)
+  Finding(sought, fitted)
+}

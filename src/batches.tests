@@ -1,0 +1,56 @@
+import ./samples { file, line, rocker_catalog }
+import ./service_log { Repair }
+import ./swaps { Swap }
+
+// Link B is in effect from 200 to 399, and chair 150 was given one. Bare sides are sold too.
+fn factory() -> State {
+  var state = State { catalog: rocker_catalog() }
+  state.production.add_run(100, Run { last_serial: 219, mechanism: "rocker" })
+  state.production.add_run(220, Run { last_serial: 229, mechanism: "side" })
+  state.production.add_run(240, Run { last_serial: 299, mechanism: "rocker" })
+
+  swap = Swap { position: "mechanism/left/link", part: "link", revision: "B" }
+  repair = Repair { swap, note: "", recorded_by: "sam", recorded_at: Moment.epoch() }
+  _ = state.service_log.record(state.catalog, "rocker", 150, repair)
+  state
+}
+
+fn seek_link_b(
+  state: State,
+  kind: Kind,
+  first: Serial = 0,
+  last: Serial = 999,
+  limits: Limits = Limits {},
+) -> Text {
+  search = Search { sought: Sought(state.catalog, "link", ["B"]), kind, first, last }
+  batches = batches_of(state, search, limits)
+  batches.map(batch => "{batch.first}-{batch.last}={batch.finding.quantity}").join(" ")
+}
+
+test "a batch ends with its run, the search or the design, and a repaired chair has its own" {
+  state = factory()
+  expect seek_link_b(state, :as_built) == "100-199=0 200-219=2 220-229=1 240-299=2"
+  expect seek_link_b(state, :as_repaired, 120, 210) == "120-149=0 150-150=1 151-199=0 200-210=2"
+  expect seek_link_b(state, :as_repaired, 230, 239) == ""
+}
+
+test "a search is refused if it has too many batches" {
+  _ = seek_link_b(factory(), :as_built, limits: Limits { batches: 4 })
+  expect seek_link_b(factory(), :as_built, limits: Limits { batches: 3 }) fails :too_large
+}
+
+// A rocker has 5 pieces, and a side has 2.
+test "a search is refused once it has walked too many pieces, and a sample counts only once" {
+  (kind, pieces) = each((Kind.as_built, 5 + 5 + 2), (Kind.as_repaired, 5 + (5 + 10) + 5 + 2))
+  _ = seek_link_b(factory(), kind, limits: Limits { pieces: pieces + 1 })
+  expect seek_link_b(factory(), kind, limits: Limits { pieces }) fails :too_large
+}
+
+test "a chair that's too large counts as 10,000 pieces, but can be searched by itself" {
+  var state = factory()
+  file(edit state.catalog, "strip", "A", 0, [line("link", "link", 1_000)])
+  file(edit state.catalog, "rocker", "B", 150, [line("strip", "strip", 10)])
+  (kind, limits) = (each(Kind.all), Limits { pieces: 10_000 })
+  expect seek_link_b(state, kind, 150, 200, limits) fails :too_large
+  expect seek_link_b(state, kind, 150, 150, limits) == "150-150=0"
+}
