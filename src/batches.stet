@@ -21,6 +21,8 @@ const pieces_per_repair = 10
 // Consecutive chairs of one run that all have the same finding.
 pub data Batch { first: Serial, last: Serial, mechanism: Name, finding: Frozen<Finding> }
 
+pub fn Batch.chairs(self) -> Int { @last - @first + 1 }
+
 // What was found in a chair as built, which holds for its mechanism as far as `last`.
 data Sample { last: Serial, finding: Frozen<Finding> }
 

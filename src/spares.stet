@@ -26,7 +26,7 @@ fn chain_end(revisions: [Revision], start: Size) -> Size {
   end
 }
 
-fn newest_spare(history: History, fitted: Name) -> Name {
+pub fn newest_spare(history: History, fitted: Name) -> Name {
   claim any start in 0..history.revisions.size {
     history.revisions[start].label == fitted
       and result == history.revisions[chain_end(history.revisions, start)].label
