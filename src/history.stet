@@ -6,6 +6,8 @@ import ./spans { Span }
 // Fifteen digits, which any JSON reader keeps exactly.
 pub type Serial = Int where 0 <= it <= 999_999_999_999_999
 
+pub const max_serial: Serial = 999_999_999_999_999
+
 const name_bytes = ascii_set_where(c => c is 'A'..='Z' | 'a'..='z' | '0'..='9' | '-' | '_' | '.')
 
 // A part number, a revision's label or a line of an assembly list. These go in paths.

@@ -14,6 +14,7 @@ import ./access { Role }
 import ./account_routes
 import ./drawing_routes
 import ./part_routes
+import ./recall_routes
 import ./repair_routes
 import ./run_routes
 import ./state { database }
@@ -30,6 +31,7 @@ fn add_routes(edit router: http.Router<Text>) {
   account_routes.add_routes(edit router)
   drawing_routes.add_routes(edit router)
   part_routes.add_routes(edit router)
+  recall_routes.add_routes(edit router)
   repair_routes.add_routes(edit router)
   run_routes.add_routes(edit router)
   unit_routes.add_routes(edit router)
