@@ -9,8 +9,11 @@ import ./recall { Recall }
 import ./state { database }
 
 pub fn add_routes(edit router: http.Router<Text>) {
-  router.read("GET /parts/:part/units/as-built", as_built)
-  router.read("GET /parts/:part/units/as-repaired", as_repaired)
+  // These leave room for the largest search, so that it's `batches.Limits` that ends one.
+  router.with(http.Options { time_limit: 2m, cpu: 5s, memory: 1 << 30 }, group => {
+    group.read("GET /parts/:part/units/as-built", as_built)
+    group.read("GET /parts/:part/units/as-repaired", as_repaired)
+  })
 }
 
 type Labels = Text

@@ -299,15 +299,12 @@ fn resolve(catalog: Catalog, slot: Slot) -> Found {
 
   if slot.assemblies.has(slot.part) { return :gap(:contains_itself) }
 
-  revision =
-    catalog.history(slot.part).in_effect(slot.serial) else return :gap(:no_revision_in_effect)
+  label = catalog.label_in_effect(slot.part, slot.serial) else return :gap(:no_revision_in_effect)
 
   // The design may be late paperwork or a later change, so neither revision can be trusted.
-  if slot.brought_in() is some(label) and label != revision.label {
-    return :gap(:repair_contents_changed)
-  }
+  if slot.brought_in() is some(saved) and saved != label { return :gap(:repair_contents_changed) }
 
-  :revision(revision.label)
+  :revision(label)
 }
 
 fn slots_in(catalog: Catalog, piece: Piece) -> List<Slot> {

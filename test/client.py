@@ -4,6 +4,7 @@ import os
 import subprocess
 import urllib.error
 import urllib.request
+from concurrent.futures import ThreadPoolExecutor
 
 OWNER = {"name": "olive", "password": "olive password"}
 headers = {"content-type": "application/json"}
@@ -40,3 +41,8 @@ def refusal(call, *arguments, **fields):
         call(*arguments, **fields)
     except urllib.error.HTTPError as error:
         return json.load(error)["error"]
+
+
+def for_each(items, call):
+    with ThreadPoolExecutor(16) as pool:
+        list(pool.map(call, items))

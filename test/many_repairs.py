@@ -6,14 +6,8 @@ import os
 import random
 import tempfile
 import time
-from concurrent.futures import ThreadPoolExecutor
 
-from client import log_in, post, refusal, send, start
-
-
-def for_each(items, call):
-    with ThreadPoolExecutor(16) as pool:
-        list(pool.map(call, items))
+from client import for_each, log_in, post, refusal, send, start
 
 
 def publish(part, serial, inside=()):

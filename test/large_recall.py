@@ -1,0 +1,69 @@
+#!/usr/bin/env python3
+"""Has the built server search a million chairs of 600 pieces, with 1,000 design changes and 5,000
+chairs repaired, while more repairs are recorded."""
+import json
+import time
+from concurrent.futures import ThreadPoolExecutor
+
+from client import for_each, get, log_in, post, refusal, send, start
+
+CHAIRS = 1_000_000
+REPAIRED = range(100, CHAIRS, 200)
+LINK_SERIALS = range(0, CHAIRS, 2_000)
+
+
+def publish(part, serial, **quantities):
+    lines = [{"name": name, "part": name, "quantity": count} for name, count in quantities.items()]
+    fields = {"from_serial": serial, "drawings": [drawing], "components": lines}
+    post(f"/parts/{part}/revisions", label=f"r{serial}", **fields)
+
+
+def design_rocker():
+    """Nearly every piece has the longest history that a part may have. A rocker has 299 links."""
+    for_each(LINK_SERIALS, lambda serial: publish("link", serial))
+    for_each([0, *range(3_000, CHAIRS, 2_000)], lambda serial: publish("arm", serial, link=1))
+    publish("rocker", 0, arm=299, spring=1)
+    for serial in [0, 500, 1_000]:
+        publish("spring", serial)
+    post("/runs", first_serial=0, last_serial=CHAIRS - 1, mechanism="rocker")
+
+
+def fit_first_rocker(serial):
+    swap = {"position": "mechanism", "part": "rocker", "revision": "r0", "contents_serial": 0}
+    post(f"/units/{serial}/repairs", **swap)
+
+
+def timed(call, *arguments):
+    began = time.monotonic()
+    return call(*arguments), time.monotonic() - began
+
+
+def test_a_large_recall_is_quick_and_holds_up_no_repair():
+    labels = ",".join(f"r{serial}" for serial in LINK_SERIALS[1:])
+    delays = []
+    with ThreadPoolExecutor(1) as pool:
+        search = pool.submit(timed, get, f"/parts/link/units/as-repaired?revisions={labels}")
+        while not search.done():
+            delays.append(timed(fit_first_rocker, REPAIRED[len(delays) % len(REPAIRED)])[1])
+
+    found, seconds = search.result()
+    print(f"{seconds:.1f} s, during which {len(delays)} repairs took up to {max(delays):.3f} s each")
+    assert seconds < 10
+    assert len(delays) >= 10
+
+    chairs = sum(serial not in REPAIRED for serial in range(LINK_SERIALS[1], CHAIRS))
+    assert (found["chairs"], found["uncertain_chairs"]) == (chairs, 0)
+    assert sum(each["last_serial"] - each["first_serial"] + 1 for each in found["ranges"]) == chairs
+    assert sum(each["pieces"] for each in found["revisions"]) == 299 * chairs
+
+
+server = start()
+try:
+    log_in()
+    drawing = json.loads(send("/drawings?name=link.dwg", b"lines"))["id"]
+    design_rocker()
+    for_each(REPAIRED, fit_first_rocker)
+    test_a_large_recall_is_quick_and_holds_up_no_repair()
+finally:
+    server.kill()
+    server.wait()
