@@ -10,13 +10,13 @@ const max_nesting = 20
 // - `position` is a path, such as "mechanism/left/spring:2". Only a line whose quantity is over 1
 //   has numbers.
 // - `serial` decides which revision is there.
-// - `assemblies` has the parts that it's inside, outermost first.
+// - `assemblies` has the parts that it's inside, outermost first. One assembly's slots share it.
 // - `lineup` is that of the innermost swapped assembly that it's inside.
 pub data Slot {
   position: Text,
   part: Name,
   serial: Serial,
-  assemblies: List<Name>,
+  assemblies: Frozen<List<Name>>,
   lineup: Lineup? = none,
 }
 
@@ -173,7 +173,7 @@ fn unlisted_repairs(fitted: Map<Text, Swap>, walked: [Piece], serial: Serial) ->
   for position, swap in fitted {
     if reached.has(position) { continue }
 
-    slot = Slot { position, part: swap.part, serial, assemblies: [] }
+    slot = Slot { position, part: swap.part, serial, assemblies: Frozen.of([]) }
     unlisted.push(Piece { slot, found: :gap(:repaired_position_is_unlisted), swap })
   }
 
@@ -207,7 +207,7 @@ pub fn slot_at(
     number = try (suffix else "1").to_int()
     if not (1 <= number <= line.quantity) { return none }
 
-    slot = piece.inner_slot(line, number)
+    slot = piece.inner_slot(line, number, piece.slot.inner_assemblies())
   }
 
   // This refuses another spelling, such as "link:01", which no walk would reach.
@@ -262,7 +262,7 @@ fn walk(catalog: Catalog, mechanism: Name, serial: Serial, fitted: Map<Text, Swa
 fn top_slot(mechanism: Name, serial: Serial) -> Slot {
   claim result.part == mechanism and result.assemblies.is_empty()
 
-  Slot { position: "mechanism", part: mechanism, serial, assemblies: [] }
+  Slot { position: "mechanism", part: mechanism, serial, assemblies: Frozen.of([]) }
 }
 
 fn fill(catalog: Catalog, slot: Slot, fitted: Map<Text, Swap>) -> Piece {
@@ -311,7 +311,7 @@ fn slots_in(catalog: Catalog, piece: Piece) -> List<Slot> {
   claim every slot in result {
     slot.serial == (piece.swap?.contents_serial else piece.slot.serial)
       and slot.lineup == (if piece.swap is some(swap) { swap.lineup } else { piece.slot.lineup })
-      and slot.assemblies == piece.slot.assemblies + [piece.slot.part]
+      and slot.assemblies.value == piece.slot.assemblies.value + [piece.slot.part]
       and is_inside(slot.position, piece.slot.position)
   }
 
@@ -326,6 +326,9 @@ fn slots_in(catalog: Catalog, piece: Piece) -> List<Slot> {
 
   :revision(label) = piece.found else return []
   lines = catalog.contents_of(piece.slot.part, label).components
+  if lines.is_empty() { return [] }
+
+  assemblies = piece.slot.inner_assemblies()
   var slots = List<Slot>()
   for at, line in lines {
     for i in 0..line.quantity {
@@ -334,7 +337,7 @@ fn slots_in(catalog: Catalog, piece: Piece) -> List<Slot> {
           == quantity_of(part, lines[..at]) + if line.part == part { i } else { 0 }
       }
 
-      slots.push(piece.inner_slot(line, i + 1))
+      slots.push(piece.inner_slot(line, i + 1, assemblies))
     }
   }
 
@@ -345,11 +348,13 @@ spec fn quantity_of(part: Text, lines: [Component]) -> Int {
   lines.sum(line => if line.part == part { line.quantity } else { 0 })
 }
 
-fn Piece.inner_slot(self, line: Component, number: Int) -> Slot {
+fn Slot.inner_assemblies(self) -> Frozen<List<Name>> { Frozen.of(@assemblies.value + [@part]) }
+
+fn Piece.inner_slot(self, line: Component, number: Int, assemblies: Frozen<List<Name>>) -> Slot {
   var position = "{@slot.position}/{line.name}"
   if line.quantity > 1 { position += ":{number}" }
 
   serial = @swap?.contents_serial else @slot.serial
   lineup = if @swap is some(swap) { swap.lineup } else { @slot.lineup }
-  Slot { position, part: line.part, serial, assemblies: @slot.assemblies + [@slot.part], lineup }
+  Slot { position, part: line.part, serial, assemblies, lineup }
 }
