@@ -57,6 +57,20 @@ def test_a_large_recall_is_quick_and_holds_up_no_repair():
     assert sum(each["pieces"] for each in found["revisions"]) == 299 * chairs
 
 
+def add_bench(serial):
+    """Each is a mechanism of its own, with 10,000 pieces."""
+    publish(f"bench{serial}", 0, strip=99)
+    post("/runs", first_serial=serial, last_serial=serial, mechanism=f"bench{serial}")
+
+
+def test_a_recall_may_walk_twenty_million_pieces_and_no_more():
+    publish("strip", 0, spring=100)
+    for_each(range(CHAIRS, CHAIRS + 2_001), add_bench)
+    path = "/parts/spring/units/as-built?revisions=r1000&first_serial="
+    assert get(f"{path}{CHAIRS + 1}")["revisions"] == [{"revision": "r1000", "pieces": 19_800_000}]
+    assert refusal(get, f"{path}{CHAIRS}") == "too_large"
+
+
 server = start()
 try:
     log_in()
@@ -64,6 +78,7 @@ try:
     design_rocker()
     for_each(REPAIRED, fit_first_rocker)
     test_a_large_recall_is_quick_and_holds_up_no_repair()
+    test_a_recall_may_walk_twenty_million_pieces_and_no_more()
 finally:
     server.kill()
     server.wait()
