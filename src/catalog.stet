@@ -44,6 +44,10 @@ pub data ContentsIndexes { drawing: store.Index<Text>, listed_part: store.Index<
 pub ContentsIndexes is store.Indexes<(Text, Text), Contents> {
   fn add_keys(edit self, _key: (Text, Text), contents: Contents) {
     claim every id in contents.drawings { @drawing.has(id) }
+    claim every part: Text {
+      @listed_part.has(part)
+        == ((old @listed_part).has(part) or contents.components.any(line => line.part == part))
+    }
 
     for id in contents.drawings { @drawing.add(id) }
     for line in contents.components { @listed_part.add(line.part) }
@@ -109,8 +113,14 @@ pub fn Catalog.is_assembly(self, part: Str, label: Str) -> Bool {
   not @contents_of(part, label).components.is_empty()
 }
 
+pub spec fn Catalog.has_line(self, key: (Text, Text), part: Str) -> Bool {
+  @contents.row(key) is some(contents) and contents.components.any(line => line.part == part)
+}
+
 // The assemblies' revisions that have a line for this part, as part numbers and labels.
 pub fn Catalog.revisions_that_list(self, part: Str) -> List<(Text, Text)> {
+  claim every key: (Text, Text) { result.has(key) == @has_line(key, part) }
+
   @contents.all_with_key(it => it.listed_part, part).keys()
 }
 
