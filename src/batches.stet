@@ -23,6 +23,12 @@ pub data Batch { first: Serial, last: Serial, mechanism: Name, finding: Frozen<F
 
 pub fn Batch.chairs(self) -> Int { @last - @first + 1 }
 
+pub spec fn are_in_order(batches: [Batch]) -> Bool {
+  every i, batch in batches {
+    batch.first <= batch.last and every j in 0..i { batches[j].last < batch.first }
+  }
+}
+
 // What was found in a chair as built, which holds for its mechanism as far as `last`.
 data Sample { last: Serial, finding: Frozen<Finding> }
 
@@ -31,9 +37,53 @@ type Sweep { changes: Changes, samples: Map<Text, Sample> = Map(), pieces_walked
 
 // Returns the batches in order of serial number.
 pub fn batches_of(state: State, search: Search, limits: Limits = Limits {}) -> List<Batch> {
+  spec runs_are_apart = state.production.has_no_overlap()
+
+  // Each chair that the search covers is in exactly one batch, and no other serial number is in
+  // any.
+  claim if succeeds and runs_are_apart {
+    are_in_order(result) and every serial in search.first..=search.last {
+      every mechanism: Text {
+        if state.production.has_built(serial, mechanism) {
+          result.any(batch => batch.first <= serial <= batch.last)
+        }
+      }
+    }
+  }
+
+  claim if succeeds and runs_are_apart {
+    every batch in result {
+      every serial in batch.first..=batch.last {
+        search.first <= serial <= search.last
+          and state.production.has_built(serial, batch.mechanism)
+      }
+    }
+  }
+
+  claim if search.first == search.last and runs_are_apart and limits == Limits {} { succeeds }
+
   var sweep = Sweep { changes: Changes(state.catalog, search.sought, search.first, search.last) }
   var batches = List<Batch>(), next: Int = search.first
   while state.production.next_built(next) is some((serial, run)) and serial <= search.last {
+    invariant sweep.changes.last == search.last
+    invariant every _, sample in sweep.samples { sample.last <= search.last }
+    invariant if batches.is_empty() { sweep.pieces_walked == 0 }
+    invariant if runs_are_apart {
+      search.first <= next
+        and are_in_order(batches)
+        and every batch in batches { search.first <= batch.last < next }
+    }
+
+    invariant if runs_are_apart {
+      every earlier in search.first..next {
+        every mechanism: Text {
+          if state.production.has_built(earlier, mechanism) {
+            batches.any(batch => batch.first <= earlier <= batch.last)
+          }
+        }
+      }
+    }
+
     if batches.size >= limits.batches or sweep.pieces_walked >= limits.pieces {
       fail Refusal.too_large
     }

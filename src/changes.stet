@@ -6,7 +6,8 @@ import ./history { History, Serial }
 import ./walk { Piece }
 
 // Has just the changes that come after `first`, up to and including `last`.
-pub type Changes { by_part: Map<Text, List<Serial>>, last: Serial }
+pub type Changes { by_part: Map<Text, List<Serial>>, pub readonly last: Serial }
+  claim every _, serials in @by_part { serials.is_sorted() }
 
 pub fn Changes.new(catalog: Catalog, sought: Sought, first: Serial, last: Serial) -> Changes {
   var by_part = Map<Text, List<Serial>>()
@@ -25,9 +26,14 @@ fn changes_to(
   first: Serial,
   last: Serial,
 ) -> List<Serial> {
+  claim result.is_sorted()
+
   revisions = catalog.history(part).revisions
   var serials = List<Serial>()
   for at, revision in revisions {
+    invariant serials.is_sorted()
+    invariant every serial in serials { at > 0 and serial <= revisions[at - 1].from_serial }
+
     if not (first < revision.from_serial <= last) { continue }
 
     if at == 0 or not are_alike(catalog, sought, part, revisions[at - 1].label, revision.label) {
@@ -48,6 +54,8 @@ fn are_alike(catalog: Catalog, sought: Sought, part: Text, one: Text, other: Tex
 // `built` is the as-built set at `serial`. Returns the last serial number before one of its parts
 // changes. If the chair is too large to have that set, any part might be one of its own.
 pub fn Changes.last_alike(self, serial: Serial, built: List<Piece>?) -> Serial {
+  claim min(serial, @last) <= result <= @last
+
   var last = @last
   if built is some(pieces) {
     for piece in pieces {

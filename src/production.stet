@@ -64,8 +64,29 @@ pub fn Production.mechanism_of(self, serial: Serial) -> Name? {
   if serial <= run.last_serial { run.mechanism } else { none }
 }
 
+pub spec fn Production.has_built(self, serial: Int, mechanism: Text) -> Bool {
+  any first: Int {
+    @runs.row(first) is some(run)
+      and first <= serial <= run.last_serial
+      and run.mechanism == mechanism
+  }
+}
+
 // The first serial number from this one on that's in a run, and that run.
 pub fn Production.next_built(self, serial: Int) -> (Int, Run)? {
+  claim if result is some((next, run)) {
+    serial <= next and any first: Int { @runs.row(first) == run and first <= next }
+  }
+
+  claim if @has_no_overlap() and result is some((next, run)) { next <= run.last_serial }
+  claim if @has_no_overlap() {
+    every first: Int {
+      if @runs.row(first) is some(run) and serial <= run.last_serial {
+        result is some((next, _)) and next <= max(first, serial)
+      }
+    }
+  }
+
   if @last_started_by(serial) is some((_, run)) and serial <= run.last_serial {
     return (serial, run)
   }

@@ -95,6 +95,11 @@ pub fn ServiceLog.repairs_to(self, serial: Serial) -> List<((Int, Int), Repair)>
 
 // The first serial number from this one on that has a repair, voided or not.
 pub fn ServiceLog.next_repaired(self, serial: Serial) -> Int? {
+  claim if result is some(next) { serial <= next }
+  claim every key: (Int, Int) {
+    if serial <= key.0 and @repairs.row(key) is not none { result is some(next) and next <= key.0 }
+  }
+
   for row in @repairs.all().from(serial) { return row.key().0 }
 
   none
