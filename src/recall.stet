@@ -1,6 +1,6 @@
 // The reply that lists the chairs which have a revision, and what to order for them.
 import json { Json }
-import ./batches { Batch, Search, batches_of }
+import ./batches { Batch, Search, are_in_order, batches_of }
 import ./finding { Sought }
 import ./history { History, Name, Serial }
 import ./refusal { Refusal }
@@ -28,7 +28,42 @@ pub data Recall {
 
 pub Recall is Json
 
+spec fn Range.has(self, serial: Int) -> Bool { @first_serial <= serial <= @last_serial }
+
+spec fn Range.agrees_with(self, batch: Batch) -> Bool {
+  @mechanism == batch.mechanism
+    and @quantity == batch.finding.quantity
+    and @uncertain == batch.finding.is_uncertain
+}
+
+// They're in order, no two share a chair, and none could be joined to the next.
+spec fn are_apart(ranges: [Range]) -> Bool {
+  every i, range in ranges {
+    range.first_serial <= range.last_serial
+      and (i == 0 or not ranges[i - 1].runs_into(range))
+      and every j in 0..i { ranges[j].last_serial < range.first_serial }
+  }
+}
+
+spec fn pieces_in(batches: [Batch], label: Text) -> Int {
+  batches.sum(batch => (batch.finding.by_label.get(label) else 0) * (batch.last - batch.first + 1))
+}
+
 pub fn Recall.new(state: State, search: Search) -> Recall {
+  claim if succeeds and state.production.has_no_overlap() { are_apart(result.ranges) }
+  claim if succeeds {
+    every total in result.revisions {
+      total.pieces == pieces_in(batches_of(state, search), total.revision)
+    }
+  }
+
+  // Nobody is told to order a revision that's being recalled.
+  claim if succeeds {
+    every total in result.revisions {
+      total.spare is not some(spare) or not search.sought.labels.has(spare)
+    }
+  }
+
   batches = batches_of(state, search)
   Recall {
     part: search.sought.part,
@@ -43,9 +78,38 @@ pub fn Recall.new(state: State, search: Search) -> Recall {
   }
 }
 
+spec fn is_covered(batch: Batch, ranges: [Range]) -> Bool {
+  (batch.finding.quantity == 0 and not batch.finding.is_uncertain) or any range in ranges {
+    range.has(batch.first) and range.has(batch.last) and range.agrees_with(batch)
+  }
+}
+
+spec fn Range.is_made_of(self, batches: [Batch]) -> Bool {
+  (@quantity != 0 or @uncertain) and every serial in @first_serial..=@last_serial {
+    any batch in batches { batch.first <= serial <= batch.last and @agrees_with(batch) }
+  }
+}
+
 fn ranges_of(batches: [Batch]) -> List<Range> {
+  claim if are_in_order(batches) { are_apart(result) }
+  claim if are_in_order(batches) {
+    every batch in batches { is_covered(batch, result) }
+  }
+
+  claim every range in result { range.is_made_of(batches) }
+
   var ranges = List<Range>()
-  for Batch { first, last, mechanism, finding } in batches {
+  for at, Batch { first, last, mechanism, finding } in batches {
+    invariant every range in ranges { range.is_made_of(batches) }
+    invariant if are_in_order(batches) {
+      are_apart(ranges)
+        and every range in ranges { at > 0 and range.last_serial <= batches[at - 1].last }
+    }
+
+    invariant if are_in_order(batches) {
+      every i in 0..at { is_covered(batches[i], ranges) }
+    }
+
     (quantity, uncertain) = (finding.quantity, finding.is_uncertain)
     if quantity == 0 and not uncertain { continue }
 
@@ -68,10 +132,40 @@ fn Range.runs_into(self, next: Range) -> Bool {
 }
 
 fn totals_of(history: History, sought: Sought, batches: [Batch]) -> List<RevisionTotal> {
+  claim if succeeds {
+    result.map(total => total.revision)
+      == history.revisions.map(each => each.label).filter(label => sought.labels.has(label))
+  }
+
+  claim if succeeds {
+    every total in result { total.pieces == pieces_in(batches, total.revision) }
+  }
+
+  claim if succeeds {
+    every total in result {
+      total.spare is not some(spare) or not sought.labels.has(spare)
+    }
+  }
+
   // With thousands of pieces at each serial number, a total may not fit in an Int.
   var pieces = Map<Text, i128>()
-  for batch in batches {
+  for at, batch in batches {
+    invariant every label: Text {
+      (pieces.get(label) else 0) == pieces_in(batches[..at], label)
+    }
+
+    spec earlier = pieces
     for label, quantity in batch.finding.by_label {
+      invariant every each: Text {
+        (pieces.get(each) else 0)
+          == (earlier.get(each) else 0)
+            + if _rest.has(each) {
+              0
+            } else {
+              (batch.finding.by_label.get(each) else 0) * batch.chairs()
+            }
+      }
+
       pieces.get_or_insert(label, 0) += i128(quantity) * batch.chairs()
     }
   }
