@@ -1,10 +1,14 @@
 // Walks a chair's nested assemblies, and finds the revision at each position.
 import ./catalog { Catalog, Component, max_pieces }
 import ./history { Name, Serial }
+import ./outline {
+  Place, copies, follows_outline, is_as_designed, lines_at, opened_up, outline_of, place_of,
+  places_in,
+}
 import ./refusal { Refusal }
 import ./swaps { Lineup, Swap, is_inside, is_still_in, still_fitted }
 
-const max_nesting = 20
+pub const max_nesting = 20
 
 // A place in a chair that needs a part.
 // - `position` is a path, such as "mechanism/left/spring:2". Only a line whose quantity is over 1
@@ -68,6 +72,8 @@ pub fn as_built(catalog: Catalog, mechanism: Name, serial: Serial) -> List<Piece
       [top_slot(mechanism, serial)] + result.flat_map(piece => slots_in(catalog, piece)),
     )
   }
+
+  claim follows_outline(catalog, mechanism, serial, if succeeds { some(result) } else { none })
 
   walk(catalog, mechanism, serial, Map())
 }
@@ -133,7 +139,12 @@ pub fn as_repaired(
     )
   }
 
+  claim if swaps.is_empty() {
+    follows_outline(catalog, mechanism, serial, if succeeds { some(result) } else { none })
+  }
+
   fitted = still_fitted(swaps)
+  prove if swaps.is_empty() { fitted.is_empty() }
   walked = walk(catalog, mechanism, serial, fitted)
   prove every piece in walked {
     piece.is_listed() and identical(piece.swap, fitted.get(piece.slot.position))
@@ -236,6 +247,10 @@ fn walk(catalog: Catalog, mechanism: Name, serial: Serial, fitted: Map<Text, Swa
     every piece in result { piece.slot.serial == serial and piece.slot.lineup is none }
   }
 
+  claim if fitted.is_empty() {
+    follows_outline(catalog, mechanism, serial, if succeeds { some(result) } else { none })
+  }
+
   var slots: List<Slot> = [top_slot(mechanism, serial)], pieces = List<Piece>()
   while slots.get(pieces.size) is some(slot) {
     invariant pieces.size <= slots.size
@@ -248,6 +263,12 @@ fn walk(catalog: Catalog, mechanism: Name, serial: Serial, fitted: Map<Text, Swa
       slots,
       [top_slot(mechanism, serial)] + pieces.flat_map(piece => slots_in(catalog, piece)),
     )
+
+    invariant if fitted.is_empty() {
+      outline_of(catalog, mechanism, serial)
+          == opened_up(catalog, serial, slots.map(each => place_of(each)), pieces.size)
+        and every piece in pieces { is_as_designed(catalog, serial, piece) }
+    }
 
     if slots.size > max_pieces or slot.assemblies.size > max_nesting { fail Refusal.too_large }
 
@@ -267,6 +288,9 @@ fn top_slot(mechanism: Name, serial: Serial) -> Slot {
 
 fn fill(catalog: Catalog, slot: Slot, fitted: Map<Text, Swap>) -> Piece {
   claim result.agrees_with_repairs()
+  claim if result.swap is some(swap) and result.found is :revision(_) {
+    has_known_contents(catalog, swap)
+  }
 
   swap = fitted.get(slot.position) else return Piece { slot, found: resolve(catalog, slot) }
   found: Found = if swap.part != slot.part {
@@ -324,6 +348,11 @@ fn slots_in(catalog: Catalog, piece: Piece) -> List<Slot> {
     result.is_empty()
   }
 
+  claim if piece.found is :revision(label) {
+    catalog.contents.row((piece.slot.part, label)) is some(contents)
+      and result.map(slot => place_of(slot)) == places_in(place_of(piece.slot), contents.components)
+  }
+
   :revision(label) = piece.found else return []
   lines = catalog.contents_of(piece.slot.part, label).components
   if lines.is_empty() { return [] }
@@ -331,11 +360,17 @@ fn slots_in(catalog: Catalog, piece: Piece) -> List<Slot> {
   assemblies = piece.slot.inner_assemblies()
   var slots = List<Slot>()
   for at, line in lines {
+    invariant slots.map(slot => place_of(slot)) == places_in(place_of(piece.slot), lines[..at])
+
     for i in 0..line.quantity {
       invariant every part: Text {
         slots.count(slot => slot.part == part)
           == quantity_of(part, lines[..at]) + if line.part == part { i } else { 0 }
       }
+
+      invariant slots.map(slot => place_of(slot))
+        == places_in(place_of(piece.slot), lines[..at])
+          + copies(Place { part: line.part, assemblies: assemblies.value }, i)
 
       slots.push(piece.inner_slot(line, i + 1, assemblies))
     }
