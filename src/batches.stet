@@ -1,9 +1,11 @@
 // Divides the chairs that a recall covers into batches, so that a long run costs no more than a
 // short one. Each batch is judged by the walk that makes one chair's file set.
+import ./alike { holds_throughout }
 import ./catalog { max_pieces }
-import ./changes { Changes }
+import ./changes { Changes, holds_between_changes }
 import ./finding { Finding, Sought }
 import ./history { Name, Serial }
+import ./outline { follows_outline }
 import ./production { Run }
 import ./refusal { Refusal }
 import ./state { State }
@@ -29,11 +31,36 @@ pub spec fn are_in_order(batches: [Batch]) -> Bool {
   }
 }
 
+// The finding is true of each chair's own file set, though only one may have been made.
+pub spec fn Batch.is_right(self, state: State, search: Search) -> Bool {
+  opaque
+
+  every serial: Serial {
+    if @first <= serial <= @last {
+      if file_set(state, search.kind, @mechanism, serial) returns own {
+        @finding.is_true_of(search.sought, own)
+      }
+    }
+  }
+}
+
 // What was found in a chair as built, which holds for its mechanism as far as `last`.
 data Sample { last: Serial, finding: Frozen<Finding> }
 
 // `samples` has each mechanism's latest, so that runs which take turns needn't each be walked.
-type Sweep { changes: Changes, samples: Map<Text, Sample> = Map(), pieces_walked: Int = 0 }
+type Sweep { changes: Changes, samples: Map<Name, Sample> = Map(), pieces_walked: Int = 0 }
+
+spec fn Sweep.is_ready_for(self, state: State, search: Search, next: Int) -> Bool {
+  search.first <= next
+    and @changes.last == search.last
+    and @changes.are_complete(state.catalog, search.sought, search.first)
+    and every mechanism, sample in @samples {
+      sample.last <= search.last
+        and holds_throughout(
+          state.catalog, search.sought, mechanism, sample.finding.value, next, sample.last,
+        )
+    }
+}
 
 // Returns the batches in order of serial number.
 pub fn batches_of(state: State, search: Search, limits: Limits = Limits {}) -> List<Batch> {
@@ -60,13 +87,20 @@ pub fn batches_of(state: State, search: Search, limits: Limits = Limits {}) -> L
     }
   }
 
+  claim if succeeds and runs_are_apart {
+    every batch in result { batch.is_right(state, search) }
+  }
+
   claim if search.first == search.last and runs_are_apart and limits == Limits {} { succeeds }
 
   var sweep = Sweep { changes: Changes(state.catalog, search.sought, search.first, search.last) }
   var batches = List<Batch>(), next: Int = search.first
   while state.production.next_built(next) is some((serial, run)) and serial <= search.last {
-    invariant sweep.changes.last == search.last
-    invariant every _, sample in sweep.samples { sample.last <= search.last }
+    invariant if runs_are_apart { sweep.is_ready_for(state, search, next) }
+    invariant if runs_are_apart {
+      every batch in batches { batch.is_right(state, search) }
+    }
+
     invariant if batches.is_empty() { sweep.pieces_walked == 0 }
     invariant if runs_are_apart {
       search.first <= next
@@ -88,6 +122,7 @@ pub fn batches_of(state: State, search: Search, limits: Limits = Limits {}) -> L
       fail Refusal.too_large
     }
 
+    prove if runs_are_apart { sweep.is_ready_for(state, search, serial) }
     batch = sweep.batch_at(state, search, serial, run)
     next = batch.last + 1
     batches.push(batch)
@@ -97,6 +132,14 @@ pub fn batches_of(state: State, search: Search, limits: Limits = Limits {}) -> L
 }
 
 fn Sweep.batch_at(edit self, state: State, search: Search, first: Serial, run: Run) -> Batch {
+  claim result.first == first and result.mechanism == run.mechanism
+  claim if (old self).is_ready_for(state, search, first)
+      and first <= min(run.last_serial, search.last) {
+    @is_ready_for(state, search, first)
+      and first <= result.last <= min(run.last_serial, search.last)
+      and result.is_right(state, search)
+  }
+
   mechanism = run.mechanism
   var last = run.last_serial
   if search.kind is :as_repaired and state.service_log.next_repaired(first) is some(repaired) {
@@ -108,26 +151,39 @@ fn Sweep.batch_at(edit self, state: State, search: Search, first: Serial, run: R
     last = min(last, repaired - 1)
   }
 
-  sample = @sample(state, search.sought, mechanism, first)
+  sample = @sample(state, search, mechanism, first)
   Batch { first, last: min(last, sample.last), mechanism, finding: sample.finding }
 }
 
 fn Sweep.sample(
   edit self,
   state: State,
-  sought: Sought,
+  search: Search,
   mechanism: Name,
   serial: Serial,
 ) -> Sample {
-  if @samples.get(mechanism) is some(earlier) and serial <= earlier.last { return earlier }
-
-  built: List<Piece>? = walk.as_built(state.catalog, mechanism, serial) catch :too_large { none }
-  @pieces_walked += built?.size else max_pieces
-  sample = Sample {
-    last: @changes.last_alike(serial, built),
-    finding: Frozen.of(Finding(sought, built)),
+  claim if (old self).is_ready_for(state, search, serial) and serial <= search.last {
+    @is_ready_for(state, search, serial)
+      and serial <= result.last <= search.last
+      and holds_throughout(
+        state.catalog, search.sought, mechanism, result.finding.value, serial, result.last,
+      )
   }
 
+  if @samples.get(mechanism) is some(earlier) and serial <= earlier.last { return earlier }
+
+  built = file_set(state, :as_built, mechanism, serial)
+  @pieces_walked += built?.size else max_pieces
+  (last, finding) = (@changes.last_alike(serial, built), Finding(search.sought, built))
+  prove if (old self).is_ready_for(state, search, serial) {
+    holds_throughout(state.catalog, search.sought, mechanism, finding, serial, last)
+  } by {
+    holds_between_changes(
+      @changes, state.catalog, search.sought, search.first, mechanism, finding, built, serial, last,
+    )
+  }
+
+  sample = Sample { last, finding: Frozen.of(finding) }
   @samples[mechanism] = sample
   sample
 }
@@ -139,13 +195,25 @@ fn Sweep.judge_repaired(
   mechanism: Name,
   serial: Serial,
 ) -> Finding {
-  State { catalog, service_log, .. } = state
-  swaps = service_log.swaps_in(serial)
-  fitted: List<Piece>? = walk.as_repaired(catalog, mechanism, serial, swaps) catch :too_large {
-    none
+  fitted = file_set(state, :as_repaired, mechanism, serial)
+  @pieces_walked += fitted?.size else max_pieces
+  @pieces_walked += pieces_per_repair * state.service_log.repairs.count_under(serial)
+  Finding(sought, fitted)
+}
+
+// Returns none if the chair is too large.
+fn file_set(state: State, kind: Kind, mechanism: Name, serial: Serial) -> List<Piece>? {
+  claim if kind is :as_built
+      or every number: Int { state.service_log.repairs.row((serial, number)) is none } {
+    follows_outline(state.catalog, mechanism, serial, result)
   }
 
-  @pieces_walked += fitted?.size else max_pieces
-  @pieces_walked += pieces_per_repair * service_log.repairs.count_under(serial)
-  Finding(sought, fitted)
+  State { catalog, service_log, .. } = state
+  match kind {
+    :as_built => some(walk.as_built(catalog, mechanism, serial))
+    :as_repaired => some(walk.as_repaired(catalog, mechanism, serial, service_log.swaps_in(serial)))
+  } catch refusal {
+    prove refusal is :too_large  // A walk has no other way to fail.
+    none
+  }
 }

@@ -21,37 +21,48 @@ fn Sought.could_be_hidden_by(self, piece: Piece) -> Bool {
 // `quantity` is how many positions show a revision sought, and `by_label` says which they show.
 pub data Finding { quantity: Int = 0, by_label: Map<Text, Int> = Map(), is_uncertain: Bool = false }
 
-spec fn shows(piece: Piece, part: Text, label: Text) -> Bool {
+pub spec fn shows(piece: Piece, part: Text, label: Text) -> Bool {
   piece.slot.part == part and piece.found is :revision(shown) and shown == label
 }
 
-// `file_set` is none if the chair is too large to have one.
-pub fn Finding.new(sought: Sought, file_set: List<Piece>?) -> Finding {
-  claim if file_set is some(pieces) {
-    result.quantity
-        == pieces.count(piece => any label in sought.labels { shows(piece, sought.part, label) })
-      and every label in sought.labels {
-        (result.by_label.get(label) else 0)
-          == pieces.count(piece => shows(piece, sought.part, label))
-      }
-  } else {
-    result.quantity == 0 and result.by_label.is_empty()
-  }
+pub spec fn shows_one_of(piece: Piece, sought: Sought) -> Bool {
+  piece.slot.part == sought.part and piece.found is :revision(label) and sought.labels.has(label)
+}
 
-  claim result.is_uncertain
-    == (file_set is not some(pieces) or any piece in pieces {
-      match piece.found {
-        :revision(_) => false
-        :gap(:repair_fitted_another_part) => any holder in sought.holders {
-          holder == piece.slot.part or holder == piece.swap?.part
-        }
-        :gap(_) => sought.holders.has(piece.slot.part)
-      }
-    })
+pub spec fn could_hide(piece: Piece, sought: Sought) -> Bool {
+  match piece.found {
+    :revision(_) => false
+    :gap(:repair_fitted_another_part) => any holder in sought.holders {
+      holder == piece.slot.part or holder == piece.swap?.part
+    }
+    :gap(_) => sought.holders.has(piece.slot.part)
+  }
+}
+
+// `file_set` is none if the chair is too large to have one.
+pub spec fn Finding.is_true_of(self, sought: Sought, file_set: List<Piece>?) -> Bool {
+  opaque
+
+  pieces = file_set else return @quantity == 0 and @by_label.is_empty() and @is_uncertain
+  @quantity == pieces.count(piece => shows_one_of(piece, sought))
+    and @is_uncertain == pieces.any(piece => could_hide(piece, sought))
+    and every label in sought.labels {
+      (@by_label.get(label) else 0) == pieces.count(piece => shows(piece, sought.part, label))
+    }
+}
+
+pub fn Finding.new(sought: Sought, file_set: List<Piece>?) -> Finding {
+  claim result.is_true_of(sought, file_set)
 
   pieces = file_set else return Finding { is_uncertain: true }
   var finding = Finding { is_uncertain: pieces.any(piece => sought.could_be_hidden_by(piece)) }
-  for piece in pieces {
+  for at, piece in pieces {
+    invariant finding.quantity == pieces[..at].count(each => shows_one_of(each, sought))
+    invariant every label in sought.labels {
+      (finding.by_label.get(label) else 0)
+        == pieces[..at].count(each => shows(each, sought.part, label))
+    }
+
     if piece.found is :revision(label) and sought.has(piece.slot.part, label) {
       finding.quantity += 1
       finding.by_label.increment(label)

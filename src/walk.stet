@@ -73,6 +73,7 @@ pub fn as_built(catalog: Catalog, mechanism: Name, serial: Serial) -> List<Piece
     )
   }
 
+  claim if fails { fails :too_large }
   claim follows_outline(catalog, mechanism, serial, if succeeds { some(result) } else { none })
 
   walk(catalog, mechanism, serial, Map())
@@ -139,6 +140,7 @@ pub fn as_repaired(
     )
   }
 
+  claim if fails { fails :too_large }
   claim if swaps.is_empty() {
     follows_outline(catalog, mechanism, serial, if succeeds { some(result) } else { none })
   }
@@ -148,6 +150,12 @@ pub fn as_repaired(
   walked = walk(catalog, mechanism, serial, fitted)
   prove every piece in walked {
     piece.is_listed() and identical(piece.swap, fitted.get(piece.slot.position))
+  }
+
+  prove every piece in walked {
+    if piece.swap is some(swap) and piece.found is :revision(_) {
+      has_known_contents(catalog, swap)
+    }
   }
 
   unlisted = unlisted_repairs(fitted, walked, serial)
@@ -247,6 +255,7 @@ fn walk(catalog: Catalog, mechanism: Name, serial: Serial, fitted: Map<Text, Swa
     every piece in result { piece.slot.serial == serial and piece.slot.lineup is none }
   }
 
+  claim if fails { fails :too_large }
   claim if fitted.is_empty() {
     follows_outline(catalog, mechanism, serial, if succeeds { some(result) } else { none })
   }
