@@ -14,6 +14,10 @@ import ./walk { Piece }
 pub type Kind = as_built | as_repaired
 pub data Search { sought: Sought, kind: Kind, first: Serial, last: Serial }
 
+pub spec fn Search.covers(self, state: State, serial: Int, mechanism: Text) -> Bool {
+  @first <= serial <= @last and state.production.has_built(serial, mechanism)
+}
+
 // README.md gives these to users.
 pub data Limits { batches: Int = 1_000_000, pieces: Int = 20_000_000 }
 
@@ -37,7 +41,7 @@ pub spec fn Batch.is_right(self, state: State, search: Search) -> Bool {
 
   every serial: Serial {
     if @first <= serial <= @last {
-      if file_set(state, search.kind, @mechanism, serial) returns own {
+      if pieces_of(state, search.kind, @mechanism, serial) returns own {
         @finding.is_true_of(search.sought, own)
       }
     }
@@ -66,8 +70,7 @@ spec fn Sweep.is_ready_for(self, state: State, search: Search, next: Int) -> Boo
 pub fn batches_of(state: State, search: Search, limits: Limits = Limits {}) -> List<Batch> {
   spec runs_are_apart = state.production.has_no_overlap()
 
-  // Each chair that the search covers is in exactly one batch, and no other serial number is in
-  // any.
+  // Each chair that the search covers is in exactly one batch, and nothing else is in any.
   claim if succeeds and runs_are_apart {
     are_in_order(result) and every serial in search.first..=search.last {
       every mechanism: Text {
@@ -80,10 +83,7 @@ pub fn batches_of(state: State, search: Search, limits: Limits = Limits {}) -> L
 
   claim if succeeds and runs_are_apart {
     every batch in result {
-      every serial in batch.first..=batch.last {
-        search.first <= serial <= search.last
-          and state.production.has_built(serial, batch.mechanism)
-      }
+      every serial in batch.first..=batch.last { search.covers(state, serial, batch.mechanism) }
     }
   }
 
@@ -172,7 +172,7 @@ fn Sweep.sample(
 
   if @samples.get(mechanism) is some(earlier) and serial <= earlier.last { return earlier }
 
-  built = file_set(state, :as_built, mechanism, serial)
+  built = pieces_of(state, :as_built, mechanism, serial)
   @pieces_walked += built?.size else max_pieces
   (last, finding) = (@changes.last_alike(serial, built), Finding(search.sought, built))
   prove if (old self).is_ready_for(state, search, serial) {
@@ -195,14 +195,14 @@ fn Sweep.judge_repaired(
   mechanism: Name,
   serial: Serial,
 ) -> Finding {
-  fitted = file_set(state, :as_repaired, mechanism, serial)
+  fitted = pieces_of(state, :as_repaired, mechanism, serial)
   @pieces_walked += fitted?.size else max_pieces
   @pieces_walked += pieces_per_repair * state.service_log.repairs.count_under(serial)
   Finding(sought, fitted)
 }
 
 // Returns none if the chair is too large.
-fn file_set(state: State, kind: Kind, mechanism: Name, serial: Serial) -> List<Piece>? {
+pub fn pieces_of(state: State, kind: Kind, mechanism: Name, serial: Serial) -> List<Piece>? {
   claim if kind is :as_built
       or every number: Int { state.service_log.repairs.row((serial, number)) is none } {
     follows_outline(state.catalog, mechanism, serial, result)

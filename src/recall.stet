@@ -1,17 +1,18 @@
 // The reply that lists the chairs which have a revision, and what to order for them.
 import json { Json }
-import ./batches { Batch, Search, are_in_order, batches_of }
-import ./finding { Sought }
+import ./batches { Batch, Search, are_in_order, batches_of, pieces_of }
+import ./finding { Sought, could_hide, shows_one_of }
 import ./history { History, Name, Serial }
 import ./refusal { Refusal }
 import ./spares
 import ./state { State }
+import ./walk { Piece }
 
 // `quantity` is for one chair.
 pub data Range {
   first_serial: Serial,
   last_serial: Serial,
-  mechanism: Text,
+  mechanism: Name,
   quantity: Int,
   uncertain: Bool,
 }
@@ -36,6 +37,18 @@ spec fn Range.agrees_with(self, batch: Batch) -> Bool {
     and @uncertain == batch.finding.is_uncertain
 }
 
+spec fn Range.is_true_of(self, sought: Sought, file_set: List<Piece>?) -> Bool {
+  pieces = file_set else return @quantity == 0 and @uncertain
+  @quantity == pieces.count(piece => shows_one_of(piece, sought))
+    and @uncertain == pieces.any(piece => could_hide(piece, sought))
+}
+
+spec fn is_clear(sought: Sought, file_set: List<Piece>?) -> Bool {
+  file_set is some(pieces) and every piece in pieces {
+    not shows_one_of(piece, sought) and not could_hide(piece, sought)
+  }
+}
+
 // They're in order, no two share a chair, and none could be joined to the next.
 spec fn are_apart(ranges: [Range]) -> Bool {
   every i, range in ranges {
@@ -50,7 +63,37 @@ spec fn pieces_in(batches: [Batch], label: Text) -> Int {
 }
 
 pub fn Recall.new(state: State, search: Search) -> Recall {
-  claim if succeeds and state.production.has_no_overlap() { are_apart(result.ranges) }
+  spec runs_are_apart = state.production.has_no_overlap()
+  claim if succeeds and runs_are_apart { are_apart(result.ranges) }
+
+  // A chair that isn't listed is safe: its own file set has nothing sought, and nowhere to hide it.
+  claim if succeeds and runs_are_apart {
+    every serial: Serial {
+      every mechanism: Name {
+        if search.covers(state, serial, mechanism)
+            and not result.ranges.any(range => range.has(serial)) {
+          if pieces_of(state, search.kind, mechanism, serial) returns own {
+            is_clear(search.sought, own)
+          }
+        }
+      }
+    }
+  }
+
+  // A range says of each chair what its own file set does, and none of those chairs is clear.
+  claim if succeeds and runs_are_apart {
+    every range in result.ranges {
+      every serial: Serial {
+        if range.has(serial) {
+          search.covers(state, serial, range.mechanism)
+            and if pieces_of(state, search.kind, range.mechanism, serial) returns own {
+              range.is_true_of(search.sought, own) and not is_clear(search.sought, own)
+            }
+        }
+      }
+    }
+  }
+
   claim if succeeds {
     every total in result.revisions {
       total.pieces == pieces_in(batches_of(state, search), total.revision)
