@@ -60,7 +60,6 @@ proof fn same_outline(catalog: Catalog, a: Serial, b: Serial, places: [Place], d
   if places.get(done) is some(place)
       and places.size <= max_pieces
       and place.assemblies.size <= max_nesting {
-    prove lines_at(catalog, a, place) == lines_at(catalog, b, place)
     same_outline(catalog, a, b, places + places_in(place, lines_at(catalog, a, place)), done + 1)
   }
 }

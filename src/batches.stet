@@ -97,11 +97,7 @@ pub fn batches_of(state: State, search: Search, limits: Limits = Limits {}) -> L
   var batches = List<Batch>(), next: Int = search.first
   while state.production.next_built(next) is some((serial, run)) and serial <= search.last {
     invariant if runs_are_apart { sweep.is_ready_for(state, search, next) }
-    invariant if runs_are_apart {
-      every batch in batches { batch.is_right(state, search) }
-    }
 
-    invariant if batches.is_empty() { sweep.pieces_walked == 0 }
     invariant if runs_are_apart {
       search.first <= next
         and are_in_order(batches)

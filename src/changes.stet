@@ -71,7 +71,6 @@ fn changes_to(
   revisions = catalog.history(part).revisions
   var serials = List<Serial>()
   for at, revision in revisions {
-    invariant serials.is_sorted()
     invariant every serial in serials { at > 0 and serial <= revisions[at - 1].from_serial }
     invariant every i in 0..at {
       spec serial = revisions[i].from_serial

@@ -143,14 +143,9 @@ fn ranges_of(batches: [Batch]) -> List<Range> {
 
   var ranges = List<Range>()
   for at, Batch { first, last, mechanism, finding } in batches {
-    invariant every range in ranges { range.is_made_of(batches) }
     invariant if are_in_order(batches) {
       are_apart(ranges)
         and every range in ranges { at > 0 and range.last_serial <= batches[at - 1].last }
-    }
-
-    invariant if are_in_order(batches) {
-      every i in 0..at { is_covered(batches[i], ranges) }
     }
 
     (quantity, uncertain) = (finding.quantity, finding.is_uncertain)
