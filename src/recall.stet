@@ -108,6 +108,15 @@ pub fn Recall.new(state: State, search: Search) -> Recall {
   }
 
   batches = batches_of(state, search)
+  prove every batch in batches {
+    every own: List<Piece>? {
+      if batch.finding.is_true_of(search.sought, own) {
+        is_clear(search.sought, own)
+          == (batch.finding.quantity == 0 and not batch.finding.is_uncertain)
+      }
+    }
+  }
+
   Recall {
     part: search.sought.part,
     ranges: ranges_of(batches),

@@ -158,6 +158,13 @@ pub fn as_repaired(
     }
   }
 
+  prove every piece in walked {
+    if piece.swap is some(swap) and piece.found is :gap(gap) {
+      (gap is :repair_fitted_another_part and swap.part != piece.slot.part)
+        or (gap is :repair_contents_are_unknown and not has_known_contents(catalog, swap))
+    }
+  }
+
   unlisted = unlisted_repairs(fitted, walked, serial)
   prove walked.filter(piece => piece.is_listed()) == walked
   prove unlisted.filter(piece => piece.is_listed()).is_empty()
