@@ -2,7 +2,8 @@
 
 An HTTP store of recliner mechanism drawings. Designers publish revisions of parts and assemblies,
 each from a serial number on, and service staff record swaps. For any chair, it lists the drawings as
-built, as repaired, and for the newest spares that would fit. NOTES.md has the finer rules.
+built, as repaired, and for the newest spares that would fit. For a recall, it finds every chair that
+has a revision. NOTES.md has the finer rules.
 
 ## Running it
 
@@ -36,6 +37,7 @@ api /units/150/as-built      # link-A.txt, and a gap for the spring
 api /units/150/as-repaired   # link-A.txt and link-B.txt
 api /units/150/spares        # link-B.txt
 api /drawings/$b
+api '/parts/link/units/as-repaired?revisions=A'   # chairs 100 to 199, 199 pieces, and the spare B
 ```
 
 A file set has `parts` (the revision at each position), `gaps` (each position without one, and why),
@@ -44,6 +46,7 @@ A file set has `parts` (the revision at each position), `gaps` (each position wi
 | Route | Who | What it takes |
 |-|-|-|
 | `GET /units/:serial/as-built`, `/as-repaired`, `/spares`, `/repairs` | any member | |
+| `GET /parts/:part/units/as-built`, `/as-repaired` | any member | `?revisions=A,B`, and optionally `first_serial` and `last_serial`, both included |
 | `GET /parts`, `GET /runs` | any member | `?limit=`, and the last page's `next` as `?from=` |
 | `GET /parts/:part`, `/parts/:part/revisions/:label`, `/drawings/:id` | any member | |
 | `POST /drawings?name=` | designer | the file |
@@ -73,6 +76,34 @@ that one's spares.
 An error is `{"error": code, "message": text}`. To retry a write safely, send it with an
 `Idempotency-Key` header.
 
+## Recalls
+
+A recall judges each chair by its own file set, as built or as repaired. The reply is whole, and shows
+the store at one moment. It has:
+- `part`.
+- `ranges`: the chairs that have a `quantity` or are `uncertain`, in order, each range with its
+  `first_serial`, `last_serial` and `mechanism`. The quantity is how many of one chair's positions show
+  a revision sought. A chair is uncertain if one of its gaps could hide the part, or it's too large.
+- `chairs`, which have a quantity, and `uncertain_chairs`. A chair may count in both.
+- `revisions`: each `revision` sought, oldest first, with its `pieces` in all those chairs and its
+  `spare`. There's no `spare` if that would itself be a revision sought.
+
+**A part with no revisions is taken to hold nothing.** If a motor has links inside it, but no list of
+the motor's is on file, a recall of links doesn't list its chairs for that, even as uncertain.
+
+A search works in batches of consecutive chairs. A batch ends with its run, or where one of the chair's
+parts gets its first revision, changes its list, or starts or stops being a revision sought. As
+repaired, each chair that has had a repair is a batch by itself. The search walks each such chair, and
+one chair of each mechanism between changes. It gets 409 `too_large`, and has to be narrowed, if:
+- it has more than 1,000,000 batches;
+- it has walked 20,000,000 pieces and still has chairs left. That's about 33,000 walks of 600 pieces. A
+  chair that's too large counts as 10,000 pieces, and each repair, voided or not, as 10 more; or
+- a revision's `pieces` would be over 2^63 - 1. Totals are exact up to there, though some JSON readers
+  round a number of more than 15 digits.
+
+A search of one serial number is never too large. A million chairs of 600 pieces, with 1,000 design
+changes and 5,000 chairs repaired, took 2 to 5 s, depending on the design. Repairs go on meanwhile.
+
 ## What's proved
 
 These trust the store library, and are about requests that get an answer.
@@ -97,6 +128,17 @@ These trust the store library, and are about requests that get an answer.
   drawings and no others, each with its link and its stored name, size and hash. It's called complete
   exactly when it has no gap.
 - A serial number in a run gets that run's mechanism, and one that's in no run gets none.
+
+**Of a recall,** where a chair's file set is what the walk gives for it:
+- Each chair searched is in exactly one range if its file set shows a revision sought, has a gap for a
+  possible holder of the part, or is too large. No other serial number is in any.
+- A range's mechanism, quantity and `uncertain` are those of each of its chairs, though few are walked.
+  Ranges are in order, and no two could be joined.
+- The search for possible holders finds the part and all that list it, at any depth and through any
+  revisions. That it finds no others is only tested.
+- A revision's `pieces` is the sum over the batches, each of which has its chairs' own counts.
+- A revision that's sought is never offered as a spare.
+- The limits on batches and on pieces walked never refuse a search of one serial number.
 
 **Of each change:**
 - A revision is filed with just the serial number, `replaces`, drawings and list that it was given.
@@ -133,10 +175,14 @@ behind the second and the count behind the third are only tested.
 - Against a model chair whose design changes between repairs: the steps above working together, that
   positions have the right names and no two share one, that a file is listed once, that a new repair
   gets the next number, and which repairs and withdrawals are refused, with voidings among them.
+- Against a slow recall that reads each chair's file set, in generated factories: a recall's steps working
+  together, and its `chairs` and `uncertain_chairs`.
 - By generated cases: that the parts which a repair first showed never show as other revisions, whatever
   designers do; and that a chair with voided repairs has the file sets of one that never had them.
 - By examples: that a chair within the limits gets its file sets, that one over them can be put right by
-  repairs and have its repairs voided, and that voided repairs count toward the 1,000.
+  repairs and have its repairs voided, and that voided repairs count toward the 1,000. Also which spare
+  a recall offers, and when one is too large.
 - Through the server: that each handler passes on the right values, and its JSON; the other refusals;
   sign-in, and shutting out someone who leaves; that a download is the uploaded bytes; races, crashes
-  and disk faults; the largest sizes; and that other chairs' repairs don't slow a request down.
+  and disk faults; the largest sizes; that other chairs' repairs don't slow down any request but a
+  recall; and that a large recall is answered in time, while repairs are recorded.
