@@ -102,7 +102,7 @@ one chair of each mechanism between changes. It gets 409 `too_large`, and has to
   round a number of more than 15 digits.
 
 A search of one serial number is never too large. A million chairs of 600 pieces, with 1,000 design
-changes and 5,000 chairs repaired, took 2 to 5 s, depending on the design. Repairs go on meanwhile.
+changes and 5,000 chairs repaired, took 2 to 4 s, depending on the design. Repairs go on meanwhile.
 
 ## What's proved
 

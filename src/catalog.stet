@@ -98,11 +98,8 @@ pub fn Catalog.history(self, part: Str) -> History {
   @parts.get(part) else History()
 }
 
-// A walk asks this for every piece, so it doesn't copy the history.
-pub fn Catalog.label_in_effect(self, part: Str, serial: Serial) -> Name? {
-  claim result == @history(part).in_effect(serial)?.label
-
-  try @parts.read(part, history => history.in_effect(serial)?.label)
+pub spec fn Catalog.label_in_effect(self, part: Str, serial: Serial) -> Name? {
+  @history(part).in_effect(serial)?.label
 }
 
 pub fn Catalog.contents_of(self, part: Str, label: Str) -> Contents {

@@ -1,6 +1,6 @@
 // Walks a chair's nested assemblies, and finds the revision at each position.
 import ./catalog { Catalog, Component, max_pieces }
-import ./history { Name, Serial }
+import ./history { History, Name, Serial }
 import ./outline {
   Place, copies, follows_outline, is_as_designed, lines_at, opened_up, outline_of, place_of,
   places_in,
@@ -62,7 +62,7 @@ pub fn as_built(catalog: Catalog, mechanism: Name, serial: Serial) -> List<Piece
     every piece in result {
       piece.slot.serial == serial
         and piece.slot.lineup is none
-        and piece.found == resolve(catalog, piece.slot)
+        and piece.found == resolve(catalog.history(piece.slot.part), piece.slot)
     }
   }
 
@@ -104,7 +104,7 @@ pub fn as_repaired(
         swap.position == piece.slot.position
           and any i in 0..swaps.size { identical(swaps[i], swap) and is_still_in(swaps, i) }
       } else {
-        piece.found == resolve(catalog, piece.slot)
+        piece.found == resolve(catalog.history(piece.slot.part), piece.slot)
       }
     }
   }
@@ -225,7 +225,7 @@ pub fn slot_at(
   fitted = still_fitted(swaps)
   var slot = top_slot(mechanism, serial)
   for step in steps {
-    piece = fill(catalog, slot, fitted)
+    piece = fill(catalog, catalog.history(slot.part), slot, fitted)
     :revision(label) = piece.found else return none
     (name, suffix) = step.cut(':')
     lines = catalog.contents_of(piece.slot.part, label).components
@@ -251,7 +251,9 @@ fn walk(catalog: Catalog, mechanism: Name, serial: Serial, fitted: Map<Text, Swa
   }
 
   claim if succeeds {
-    every piece in result { identical(piece, fill(catalog, piece.slot, fitted)) }
+    every piece in result {
+      identical(piece, fill(catalog, catalog.history(piece.slot.part), piece.slot, fitted))
+    }
   }
 
   claim if succeeds {
@@ -267,9 +269,12 @@ fn walk(catalog: Catalog, mechanism: Name, serial: Serial, fitted: Map<Text, Swa
     follows_outline(catalog, mechanism, serial, if succeeds { some(result) } else { none })
   }
 
+  // The store copies or unpacks all of a history to read it, so that's done once for each part.
+  var histories = Map<Name, History>()
   var slots: List<Slot> = [top_slot(mechanism, serial)], pieces = List<Piece>()
   while slots.get(pieces.size) is some(slot) {
     invariant pieces.size <= slots.size
+    invariant every part, history in histories { history == catalog.history(part) }
     invariant if fitted.is_empty() {
       every each in slots { each.serial == serial and each.lineup is none }
     }
@@ -288,8 +293,15 @@ fn walk(catalog: Catalog, mechanism: Name, serial: Serial, fitted: Map<Text, Swa
 
     if slots.size > max_pieces or slot.assemblies.size > max_nesting { fail Refusal.too_large }
 
-    piece = fill(catalog, slot, fitted)
-    slots.append(slots_in(catalog, piece))
+    if not histories.has(slot.part) { histories[slot.part] = catalog.history(slot.part) }
+    piece = fill(catalog, histories[slot.part], slot, fitted)
+    inner = slots_in(catalog, piece)
+    prove if fitted.is_empty() {
+      inner.map(each => place_of(each))
+        == places_in(place_of(slot), lines_at(catalog, serial, place_of(slot)))
+    }
+
+    slots.append(inner)
     pieces.push(piece)
   }
 
@@ -302,13 +314,14 @@ fn top_slot(mechanism: Name, serial: Serial) -> Slot {
   Slot { position: "mechanism", part: mechanism, serial, assemblies: Frozen.of([]) }
 }
 
-fn fill(catalog: Catalog, slot: Slot, fitted: Map<Text, Swap>) -> Piece {
+// `history` is that of the slot's part.
+fn fill(catalog: Catalog, history: History, slot: Slot, fitted: Map<Text, Swap>) -> Piece {
   claim result.agrees_with_repairs()
   claim if result.swap is some(swap) and result.found is :revision(_) {
     has_known_contents(catalog, swap)
   }
 
-  swap = fitted.get(slot.position) else return Piece { slot, found: resolve(catalog, slot) }
+  swap = fitted.get(slot.position) else return Piece { slot, found: resolve(history, slot) }
   found: Found = if swap.part != slot.part {
     :gap(:repair_fitted_another_part)
   } else if catalog.is_assembly(swap.part, swap.revision) and not swap.was_in_effect(catalog) {
@@ -320,8 +333,8 @@ fn fill(catalog: Catalog, slot: Slot, fitted: Map<Text, Swap>) -> Piece {
   Piece { slot, found, swap }
 }
 
-fn resolve(catalog: Catalog, slot: Slot) -> Found {
-  spec revisions = catalog.history(slot.part).revisions
+fn resolve(history: History, slot: Slot) -> Found {
+  spec revisions = history.revisions
   claim match result {
     :revision(label) => any found in revisions {
       found.label == label and found.from_serial <= slot.serial and every other in revisions {
@@ -332,14 +345,14 @@ fn resolve(catalog: Catalog, slot: Slot) -> Found {
     :gap(:contains_itself) => slot.assemblies.has(slot.part)
     :gap(:repair_contents_changed) => slot.lineup is some(lineup)
       and lineup.value.get(slot.part) is some(label)
-      and catalog.history(slot.part).in_effect(slot.serial) is some(now)
+      and history.in_effect(slot.serial) is some(now)
       and now.label != label
     :gap(_) => false
   }
 
   if slot.assemblies.has(slot.part) { return :gap(:contains_itself) }
 
-  label = catalog.label_in_effect(slot.part, slot.serial) else return :gap(:no_revision_in_effect)
+  label = history.in_effect(slot.serial)?.label else return :gap(:no_revision_in_effect)
 
   // The design may be late paperwork or a later change, so neither revision can be trusted.
   if slot.brought_in() is some(saved) and saved != label { return :gap(:repair_contents_changed) }

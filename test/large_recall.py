@@ -71,6 +71,22 @@ def test_a_recall_may_walk_twenty_million_pieces_and_no_more():
     assert refusal(get, f"{path}{CHAIRS}") == "too_large"
 
 
+def test_a_large_recall_is_quick_in_a_large_catalog():
+    """Among many parts, the store packs a history of 125 revisions, which makes it slow to read."""
+    first, pins = 2 * CHAIRS, [f"pin{i}" for i in range(8)]
+    for_each(range(10_000), lambda i: publish(f"other{i}", 0))
+    for_each(range(1_000), lambda i: publish(pins[i % 8], i // 8))
+    publish("glider", 0, spring=7, **dict.fromkeys(pins, 74))
+    post("/runs", first_serial=first, last_serial=first + CHAIRS - 1, mechanism="glider")
+    swap = {"position": "mechanism/pin0:1", "part": "pin0", "revision": "r0"}
+    for_each(range(6_000), lambda i: post(f"/units/{first + 100 * i}/repairs", **swap))
+
+    found, seconds = timed(get, f"/parts/pin0/units/as-repaired?revisions=r0&first_serial={first}")
+    print(f"{seconds:.1f} s in a large catalog")
+    assert seconds < 10
+    assert found["chairs"] == len(found["ranges"]) == 6_000
+
+
 server = start()
 try:
     log_in()
@@ -79,6 +95,7 @@ try:
     for_each(REPAIRED, fit_first_rocker)
     test_a_large_recall_is_quick_and_holds_up_no_repair()
     test_a_recall_may_walk_twenty_million_pieces_and_no_more()
+    test_a_large_recall_is_quick_in_a_large_catalog()
 finally:
     server.kill()
     server.wait()
