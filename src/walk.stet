@@ -175,6 +175,7 @@ pub fn as_repaired(
     (walked + unlisted).any(piece => piece.slot.position == position)
   }
 
+  prove if swaps.is_empty() { unlisted.is_empty() and identical(walked + unlisted, walked) }
   walked + unlisted
 }
 
