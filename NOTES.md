@@ -1,7 +1,11 @@
 # Notes
 
 ## Open questions
-None.
+- Should a withdrawal link the next revision to the one before, even if the withdrawn one didn't replace
+  that one? Say that C replaces B, but B doesn't replace A. The ticket on withdrawals, read to the letter,
+  has C replace A once B is withdrawn. Chairs with A would then be offered C, which nobody said would fit,
+  against rule 2 and SPEC.md's unbroken chain. So B is withdrawn, and C is left with no `replaces`. If C
+  does fit, a designer says so with a correction.
 
 ## Rules that must always hold
 1. Every part in my chair has exactly one revision, or I'm told that there's a gap. None is guessed,
@@ -22,6 +26,8 @@ None.
 11. A recall lists no other chair, unless that chair is too large, and its quantities and totals agree
     with the chairs' own file sets.
 12. A revision that's being sought is never offered as the spare.
+13. A withdrawal happens whole or not at all. One that's refused changes nothing.
+14. Once a revision is withdrawn, no revision of that part says that it replaces it.
 
 ## Other rules
 - A production run is a range of serial numbers with its top assembly, and gives those chairs their
@@ -37,8 +43,11 @@ None.
 - `replaces` has to name the revision just before. The earliest may name one that isn't on file yet.
   Without it a revision isn't interchangeable, and a correction that leaves it out clears it.
 - Filing a revision between two others breaks the later one's link, until a designer corrects that.
-- A revision can't be withdrawn if a repair fitted it or another says that it replaces it. Once it's
-  withdrawn, its label is free. A drawing can't be removed while a revision has it.
+- A revision can't be withdrawn if a repair fitted it. Once it's withdrawn, its label is free, like any
+  that isn't on file. A drawing can't be removed while a revision has it.
+- A withdrawal closes up the history. If the next revision replaced the withdrawn one, and that replaced
+  the one just before it, the next now replaces that one. Any other `replaces` that named the withdrawn
+  revision is cleared. Nothing else in the other revisions changes.
 - A revision counts as fitted for good if it was inside a swapped assembly when the repair was recorded.
   One that the design puts there later counts until it's moved out again, even if it shows as a gap. So
   does one inside a repair that was saved by a version before 2027-01-08. Later repairs release neither.
