@@ -222,7 +222,17 @@ pub fn Catalog.withdraw(edit self, part: Name, label: Name) {
   claim @parts.differs_only_at(old @parts, part)
   claim @contents.differs_only_at(old @contents, (part, label))
   claim if succeeds { not @lists(part, label) }
-  claim @keeps_other_revisions(old self, part, label)
+  claim if fails { identical(self, old self) }
+
+  // Each of the part's other revisions is as it was, apart from a `replaces` that named this one.
+  spec was = (old self).history(part)
+  claim if succeeds {
+    every i, other in was.revisions {
+      other.label == label
+        or (@parts.row(part) is some(now)
+          and now.revisions.has(Revision { ..other, replaces: was.replaces_without(label, i) }))
+    }
+  }
 
   var history = @history(part)
   history.withdraw(label)

@@ -216,16 +216,28 @@ fn Model.correct(
 fn Model.withdraw(edit self, edit state: State, at: Size) {
   design = @designs[at]
   fitted = @fittings.flat_map(fitting => @designs_in(fitting) + fitting.first_held)
-  refusal: Refusal? = if fitted.any(each => each.name() == design.name()) {
-    :revision_was_fitted
-  } else if @designs.any(other => other.part == design.part and other.replaces == design.label) {
-    :revision_is_replaced
-  } else {
-    none
-  }
-
+  was_fitted = fitted.any(each => each.name() == design.name())
+  refusal: Refusal? = if was_fitted { :revision_was_fitted } else { none }
   expect_outcome(edit state, refusal, after => after.withdraw("p{design.part}", "r{design.label}"))
-  if refusal is none { @designs.remove(at) }
+  if was_fitted { return }
+
+  @designs = @designs.filter(each => each != design).map(each => @closed_up(each, design))
+  expect state.catalog.history("p{design.part}").revisions
+    == @designs
+      .filter(each => each.part == design.part)
+      .sorted_by(each => each.from)
+      .map(each => each.revision())
+}
+
+fn Model.closed_up(self, other: Design, withdrawn: Design) -> Design {
+  if other.part != withdrawn.part or other.replaces != withdrawn.label { return other }
+
+  is_next = @design_at(other.part, other.from - 1) == withdrawn
+  earlier = @design_at(other.part, withdrawn.from - 1)?.label
+  Design {
+    ..other,
+    replaces: if is_next and withdrawn.replaces == earlier { earlier } else { none },
+  }
 }
 
 fn Model.swap(edit self, edit state: State, node: Node, design: Design, contents_serial: Int?) {

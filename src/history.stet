@@ -131,18 +131,44 @@ pub fn History.correct(edit self, take corrected: Revision) {
   self = others
 }
 
+// What the revision at `at` says that it replaces, once the one with this label is withdrawn.
+pub spec fn History.replaces_without(self, label: Text, at: Int) -> Name? {
+  replaces = @revisions.get(at)?.replaces
+  if replaces != label { return replaces }
+
+  withdrawn = try @revisions.get(at - 1)
+  earlier = try @revisions.get(at - 2)
+  if withdrawn.label == label and withdrawn.replaces == earlier.label {
+    earlier.label
+  } else {
+    none
+  }
+}
+
+// Removes a revision, and closes up the history behind it.
 pub fn History.withdraw(edit self, label: Name) {
-  claim succeeds
-    == ((old self).has(label) and (old @revisions).all(other => other.replaces != label))
+  claim succeeds == (old self).has(label)
   claim if fails { self == old self }
   claim if succeeds {
-    every revision: Revision {
-      @revisions.has(revision) == ((old @revisions).has(revision) and revision.label != label)
-    }
+    (old self).find(label) is some(gone)
+      and @revisions.size == old @revisions.size - 1
+      and every i, was in old @revisions {
+        i == gone
+          or @revisions[if i < gone { i } else { i - 1 }]
+            == Revision { ..was, replaces: (old self).replaces_without(label, i) }
+      }
   }
 
-  // The label may be used again, and the new revision mustn't inherit a link to this one.
-  if @revisions.any(other => other.replaces == label) { fail Refusal.revision_is_replaced }
+  at = @find(label) else fail Refusal.no_such_revision
+  withdrawn = @revisions.remove(at)
 
-  @revisions.remove(@find(label) else fail Refusal.no_such_revision)
+  // The next revision is only known to fit in place of the earlier one if the withdrawn one did.
+  is_linked = at > 0 and withdrawn.replaces == @revisions[at - 1].label
+
+  // The label may be used again, and the new revision mustn't inherit a link to this one.
+  for i, edit other in @revisions {
+    if other.replaces == label {
+      other.replaces = if i == at and is_linked { withdrawn.replaces } else { none }
+    }
+  }
 }

@@ -417,13 +417,12 @@ test "a designer can correct a revision's serial number, or take back that it's 
   })
 }
 
-test "a revision or a drawing can be withdrawn only while nothing refers to it" {
+test "a revision stays if a repair fitted it, and a drawing stays while a revision has it" {
   with_server(() => {
     olive = log_in("olive")
     design_rocker(olive)
     expect repair(olive, 150, "/link:1", "link", "B").status() == 201
     expect olive.delete("/parts/link/revisions/B").text_at("error") == "revision_was_fitted"
-    expect olive.delete("/parts/link/revisions/C").text_at("error") == "revision_is_replaced"
 
     url = olive.get("/parts/spring/revisions/A").text_at("drawings.0.url")
     expect olive.delete(url).text_at("error") == "drawing_in_use"
@@ -1045,6 +1044,141 @@ test "a recall shows one moment, while repairs are being recorded" {
 
     expect totals(replies[0]) is (290, 0, 530) | (291, 0, 531) | (291, 0, 530)
     expect totals(seek(olive, "link", "B")) == (291, 0, 530)
+  })
+}
+
+// ## Withdrawing a revision that another replaces
+
+fn with_chain_of_links(scene: fn(TestClient)) {
+  with_server(() => {
+    olive = log_in("olive")
+    replies = [
+      publish(olive, "link", "A", 100),
+      publish(olive, "link", "B", 300, "A"),
+      publish(olive, "link", "C", 600, "B"),
+      publish(olive, "link", "D", 800, "C"),
+      publish(olive, "rocker", "A", 100, none, [line("link", "link")]),
+      add_run(olive, 100, 999, "rocker"),
+    ]
+
+    expect replies.all(reply => reply.status() == 201)
+    scene(olive)
+  })
+}
+
+fn withdraw_link(designer: TestClient, label: Str) -> Reply {
+  designer.delete("/parts/link/revisions/{label}")
+}
+
+// For example, "A 100, B 300 for A", in which B replaces A.
+fn link_history(member: TestClient) -> Text {
+  revisions = json.decode<List<Listed>>(member.get("/parts/link").json_at("revisions"))
+  revisions
+    .map(each => "{each.label} {each.from_serial}{each.replaces.map(was => " for {was}") else ""}")
+    .join(", ")
+}
+
+data Listed is json.Json { label: Text, from_serial: Int, replaces: Text? }
+
+const whole_chain = "A 100, B 300 for A, C 600 for B, D 800 for C"
+
+// The link's revision in one of a chair's file sets, or the reason for its gap.
+fn link_in(member: TestClient, serial: Int, kind: Str) -> Text {
+  summary(member.get("/units/{serial}/{kind}")).trim_prefix("=A /link=")
+}
+
+test "the next revision replaces the one before a withdrawn one, at once and after a restart" {
+  with_chain_of_links(olive => {
+    expect withdraw_link(hire("dana", :designer), "B").status() == 204
+    for _ in 0..2 {
+      expect link_history(olive) == "A 100, C 600 for A, D 800 for C"
+      expect link_in(olive, 350, "as-built") == "A" and link_in(olive, 350, "spares") == "D"
+      expect file_names(olive.get("/units/600/as-built")) == "rocker-A.pdf link-C.pdf"
+
+      found = seek(olive, "link", "A", "as-built")
+      expect ranges(found) == "100-599 rocker 1"
+      expect found.json_at("revisions") == `[{"revision":"A","pieces":500,"spare":"D"}]`
+      expect seek(olive, "link", "B", "as-built").status() == 404
+      kill()
+      start([])
+    }
+  })
+}
+
+test "the chain of spares outlasts two withdrawals" {
+  with_chain_of_links(olive => {
+    for label in ["C", "B"] { expect withdraw_link(olive, label).status() == 204 }
+    expect link_history(olive) == "A 100, D 800 for A"
+    expect link_in(olive, 700, "as-built") == "A" and link_in(olive, 700, "spares") == "D"
+  })
+}
+
+test "a new revision with a withdrawn one's label isn't replaced by anything" {
+  with_chain_of_links(olive => {
+    expect withdraw_link(olive, "A").status() == 204
+    expect link_history(olive) == "B 300, C 600 for B, D 800 for C"
+    expect link_in(olive, 150, "as-built") == "no_revision_in_effect"
+
+    expect publish(olive, "link", "A", 100).status() == 201
+    expect link_in(olive, 150, "spares") == "A"
+  })
+}
+
+test "of two revisions that name a withdrawn one, only the next keeps a link" {
+  with_chain_of_links(olive => {
+    expect publish(olive, "link", "X", 450, "B").status() == 201
+    expect withdraw_link(olive, "B").status() == 204
+    expect link_history(olive) == "A 100, X 450 for A, C 600, D 800 for C"
+    expect link_in(olive, 150, "spares") == "X" and link_in(olive, 650, "spares") == "D"
+  })
+}
+
+test "a revision that didn't replace a withdrawn one doesn't replace the one before it" {
+  with_chain_of_links(olive => {
+    move_revision(olive, "link", "C", 600)
+    expect withdraw_link(olive, "B").status() == 204
+    expect link_history(olive) == "A 100, C 600, D 800 for C"
+    expect link_in(olive, 350, "as-built") == "A" and link_in(olive, 350, "spares") == "A"
+  })
+}
+
+test "withdrawing a revision that wasn't interchangeable leaves the chain of spares broken" {
+  with_chain_of_links(olive => {
+    move_revision(olive, "link", "B", 300)
+    expect withdraw_link(olive, "B").status() == 204
+    expect link_history(olive) == "A 100, C 600, D 800 for C"
+    expect link_in(olive, 150, "spares") == "A"
+    expect seek(olive, "link", "A").json_at("revisions") == `[{"revision":"A","pieces":500}]`
+  })
+}
+
+test "so does withdrawing one whose link was broken by a revision filed just before it" {
+  with_chain_of_links(olive => {
+    expect publish(olive, "link", "X", 200, "A").status() == 201
+    expect withdraw_link(olive, "B").status() == 204
+    expect link_history(olive) == "A 100, X 200 for A, C 600, D 800 for C"
+    expect link_in(olive, 150, "spares") == "X"
+  })
+}
+
+test "a fitted revision keeps its links, and gets the one of a withdrawn revision after it" {
+  with_chain_of_links(olive => {
+    expect repair(olive, 150, "/link", "link", "B").status() == 201
+    refused = withdraw_link(olive, "B")
+    expect refused.status() == 409 and refused.text_at("error") == "revision_was_fitted"
+    expect link_history(olive) == whole_chain
+
+    expect withdraw_link(olive, "C").status() == 204
+    expect link_history(olive) == "A 100, B 300 for A, D 800 for B"
+    expect link_in(olive, 150, "as-repaired") == "B" and link_in(olive, 150, "spares") == "D"
+  })
+}
+
+test "a withdrawal by service staff, or of an unknown revision, changes nothing" {
+  with_chain_of_links(olive => {
+    expect withdraw_link(hire("sam", :service), "B").status() == 403
+    expect withdraw_link(hire("dana", :designer), "Z").status() == 404
+    expect link_history(olive) == whole_chain
   })
 }
 

@@ -8,7 +8,6 @@ pub type Refusal =
   | too_many_revisions
   | no_such_drawing
   | drawing_in_use
-  | revision_is_replaced
   | revision_was_fitted
   | runs_overlap
   | too_large
@@ -30,7 +29,6 @@ table message(refusal: Refusal) -> error.Sentence {
   :too_many_revisions        => "The part has too many revisions."
   :no_such_drawing           => "One of the drawings hasn't been uploaded."
   :drawing_in_use            => "A revision has that drawing."
-  :revision_is_replaced      => "Another revision says that it replaces this one."
   :revision_was_fitted       => "A repair fitted this revision."
   :runs_overlap              => "Another run has some of those serial numbers."
   :too_large                 => "The mechanism has too many pieces, or they're nested too deeply."
