@@ -1182,6 +1182,46 @@ test "a withdrawal by service staff, or of an unknown revision, changes nothing"
   })
 }
 
+test "whatever fails while two neighbors are withdrawn at once, each goes whole or not at all" {
+  set_time_limit(5m)
+  with_chain_of_links(olive => {
+    (designers, labels) = ([olive, hire("dana", :designer)], ["B", "C"])
+    replies = simulate(() => tasks.map_index(2, i => withdraw_link(designers[i], labels[i])))
+
+    is_gone = labels.map(label => olive.get("/parts/link/revisions/{label}").status() == 404)
+    for i, reply in replies {
+      if reply.end is :status(204) { expect is_gone[i] }
+    }
+
+    expect link_history(olive) == match (is_gone[0], is_gone[1]) {
+      (false, false) => whole_chain
+      (true, false) => "A 100, C 600 for A, D 800 for C"
+      (false, true) => "A 100, B 300 for A, D 800 for B"
+      (true, true) => "A 100, D 800 for A"
+    }
+  })
+}
+
+test "a withdrawal and a repair at once leave the chain whole, whichever wins" {
+  with_chain_of_links(olive => {
+    sam = hire("sam", :service)
+    statuses = simulate(only: [], () => tasks.map_index(2, i => {
+      reply = if i == 0 {
+        withdraw_link(olive, "B")
+      } else {
+        repair(sam, 150, "/link", "link", "B")
+      }
+
+      reply.status()
+    }))
+
+    outcome = (statuses[0], statuses[1], link_history(olive))
+    expect outcome == (204, 409, "A 100, C 600 for A, D 800 for C")
+      or outcome == (409, 201, whole_chain)
+    expect link_in(olive, 150, "spares") == "D"
+  })
+}
+
 // ## Every route
 
 fn design_and_repair(name: Str, designer: TestClient, technician: TestClient) {
