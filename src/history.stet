@@ -159,6 +159,10 @@ pub fn History.withdraw(edit self, label: Name) {
       }
   }
 
+  claim if succeeds {
+    @revisions.all(other => other.label != label and other.replaces != label)
+  }
+
   at = @find(label) else fail Refusal.no_such_revision
   withdrawn = @revisions.remove(at)
 

@@ -88,6 +88,17 @@ pub State is saved_state.Stored {
 
     tx.guard_rule("a history lists just the revisions that have contents", revisions_are_whole)
 
+    withdrawn_are_unnamed = contents.all_changes(
+      before.catalog.contents,
+      ((part, label), _, now) => {
+        now is not none
+          or after.catalog.history(part).revisions.all(other => other.replaces != label)
+      },
+    )
+
+    kept_unnamed = tx.keeps_rule("nothing replaces a withdrawn revision", withdrawn_are_unnamed)
+    proved require kept_unnamed
+
     runs_are_apart = runs.all_changes(before.production.runs, (first_serial, _, now) => {
       now is not some(run) or after.production.is_apart(first_serial, run)
     })

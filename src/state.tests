@@ -93,6 +93,15 @@ test "what's published can't be edited" {
   expect relisted == "a revision keeps its drawings and its list"
 }
 
+test "a withdrawal can't leave a link to the withdrawn revision" {
+  left_behind = broken_by(:owner, state => {
+    state.catalog.withdraw("link", "A")
+    state.catalog.correct("link", Revision { label: "B", from_serial: 200, replaces: "A" })
+  })
+
+  expect left_behind == "nothing replaces a withdrawn revision"
+}
+
 test "a repair stays, and so does the revision that it fitted" {
   expect broken_by(:owner, state => { state.service_log = ServiceLog() })
     == "a repair is never edited or removed"
