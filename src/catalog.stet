@@ -221,6 +221,7 @@ pub fn Catalog.withdraw(edit self, part: Name, label: Name) {
   claim if (old self).histories_match_contents() { @histories_match_contents() }
   claim @parts.differs_only_at(old @parts, part)
   claim @contents.differs_only_at(old @contents, (part, label))
+  claim succeeds == (old self).lists(part, label)
   claim if succeeds { not @lists(part, label) }
   claim if fails { identical(self, old self) }
 

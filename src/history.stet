@@ -131,6 +131,10 @@ pub fn History.correct(edit self, take corrected: Revision) {
   self = others
 }
 
+spec fn History.has_link(self, label: Text, replaced: Text) -> Bool {
+  any revision in @revisions { revision.label == label and revision.replaces == replaced }
+}
+
 // What the revision at `at` says that it replaces, once the one with this label is withdrawn.
 pub spec fn History.replaces_without(self, label: Text, at: Int) -> Name? {
   replaces = @revisions.get(at)?.replaces
@@ -161,6 +165,13 @@ pub fn History.withdraw(edit self, label: Name) {
 
   claim if succeeds {
     @revisions.all(other => other.label != label and other.replaces != label)
+  }
+
+  // No revision comes to replace one that its designers didn't say it could, in one step or two.
+  claim every now in @revisions {
+    now.replaces is not some(earlier)
+      or (old self).has_link(now.label, earlier)
+      or ((old self).has_link(now.label, label) and (old self).has_link(label, earlier))
   }
 
   at = @find(label) else fail Refusal.no_such_revision

@@ -25,6 +25,8 @@ pub fn State.mechanism_of(self, serial: Serial) -> Name {
 }
 
 pub fn State.withdraw(edit self, part: Name, label: Name) {
+  claim if fails { identical(self, old self) }
+
   if @service_log.has_fitted(@catalog, part, label) { fail Refusal.revision_was_fitted }
 
   @catalog.withdraw(part, label)
