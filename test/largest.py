@@ -63,6 +63,14 @@ try:
     assert spare["revision"] == longest(499)
     assert send(spare["url"]) == contents
 
+    # Each withdrawal closes up the longest history, until only the fitted and the newest are left.
+    for serial in sorted(set(range(500)) - {0, 7, 499}):
+        send(f"/parts/{longest('rivet')}/revisions/{longest(serial)}", method="DELETE")
+    left = get(f"/parts/{longest('rivet')}")["revisions"]
+    links = [(revision["from_serial"], revision["replaces"]) for revision in left]
+    assert links == [(0, longest(-1)), (7, longest(0)), (499, longest(7))]
+    assert get("/units/0/spares")["files"] == [spare]
+
     server.terminate()
     assert server.wait(30) == 0, "the server didn't stop cleanly"
 finally:
