@@ -71,7 +71,9 @@ To take back a mistaken or stranded repair, void it. It then has no effect on an
 the chair's list of repairs, where its `voided` has the `reason`, `by` and `at`.
 
 Withdraw a revision only if it was never built. Its chairs then show the one before it, and are offered
-that one's spares.
+that one's spares. If B replaces A and C replaces B, withdrawing B has C replace A. If B didn't replace
+A, C is left with no `replaces`, since nobody has said that it fits in A's place. If it does, correct C's
+effectivity to say so.
 
 An error is `{"error": code, "message": text}`. To retry a write safely, send it with an
 `Idempotency-Key` header.
@@ -142,7 +144,12 @@ These trust the store library, and are about requests that get an answer.
 
 **Of each change:**
 - A revision is filed with just the serial number, `replaces`, drawings and list that it was given.
-- Filing, correcting or withdrawing a revision alters no other.
+- Filing or correcting a revision alters no other.
+- Withdrawing one alters only each `replaces` that named it. The next revision gets the withdrawn one's
+  link if that was to the revision just before, and any other is cleared. So no revision comes to
+  replace one that it didn't already, directly or through the withdrawn one.
+- A withdrawal passes its history's checks whenever the revision is on file. One that's refused changes
+  nothing.
 - If a filing or a correction has no `replaces`, it passes its history's checks whenever its label and
   serial number are free and the part has room.
 - A run is refused as overlapping only if it shares a serial number with another. Adding or removing
@@ -159,6 +166,7 @@ These trust the store library, and are about requests that get an answer.
 - Recording or voiding a repair changes no drawing, revision or run, which are all that as-built is
   made from.
 - No repair or voiding is edited or removed, and only a recorded repair is voided.
+- A change that withdraws a revision leaves none of that part's saying that it replaces it.
 - No stored drawing is edited, nor a revision's drawings or list.
 
 The first three of those are proved for a store that starts empty, and rows from an earlier version
@@ -178,7 +186,8 @@ behind the second and the count behind the third are only tested.
 - Against a slow recall that reads each chair's file set, in generated factories: a recall's steps working
   together, and its `chairs` and `uncertain_chairs`.
 - By generated cases: that the parts which a repair first showed never show as other revisions, whatever
-  designers do; and that a chair with voided repairs has the file sets of one that never had them.
+  designers do; that a chair with voided repairs has the file sets of one that never had them; and that
+  no withdrawal leads to a spare that doesn't fit, or to an older one while the newer is still on file.
 - By examples: that a chair within the limits gets its file sets, that one over them can be put right by
   repairs and have its repairs voided, and that voided repairs count toward the 1,000. Also which spare
   a recall offers, and when one is too large.
