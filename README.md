@@ -195,3 +195,7 @@ behind the second and the count behind the third are only tested.
   sign-in, and shutting out someone who leaves; that a download is the uploaded bytes; races, crashes
   and disk faults; the largest sizes; that other chairs' repairs don't slow down any request but a
   recall; and that a large recall is answered in time, while repairs are recorded.
+
+The large recall takes over a minute to set up and run, so the gate leaves it out. After `stet build`:
+
+    PROGRAM=tmp/main PORT=8081 URL=http://127.0.0.1:8081 DATA=$(mktemp -d) slow/large_recall.py

@@ -2,9 +2,12 @@
 """Has the built server search a million chairs of 600 pieces, with 1,000 design changes and 5,000
 chairs repaired, while more repairs are recorded."""
 import json
+import sys
 import time
 from concurrent.futures import ThreadPoolExecutor
+from pathlib import Path
 
+sys.path.append(str(Path(__file__).resolve().parent.parent / "test"))
 from client import for_each, get, log_in, post, refusal, send, start
 
 CHAIRS = 1_000_000
