@@ -108,7 +108,9 @@ changes and 5,000 chairs repaired, took 2 to 4 s, depending on the design. Repai
 
 ## What's proved
 
-These trust the store library, and are about requests that get an answer.
+The proofs trust the store library. They say what's true of an answer or a saved change, and not that a
+request will succeed or finish in time. Most are about one step of a request. That a route hands each step
+the right values is only tested.
 
 **Of each step in making a file set:**
 - As built, each position has the one revision that's in effect at the serial number. It's a gap only
@@ -122,36 +124,37 @@ These trust the store library, and are about requests that get an answer.
   it, and otherwise a gap with a reason that's true.
 - The swaps come from all of that chair's stored repairs that aren't voided, and no others, in the order
   of their numbers.
-- Both walks reach every part that an assembly lists, in its quantity. They add nothing else, apart
-  from the gaps for repairs whose positions are unlisted.
+- As built and as repaired, an assembly that isn't a gap has every part that it lists, in its quantity.
+  Nothing else is added, apart from the gaps for repairs whose positions are unlisted.
 - A spare is the newest revision that an unbroken chain reaches from the one that's fitted, and a gap
   gets no spare.
-- A reply's `parts` and `gaps` are the walk's, or the spares'. Its `files` are all of those revisions'
-  drawings and no others, each with its link and its stored name, size and hash. It's called complete
-  exactly when it has no gap.
+- Each position that was found is in the reply's `parts` or its `gaps`. Its `files` are all of those
+  revisions' drawings and no others, each with its link and its stored name, size and hash. It's called
+  complete exactly when it has no gap.
 - A serial number in a run gets that run's mechanism, and one that's in no run gets none.
 
-**Of a recall,** where a chair's file set is what the walk gives for it:
-- Each chair searched is in exactly one range if its file set shows a revision sought, has a gap for a
-  possible holder of the part, or is too large. No other serial number is in any.
-- A range's mechanism, quantity and `uncertain` are those of each of its chairs, though few are walked.
-  Ranges are in order, and no two could be joined.
-- The search for possible holders finds the part and all that list it, at any depth and through any
-  revisions. That it finds no others is only tested.
-- A revision's `pieces` is the sum over the batches, each of which has its chairs' own counts.
-- A revision that's sought is never offered as a spare.
+**Of a recall,** which makes its own file set for a chair. That this has the chair's repairs in it, just as
+`/units/:serial/as-repaired` does, is only tested.
+- Each chair searched is in exactly one range if its file set shows a revision sought, has a gap that
+  could hide the part, or is too large. No other serial number is in any.
+- A range's mechanism, quantity and `uncertain` are true of each of its chairs. Ranges are in order, and
+  no two could be joined.
+- The list of parts whose gaps could hide the one sought has that part and all that list it, at any depth
+  and through any revisions. That it has no others, and that a recall uses that list, are only tested.
+- A revision's `pieces` is the number of positions that show it, in all the chairs searched.
+- A recall never offers a revision that it seeks as a spare. A chair's own `/spares` still may.
 - The limits on batches and on pieces walked never refuse a search of one serial number.
 
 **Of each change:**
 - A revision is filed with just the serial number, `replaces`, drawings and list that it was given.
 - Filing or correcting a revision alters no other.
-- Withdrawing one alters only each `replaces` that named it. The next revision gets the withdrawn one's
-  link if that was to the revision just before, and any other is cleared. So no revision comes to
-  replace one that it didn't already, directly or through the withdrawn one.
-- A withdrawal passes its history's checks whenever the revision is on file. One that's refused changes
-  nothing.
-- If a filing or a correction has no `replaces`, it passes its history's checks whenever its label and
-  serial number are free and the part has room.
+- Withdrawing one alters only each `replaces` that named it. In a history of A, B and C, if C replaces B
+  and B replaces A, withdrawing B has C replace A. Every other `replaces` that named B is cleared. So no
+  revision comes to replace one that it didn't already, directly or through B.
+- No `replaces` stands in the way of a withdrawal, and one that's refused changes nothing. That it's
+  refused as fitted only when a repair fitted the revision is only tested.
+- A part's history takes a filing or a correction with no `replaces` whenever no other revision has its
+  label or serial number, and the part stays within 500 revisions. Which `replaces` it takes is only tested.
 - A run is refused as overlapping only if it shares a serial number with another. Adding or removing
   one alters no other.
 - A repair is saved as it was given, with every revision that its assembly holds then, at any depth.
@@ -161,23 +164,25 @@ These trust the store library, and are about requests that get an answer.
 
 **Of the stored data, whichever route is called:**
 - No two runs overlap, and no two of a part's revisions share a label or a serial number.
-- Each revision in a history has its contents, no other has, and its drawings are on file.
+- Each revision in a part's history has its list and its drawings on file. No list is kept for any other.
 - A revision stays on file if a repair named it, or saved it as being inside its assembly.
 - Recording or voiding a repair changes no drawing, revision or run, which are all that as-built is
   made from.
 - No repair or voiding is edited or removed, and only a recorded repair is voided.
 - A change that withdraws a revision leaves none of that part's saying that it replaces it.
-- No stored drawing is edited, nor a revision's drawings or list.
+- No stored drawing is edited, nor a revision's drawings or list. But a withdrawn label may be filed
+  again with other drawings.
 
 The first three of those are proved for a store that starts empty, and rows from an earlier version
 are taken to obey them. Stored rules also check them on each change, except that a history's labels and
 serial numbers are checked when it's read from disk.
 
-**Of accounts:** no route sets an account's role to `owner`.
+**Of accounts:** no route sets an account's role to `owner`. Starting the server with a new `OWNER_NAME`
+does add another owner, and neither can be removed.
 
 **Checked at run time, and not proved:** the writer's role; that a revision isn't withdrawn while the
-design puts it inside a swapped assembly; and that a swap doesn't make a chair too large. The search
-behind the second and the count behind the third are only tested.
+design puts it inside a swapped assembly; and that a swap doesn't make a chair too large. Finding
+those assemblies and counting the chair's pieces are only tested.
 
 **Only tested:**
 - Against a model chair whose design changes between repairs: the steps above working together, that
@@ -194,7 +199,7 @@ behind the second and the count behind the third are only tested.
 - Through the server: that each handler passes on the right values, and its JSON; the other refusals;
   sign-in, and shutting out someone who leaves; that a download is the uploaded bytes; races, crashes
   and disk faults; the largest sizes; that other chairs' repairs don't slow down any request but a
-  recall; and that a large recall is answered in time, while repairs are recorded.
+  recall; and that a large recall of one mechanism is answered in time, while repairs are recorded.
 
 The large recall takes over a minute to set up and run, so the gate leaves it out. After `stet build`:
 
