@@ -71,3 +71,79 @@ from 100, B from 300, C from 600 and D from 800, each replacing the last, in roc
 - Odd file names, positions, numbers and queries, and a recall of 500 labels of 40 characters.
 - A chair of 10,000 different parts with ten drawings each, swapped whole 1,000 times. Repairs and file sets
   during 16 large recalls at once.
+
+## 2027-01-08, at 056b9ed
+
+A second review of the same code, of what the first didn't try. I found no wrong answer or panic. There are
+three more bugs, all refusals on large input that the limits allow. Times are from `stet build`, on four cores.
+
+### Bugs, worst first
+
+**1. A recall within README.md's limits runs for two minutes and gets 504, if the parts have long histories.**
+- Input: one mechanism of 600 pieces, whose 20 subassemblies list 579 different plain parts. Each plain part
+  has revisions R0 to R99, from serial numbers 0 to 99. Runs cover 0 to 1,999,999. Fit `p0` R1 to every 200th
+  chair from 100 to 999,900, and to the 20,000 chairs from 1,000,000. Then
+  `GET /parts/p0/units/as-repaired?revisions=R1&first_serial=100&last_serial=1019999`.
+- Right answer: those 25,000 chairs. That's under 16 million of the 20 million pieces that README.md allows,
+  and the design doesn't change among the chairs searched. If a search is too large, the recall's ticket
+  (55967ef) wants 409 `too_large`, which tells the caller to narrow it.
+- What it did: 504 `unavailable` after 120 s, on an idle server just restarted. Up to chair 999,999, which is
+  the ticket's million chairs with 5,000 repaired, it took 38 s. That search took 16 s with 50 revisions of
+  each part, 8 s with 25, and 2.4 s with two, though all of them start before the first chair searched.
+
+**2. Once a mechanism is too large, changes to parts that it doesn't have can get a recall refused.**
+- Input: link A from 100 and B from 300, in rockers 100 to 999. `strip` lists 1,000 springs, and `big` lists
+  11 strips, as after a mistyped quantity. One run has `big` from 10,000 to 19,999. File 2,001 new plain parts
+  that nothing lists, from 10,001, 10,002 and so on. Then `GET /parts/link/units/as-built?revisions=B`.
+- Right answer: what it gave before those parts were filed, which is the rockers with link B, and 10,000 to
+  19,999 as uncertain. The ticket says that the search goes on past a chair that's too large. By README.md a
+  batch ends where "one of the chair's parts" changes, so that run is one batch, and counts as 10,000 pieces.
+- What it did: 409 `too_large` after 2 s. Nothing in the reply points to the mechanism that's too large.
+
+**3. A chair of many parts with the longest histories has no file set, and takes no repair.** This needs 1.75
+million revisions, so few factories would meet it.
+- Input: a mechanism of seven subassemblies, each listing 500 different plain parts. Each of those has 500
+  revisions, with labels of 40 characters, and each revision names the last in `replaces`. Ask for a chair's
+  three file sets, and record a repair of one plain part.
+- Right answer: 200 with 3,508 pieces, and 201. NOTES.md allows 10,000 pieces, and 500 revisions of each part.
+- What it did: 507 `over_memory` for each file set and 413 `over_memory` for the repair, saying to ask for
+  less. It was the same after a restart. With 3,000 parts they all worked, in about 0.2 s or less.
+
+### For the owner to decide
+
+These follow NOTES.md, but could hurt someone. I tried each. The design is link A from 100, B from 300 and C
+from 600, each replacing the last. Rockers 100 to 999 each have a `side`, which lists two links.
+
+1. **Putting an assembly's repair right drops later repairs inside it, and a recall then misses the chair.**
+   Fit a side with `contents_serial` 650, and then link B inside it. Void the first repair, and record it again
+   with 660. The chair is complete with two of link C, and a recall of B doesn't list it, though B's repair is
+   still listed and isn't voided. Late paperwork does the same, since a repair can't be given the date of the
+   work. Should the reply to an assembly's repair name the repairs that it takes out?
+2. **The order of two withdrawals decides which spare is offered.** File X from 200, replacing A, and then
+   cancel both X and B. Withdraw X first, and chair 150's spare is C. Withdraw B first, and it's A, with C left
+   replacing nothing. Every reply is 204, so nobody learns that workshops are offered an old spare, which is
+   what the ticket on withdrawals set out to stop. This belongs with NOTES.md's open question.
+3. **A mistyped `contents_serial` blocks the withdrawal of revisions filed later, even once it's voided.** Fit
+   a side with 6500 for 650. That's accepted, though it's in no run. Void it, and file link E from 2000.
+   Withdrawing E gets 409 `revision_was_fitted`, which doesn't say which chair or repair. Moving such a revision
+   to 6501 frees it. Should a `contents_serial` have to be in a run?
+4. **README.md says nothing of backups, and the folder `DATA` is the only record of repairs.** After a kill, I
+   cut its journal in half, as an unfinished copy might. The server started with 69 of 200 repairs, and its log
+   spoke only of 112 bytes removed. After a clean stop, the same cut was refused. Also, `/healthz` still says
+   `ok` while every repair gets 503 because the folder has been replaced.
+
+### What I tried, and found sound
+
+- Data from the builds at 7f3c214, d032bc1 and 6bd917a opens with the same answers and sessions. The two builds
+  that would drop newer data refuse to start on it.
+- A journal that's altered, emptied or deleted, a second server on the same folder, and a folder reached through
+  a link. With files limited in size, writes got 507, and all 703 repairs that were acknowledged were kept.
+  With the folder replaced in use, writes got 503 within about 10 ms. Repairs before that were acknowledged,
+  but weren't in the new folder.
+- Uploads repeated under one key with other bytes, sent as a form or compressed, chunked at 256 MiB and one
+  byte over, and by a designer who's removed partway. Resumed downloads. Admins removing each other, or the owner.
+- The ticket's large recall with 600 different parts, long names, ten drawings each and 20 levels (2 to 7 s),
+  and one during steady reads or repairs. A recall of exactly 1,000,000 batches and of one more, and paging
+  through those runs.
+- 1,000 repairs at the deepest positions of a chair of nearly 10,000 pieces, and 1,000 voided ones with the
+  longest notes and reasons. Parts and labels named like routes, and README.md's example as it's written.
