@@ -1047,6 +1047,60 @@ test "a recall shows one moment, while repairs are being recorded" {
   })
 }
 
+// ## A mechanism that isn't on file
+
+// Chairs 100 to 999 are rockers, with two links in a side. Link B starts at 300, and C at 600.
+fn with_plain_rockers(scene: fn(TestClient)) {
+  with_server(() => {
+    olive = log_in("olive")
+    replies = [
+      publish(olive, "link", "A", 100),
+      publish(olive, "link", "B", 300, "A"),
+      publish(olive, "link", "C", 600, "B"),
+      publish(olive, "side", "A", 100, none, [line("link", "link", 2)]),
+      publish(olive, "rocker", "A", 100, none, [line("side", "side")]),
+      add_run(olive, 100, 999, "rocker"),
+    ]
+    expect replies.all(reply => reply.status() == 201)
+    scene(olive)
+  })
+}
+
+test "a recall is uncertain of a run whose mechanism was mistyped, until that's put right" {
+  with_plain_rockers(olive => {
+    expect add_run(olive, 1000, 1099, "Rocker").status() == 201
+    for kind in ["as-built", "as-repaired"] {
+      found = seek(olive, "link", "C", kind)
+      expect ranges(found) == "600-999 rocker 2, 1000-1099 Rocker 0?"
+      expect totals(found) == (400, 100, 800)
+      expect ranges(seek(olive, "link", "C&first_serial=1050&last_serial=1200", kind))
+        == "1050-1099 Rocker 0?"
+    }
+
+    expect olive.delete("/runs/1000").status() == 204
+    expect add_run(olive, 1000, 1099, "rocker").status() == 201
+    found = seek(olive, "link", "C")
+    expect ranges(found) == "600-1099 rocker 2" and totals(found) == (500, 0, 1_000)
+  })
+}
+
+test "a recall is uncertain of a mechanism just while it has no revision on file" {
+  with_plain_rockers(olive => {
+    expect add_run(olive, 1000, 1099, "stool").status() == 201
+    expect ranges(seek(olive, "link", "B")) == "300-599 rocker 2, 1000-1099 stool 0?"
+
+    expect publish(olive, "stool", "A", 1050, none, [line("motor", "motor")]).status() == 201
+    expect ranges(seek(olive, "link", "B")) == "300-599 rocker 2"
+
+    expect olive.delete("/parts/stool/revisions/A").status() == 204
+    for _ in 0..2 {
+      expect ranges(seek(olive, "link", "B")) == "300-599 rocker 2, 1000-1099 stool 0?"
+      kill()
+      start([])
+    }
+  })
+}
+
 // ## Withdrawing a revision that another replaces
 
 fn with_chain_of_links(scene: fn(TestClient)) {
