@@ -22,7 +22,7 @@
    told of a gap instead.
 9. A voided repair has no effect on any file set, and voiding never changes what a chair was built with.
 10. A recall never misses a chair. If its file set shows a revision sought, or has a gap that could hide
-    the part, it's listed, exactly once.
+    the part, or its mechanism isn't on file, it's listed, exactly once.
 11. A recall lists no other chair, unless that chair is too large, and its quantities and totals agree
     with the chairs' own file sets.
 12. A revision that's being sought is never offered as the spare.
@@ -82,7 +82,7 @@
   revisions on file, whatever their serial numbers. For `repair_fitted_another_part`, the part that the
   repair fitted is tried too.
 - A recall never lists a serial number that's in no run. A chair that's too large for the file set is
-  uncertain, with quantity 0, whatever is sought.
+  uncertain, with quantity 0, whatever is sought. So is one whose mechanism has no revisions on file.
 - A recall gets 400 for no labels, an empty or repeated label, an empty or bad serial number, or a
   backward pair. Otherwise a part or label that isn't on file gets 404, even if it couldn't be a name.
 - Part numbers, labels and lines' names are case-sensitive: 1 to 40 letters, digits, `-`, `_` or `.`,

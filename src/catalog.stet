@@ -98,6 +98,8 @@ pub fn Catalog.history(self, part: Str) -> History {
   @parts.get(part) else History()
 }
 
+pub fn Catalog.has_revisions(self, part: Str) -> Bool { not @history(part).revisions.is_empty() }
+
 pub spec fn Catalog.label_in_effect(self, part: Str, serial: Serial) -> Name? {
   @history(part).in_effect(serial)?.label
 }

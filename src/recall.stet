@@ -80,6 +80,17 @@ pub fn Recall.new(state: State, search: Search) -> Recall {
     }
   }
 
+  // Nothing is known of a chair whose mechanism isn't on file, so its owner always hears.
+  claim if succeeds and runs_are_apart {
+    every serial: Serial {
+      every mechanism: Name {
+        if search.covers(state, serial, mechanism) and not state.catalog.has_revisions(mechanism) {
+          result.ranges.any(range => range.has(serial) and range.uncertain and range.quantity == 0)
+        }
+      }
+    }
+  }
+
   // A range says of each chair what its own file set does, and none of those chairs is clear.
   claim if succeeds and runs_are_apart {
     every range in result.ranges {

@@ -26,6 +26,10 @@ data Chair { serial: Int, mechanism: Text, shown: List<Text>, uncertain: Bool }
 fn inspect(state: State, kind: Kind, serial: Serial, part: Text, labels: [Text]) -> Chair? {
   (catalog, swaps) = (state.catalog, state.service_log.swaps_in(serial))
   mechanism = try state.production.mechanism_of(serial)
+  if catalog.contents.count_under(mechanism) == 0 {
+    return Chair { serial, mechanism, shown: [], uncertain: true }
+  }
+
   pieces = match kind {
     :as_built => walk.as_built(catalog, mechanism, serial)
     :as_repaired => walk.as_repaired(catalog, mechanism, serial, swaps)
@@ -98,6 +102,7 @@ type Step =
   | swap(serial: SmallSerial, position: u8, revision: u8, made_later_by: u8)
   | void(repair: u8)
   | change_run(run: u8, mechanism: PartNumber?)
+  | mistype_run(run: u8)
 
 fn add_draft(edit catalog: Catalog, draft: Draft) {
   var lines = draft.lines.filter_map(each => each).map(part => line("one", "p{part}"))
@@ -145,6 +150,11 @@ fn follow(edit state: State, step: Step) {
       if mechanism is some(part) {
         state.production.add_run(first, Run { ..run, mechanism: "p{part}" })
       }
+    }
+    :mistype_run(pick) => {
+      (first, run) = choose(state.production.runs.all().to_list(), pick) else return
+      state.production.remove_run(first)
+      state.production.add_run(first, Run { ..run, mechanism: "P0" })
     }
   }
 }
