@@ -85,13 +85,14 @@ the store at one moment. It has:
 - `part`.
 - `ranges`: the chairs that have a `quantity` or are `uncertain`, in order, each range with its
   `first_serial`, `last_serial` and `mechanism`. The quantity is how many of one chair's positions show
-  a revision sought. A chair is uncertain if one of its gaps could hide the part, or it's too large.
+  a revision sought. A chair is uncertain if one of its gaps could hide the part, if it's too large, or
+  if its mechanism has no revisions on file, as when a run's was mistyped.
 - `chairs`, which have a quantity, and `uncertain_chairs`. A chair may count in both.
 - `revisions`: each `revision` sought, oldest first, with its `pieces` in all those chairs and its
   `spare`. There's no `spare` if that would itself be a revision sought.
 
-**A part with no revisions is taken to hold nothing.** If a motor has links inside it, but no list of
-the motor's is on file, a recall of links doesn't list its chairs for that, even as uncertain.
+**Inside a mechanism, a part with no revisions is taken to hold nothing.** If a motor has links in it, but
+no list of the motor's is on file, a recall of links doesn't list its chairs for that, even as uncertain.
 
 A search works in batches of consecutive chairs. A batch ends with its run, or where one of the chair's
 parts gets its first revision, changes its list, or starts or stops being a revision sought. As
@@ -136,9 +137,9 @@ the right values is only tested.
 **Of a recall,** which makes its own file set for a chair. That this has the chair's repairs in it, just as
 `/units/:serial/as-repaired` does, is only tested.
 - Each chair searched is in exactly one range if its file set shows a revision sought, has a gap that
-  could hide the part, or is too large. No other serial number is in any.
-- A range's mechanism, quantity and `uncertain` are true of each of its chairs. Ranges are in order, and
-  no two could be joined.
+  could hide the part, or is too large, or if its mechanism isn't on file. No other serial number is in any.
+- A range's mechanism, quantity and `uncertain` are true of each of its chairs. One whose mechanism isn't
+  on file is uncertain, with quantity 0. Ranges are in order, and no two could be joined.
 - The list of parts whose gaps could hide the one sought has that part and all that list it, at any depth
   and through any revisions. That it has no others, and that a recall uses that list, are only tested.
 - A revision's `pieces` is the number of positions that show it, in all the chairs searched.

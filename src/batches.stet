@@ -39,6 +39,8 @@ pub spec fn are_in_order(batches: [Batch]) -> Bool {
 pub spec fn Batch.is_right(self, state: State, search: Search) -> Bool {
   opaque
 
+  if not state.catalog.has_revisions(@mechanism) { return @finding.is_true_of(search.sought, none) }
+
   every serial: Serial {
     if @first <= serial <= @last {
       if pieces_of(state, search.kind, @mechanism, serial) returns own {
@@ -137,7 +139,13 @@ fn Sweep.batch_at(edit self, state: State, search: Search, first: Serial, run: R
   }
 
   mechanism = run.mechanism
-  var last = run.last_serial
+  var last = min(run.last_serial, search.last)
+
+  // Its name may be mistyped, so unlike a part with no revisions, it isn't taken to hold nothing.
+  if not state.catalog.has_revisions(mechanism) {
+    return Batch { first, last, mechanism, finding: Frozen.of(Finding(search.sought, none)) }
+  }
+
   if search.kind is :as_repaired and state.service_log.next_repaired(first) is some(repaired) {
     if repaired == first {
       finding = @judge_repaired(state, search.sought, mechanism, first)

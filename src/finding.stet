@@ -39,7 +39,7 @@ pub spec fn could_hide(piece: Piece, sought: Sought) -> Bool {
   }
 }
 
-// `file_set` is none if the chair is too large to have one.
+// `file_set` is none if the chair is too large to have one, or its mechanism isn't on file.
 pub spec fn Finding.is_true_of(self, sought: Sought, file_set: List<Piece>?) -> Bool {
   opaque
 

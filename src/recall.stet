@@ -97,7 +97,9 @@ pub fn Recall.new(state: State, search: Search) -> Recall {
       every serial: Serial {
         if range.has(serial) {
           search.covers(state, serial, range.mechanism)
-            and if pieces_of(state, search.kind, range.mechanism, serial) returns own {
+            and if not state.catalog.has_revisions(range.mechanism) {
+              range.is_true_of(search.sought, none)
+            } else if pieces_of(state, search.kind, range.mechanism, serial) returns own {
               range.is_true_of(search.sought, own) and not is_clear(search.sought, own)
             }
         }
