@@ -1101,6 +1101,64 @@ test "a recall is uncertain of a mechanism just while it has no revision on file
   })
 }
 
+// ## The repairs that a new one takes out
+
+fn takes_out(recorded: Reply) -> Text {
+  expect recorded.status() == 201
+  recorded.json_at("takes_out")
+}
+
+test "a repair that's recorded again says which later ones inside it have to be recorded again" {
+  with_plain_rockers(olive => {
+    expect takes_out(swap_side(olive, "A", 650)) == "[]"
+    expect takes_out(repair(olive, 150, "/side/link:1", "link", "B")) == "[]"
+    expect void(olive, 150, 1).status() == 200
+    expect takes_out(swap_side(olive, "A", 660)) == "[2]"
+    expect summary(olive.get("/units/150/as-repaired"))
+      == "=A /side=A /side/link:1=C /side/link:2=C"
+
+    expect takes_out(repair(olive, 150, "/side/link:1", "link", "B")) == "[]"
+    found = seek(olive, "link", "B")
+    expect ranges(found) == "150-150 rocker 1, 300-599 rocker 2" and totals(found) == (301, 0, 601)
+  })
+}
+
+test "a repair takes out those at its position or inside it, unless they're voided or out already" {
+  with_plain_rockers(olive => {
+    whole = `{"position":"mechanism","part":"rocker","revision":"A","contents_serial":100}`
+    replies = [
+      repair(olive, 160, "/side/link:1", "link", "B"),
+      repair(olive, 160, "/side/link:2", "link", "B"),
+      repair(olive, 160, "/side/link:1", "link", "C"),
+      swap_side(olive, "A", 100, serial: 160),
+      olive.post("/units/160/repairs", whole),
+    ]
+    expect replies.map(reply => takes_out(reply)) == ["[]", "[]", "[1]", "[2,3]", "[4]"]
+
+    for number in [5, 4, 3] {
+      voided = void(olive, 160, number)
+      expect voided.status() == 200 and not voided.contains("takes_out")
+    }
+
+    expect takes_out(swap_side(olive, "A", 100, serial: 160)) == "[1,2]"
+    listed = olive.get("/units/160/repairs")
+    expect listed.int_at("repairs.size") == 6 and not listed.contains("takes_out")
+  })
+}
+
+test "a repair takes out one inside it whose position the design no longer lists" {
+  with_plain_rockers(olive => {
+    expect takes_out(repair(olive, 170, "/side/link:2", "link", "B")) == "[]"
+    expect publish(olive, "side", "B", 160, none, [line("link", "link")]).status() == 201
+    expect summary(olive.get("/units/170/as-repaired"))
+      == "=A /side=B /side/link=A /side/link:2=repaired_position_is_unlisted"
+
+    expect takes_out(repair(olive, 170, "/side/link", "link", "B")) == "[]"
+    expect takes_out(swap_side(olive, "B", 170, serial: 170)) == "[1,2]"
+    expect summary(olive.get("/units/170/as-repaired")) == "=A /side=B /side/link=A"
+  })
+}
+
 // ## Withdrawing a revision that another replaces
 
 fn with_chain_of_links(scene: fn(TestClient)) {
