@@ -1159,6 +1159,76 @@ test "a repair takes out one inside it whose position the design no longer lists
   })
 }
 
+// Some of these begin with another, without being inside it.
+table Spot   | path: Str       | part: Str | first_serial: Int {
+  whole      | ""              | "rocker"  | 1_000
+  side       | "/side"         | "side"    | 2_000
+  other_side | "/side2"        | "side"    | 2_000
+  link       | "/side/link:1"  | "link"    | 3_000
+  tenth_link | "/side/link:10" | "link"    | 3_000
+  other_link | "/side2/link:1" | "link"    | 3_000
+}
+
+// Fits a new revision whose label is the repair's number, and which no other assembly holds.
+fn fit_numbered(admin: TestClient, spot: Spot, number: Int) -> Reply {
+  lines: List<Component> = match spot.part {
+    "rocker" => [line("side", "side"), line("side2", "side")]
+    "side" => [line("link", "link", 10)]
+    else => []
+  }
+
+  serial = spot.first_serial + number
+  expect publish(admin, spot.part, "{number}", serial, none, lines).status() == 201
+  body = json.object()
+    .put("position", "mechanism{spot.path}")
+    .put("part", spot.part)
+    .put("revision", "{number}")
+    .put("contents_serial", serial)
+  admin.post("/units/150/repairs", body.finish())
+}
+
+fn numbers_shown(member: TestClient) -> List<Int> {
+  set = member.get("/units/150/as-repaired")
+  labels = List.filled_by(set.int_at("parts.size"), i => set.text_at("parts.{i}.revision"))
+  labels.filter_map(label => label.to_int()).sorted()
+}
+
+// After each repair, the u8 may pick one to void.
+test "a repair takes out just those that the chair's file set showed before it, and doesn't after" (
+  visits: [(Spot, u8); 8],
+) {
+  set_time_limit(5m)
+  with_plain_rockers(olive => {
+    replies = [
+      publish(olive, "rocker", "B", 150, none, [line("side", "side"), line("side2", "side")]),
+      publish(olive, "side", "B", 150, none, [line("link", "link", 10)]),
+    ]
+    expect replies.all(reply => reply.status() == 201)
+
+    var voided = Set<Int>()
+    for i, (spot, pick) in visits {
+      before = numbers_shown(olive)
+      told = takes_out(fit_numbered(olive, spot, i + 1))
+      after = numbers_shown(olive)
+      expect after.has(i + 1) and told == json.encode(before.filter(each => not after.has(each)))
+
+      mistake = pick % (3 * (i + 1))
+      if 1 <= mistake <= i + 1 and voided.add(mistake) {
+        expect void(olive, 150, mistake).status() == 200
+      }
+    }
+  })
+}
+
+test "of two repairs at one position at once, just the later is told of the other" {
+  with_plain_rockers(olive => {
+    staff = [olive, hire("sam", :service)]
+    replies = simulate(only: [], () => tasks.map_index(2, i => swap_side(staff[i], "A", 100)))
+    expect replies.map(reply => "{reply.int_at("number")} {takes_out(reply)}").sorted()
+      == ["1 []", "2 [1]"]
+  })
+}
+
 // ## Withdrawing a revision that another replaces
 
 fn with_chain_of_links(scene: fn(TestClient)) {
