@@ -67,6 +67,11 @@ the design later gives another revision there, that part is the gap `repair_cont
 the design, or see what the chair has and record that as a repair. Each repair keeps its own list of
 revisions, which takes 120 to 200 bytes of memory for each different part in the assembly.
 
+Repairs count in the order that they're recorded, and not the order of the work. A new one takes out the
+chair's earlier repairs at its position or inside it, even if it's only a correction or late paperwork.
+Its reply has their numbers in `takes_out`, ascending, without those that are voided or already taken
+out. **Record again any of them that are still in the chair,** or its file sets and recalls will miss them.
+
 To take back a mistaken or stranded repair, void it. It then has no effect on any file set. It stays in
 the chair's list of repairs, where its `voided` has the `reason`, `by` and `at`.
 
@@ -160,6 +165,8 @@ the right values is only tested.
   one alters no other.
 - A repair is saved as it was given, with every revision that its assembly holds then, at any depth.
   An assembly is accepted only with a `contents_serial` at which its revision is in effect.
+- The repairs that a new one is said to take out are just that chair's at its position or inside it that
+  aren't voided or taken out already, in ascending order.
 - A recorded repair can be voided just if it hasn't been already. That saves the voiding as it was
   given, and changes nothing else.
 
@@ -192,7 +199,8 @@ those assemblies and counting the chair's pieces are only tested.
 - Against a slow recall that reads each chair's file set, in generated factories: a recall's steps working
   together, and its `chairs` and `uncertain_chairs`.
 - By generated cases: that the parts which a repair first showed never show as other revisions, whatever
-  designers do; that a chair with voided repairs has the file sets of one that never had them; and that
+  designers do; that a chair with voided repairs has the file sets of one that never had them; that a
+  repair's `takes_out` has just the repairs that vanish from the chair's file set; and that
   no withdrawal leads to a spare that doesn't fit, or to an older one while the newer is still on file.
 - By examples: that a chair within the limits gets its file sets, that one over them can be put right by
   repairs and have its repairs voided, and that voided repairs count toward the 1,000. Also which spare

@@ -363,6 +363,11 @@ test "a repair has to name a real position, its part and a published revision" {
   })
 }
 
+// A new repair as the chair's list has it.
+fn as_listed(recorded: Reply) -> Text {
+  recorded.body.replace(`,"takes_out":` + recorded.json_at("takes_out"), "")
+}
+
 fn repair_once(technician: TestClient, i: Int) -> Reply {
   repair(technician.with_header("idempotency-key", "key-{i}"), 150, "/link:{i + 1}", "link", "B")
 }
@@ -376,7 +381,7 @@ test "whatever fails while two people record repairs, each is kept, and a retry 
 
     saved = staff[0].get("/units/150/repairs")
     for reply in replies {
-      if reply.end is :status(201) { expect saved.body.contains(reply.body) }
+      if reply.end is :status(201) { expect saved.body.contains(as_listed(reply)) }
     }
 
     numbers = tasks.map_index(2, i => repair_once(staff[i], i).int_at("number"))
@@ -672,9 +677,9 @@ test "a stranded repair can be voided, and stays in the list with its number" {
     expect voided.status() == 200 and voided.text_at("voided.reason") == "recorded again"
     expect voided.text_at("voided.by") == "sam"
     expect voided.text_at("voided.at").starts_with("2027-03-01T10:")
-    expect voided.body.replace(`,"voided":` + voided.json_at("voided"), "") == first.body
+    expect voided.body.replace(`,"voided":` + voided.json_at("voided"), "") == as_listed(first)
 
-    expect sam.get("/units/160/repairs").json_at("repairs") == "[{voided.body},{second.body}]"
+    expect sam.get("/units/160/repairs").json_at("repairs") == "[{voided.body},{as_listed(second)}]"
     expect not second.contains("voided")
     expect repair(sam, 160, "/spring:2", "spring", "B").int_at("number") == 3
   })

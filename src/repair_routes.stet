@@ -1,5 +1,6 @@
 // Recording, voiding and listing a chair's repairs.
 import error
+import format
 import json { Json }
 import server/http { Created, Reply, Request, Response, SignedIn }
 import server/saved_state { Tx }
@@ -64,17 +65,20 @@ data NewRepair is Json {
   note: Remark = "",
 }
 
+data RecordedRepair is Json { repair: format.Flat<RepairView>, takes_out: List<Int> }
+
 fn record(technician: Technician, request: Request, serial: Serial, new: NewRepair) -> Response {
   NewRepair { position, part, revision, contents_serial, note } = new
   swap = Swap { position, part, revision, contents_serial }
   database.write(request, technician.caller, (state, tx) => {
     mechanism = state.mechanism_of(serial)
     repair = Repair { swap, note, recorded_by: writer_name(tx), recorded_at: tx.now }
+    takes_out = state.service_log.taken_out_by(serial, position)
     number = state.service_log.record(state.catalog, mechanism, serial, repair) catch refusal {
       fail refusal.to_error()
     }
 
-    Created(RepairView(number, repair)).respond()
+    Created(RecordedRepair { repair: format.Flat(RepairView(number, repair)), takes_out }).respond()
   })
 }
 

@@ -4,7 +4,7 @@ import server/store
 import ./catalog { Catalog }
 import ./history { Name, Serial }
 import ./refusal { Refusal }
-import ./swaps { Swap }
+import ./swaps { Swap, is_at_or_inside }
 import ./walk
 import ./where_used
 
@@ -113,6 +113,61 @@ pub fn ServiceLog.swaps_in(self, serial: Serial) -> List<Swap> {
   )
 
   @repairs_to(serial).filter(((key, _)) => not @voidings.has(key)).map(((_, repair)) => repair.swap)
+}
+
+// It was recorded, isn't voided, and was at this position or inside it.
+spec fn ServiceLog.counts_within(self, serial: Serial, number: Int, position: Str) -> Bool {
+  @repairs.row((serial, number)) is some(repair)
+    and @voidings.row((serial, number)) is none
+    and is_at_or_inside(repair.swap.position, position)
+}
+
+// A later repair that isn't voided was at its position or around it.
+spec fn ServiceLog.is_taken_out(self, serial: Serial, number: Int) -> Bool {
+  any later: Int {
+    number < later
+      and @repairs.row((serial, later)) is some(repair)
+      and @voidings.row((serial, later)) is none
+      and @counts_within(serial, number, repair.swap.position)
+  }
+}
+
+// The numbers of the repairs that a new one at this position would take out of the chair.
+pub fn ServiceLog.taken_out_by(self, serial: Serial, position: Str) -> List<Int> {
+  claim every i in 1..result.size { result[i - 1] < result[i] }
+  claim every number: Int {
+    result.has(number)
+      == (@counts_within(serial, number, position) and not @is_taken_out(serial, number))
+  }
+
+  rows = @repairs_to(serial)
+  var numbers = List<Int>()
+  for at, (key, repair) in rows {
+    invariant every number in numbers { at > 0 and number <= rows[at - 1].0.1 }
+    invariant every number in numbers {
+      @counts_within(serial, number, position) and not @is_taken_out(serial, number)
+    }
+
+    invariant every i in 0..at {
+      spec number = rows[i].0.1
+      if @counts_within(serial, number, position) and not @is_taken_out(serial, number) {
+        numbers.has(number)
+      }
+    }
+
+    if @voidings.has(key) or not is_at_or_inside(repair.swap.position, position) { continue }
+
+    is_out = rows.any(((later_key, later)) => {
+      key.1 < later_key.1
+        and is_at_or_inside(repair.swap.position, later.swap.position)
+        and not @voidings.has(later_key)
+    })
+
+    prove is_out == @is_taken_out(serial, key.1)
+    if not is_out { numbers.push(key.1) }
+  }
+
+  numbers
 }
 
 // Saves the repair with its swap's `lineup`, and returns its number. The revision needn't be

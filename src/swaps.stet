@@ -46,6 +46,13 @@ pub spec fn is_inside(position: [u8], assembly: [u8]) -> Bool {
   position.starts_with(assembly + "/")
 }
 
+// Whether a swap at `swapped` takes out what was at `position`.
+pub fn is_at_or_inside(position: Str, swapped: Str) -> Bool {
+  claim result == (position == swapped or is_inside(position, swapped))
+
+  position.starts_with(swapped) and position.get(swapped.size) is none | some('/')
+}
+
 // No later swap took this one out, either by itself or with an assembly.
 pub spec fn is_still_in(swaps: [Swap], at: Int) -> Bool {
   0 <= at < swaps.size and every later in at + 1..swaps.size {
