@@ -1,7 +1,11 @@
 """Starts the built server and calls it, for the scripts in this folder."""
+import contextlib
+import ctypes
 import json
 import os
 import subprocess
+import tempfile
+import time
 import urllib.error
 import urllib.request
 from concurrent.futures import ThreadPoolExecutor
@@ -46,3 +50,23 @@ def refusal(call, *arguments, **fields):
 def for_each(items, call):
     with ThreadPoolExecutor(16) as pool:
         list(pool.map(call, items))
+
+
+@contextlib.contextmanager
+def empty_server():
+    """Starts a server that has just one drawing, and gives it with the drawing's id."""
+    with tempfile.TemporaryDirectory(dir=os.getcwd()) as os.environ["DATA"]:
+        server = start()
+        try:
+            log_in()
+            yield server, json.loads(send("/drawings?name=link.dwg", b"lines"))["id"]
+        finally:
+            server.kill()
+            server.wait()
+
+
+def cpu_seconds(server):
+    """The server's own CPU time, which a busy machine disturbs less than a reply's delay."""
+    clock = ctypes.c_int()
+    assert ctypes.CDLL(None).clock_getcpuclockid(server.pid, ctypes.byref(clock)) == 0
+    return time.clock_gettime(clock.value)

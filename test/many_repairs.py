@@ -1,13 +1,9 @@
 #!/usr/bin/env python3
 """Runs the built server with the thousands of repairs that years of service leave behind."""
-import ctypes
 import json
-import os
 import random
-import tempfile
-import time
 
-from client import for_each, log_in, post, refusal, send, start
+from client import cpu_seconds, empty_server, for_each, post, refusal, send
 
 
 def publish(part, serial, inside=()):
@@ -34,21 +30,14 @@ def test_a_mistyped_part_can_still_be_withdrawn():
     assert error is None, error
 
 
-def cpu_seconds():
-    """The server's own CPU time, which a busy machine disturbs less than a reply's delay."""
-    clock = ctypes.c_int()
-    assert ctypes.CDLL(None).clock_getcpuclockid(server.pid, ctypes.byref(clock)) == 0
-    return time.clock_gettime(clock.value)
-
-
 def costs_of_requests(parts):
     """Makes each request about parts, runs and chairs five times, and returns its least cost."""
     costs = {}
 
     def measure(method, path, **fields):
-        began = cpu_seconds()
+        began = cpu_seconds(server)
         send(path, json.dumps(fields).encode() if fields else None, method)
-        costs.setdefault(f"{method} {path}", []).append(cpu_seconds() - began)
+        costs.setdefault(f"{method} {path}", []).append(cpu_seconds(server) - began)
 
     for _ in range(5):
         for part, serial in parts:
@@ -95,20 +84,8 @@ def test_no_request_pays_for_other_chairs_repairs(seed):
     assert not slower, "\n".join(slower)
 
 
-def run(test, *arguments):
-    """Gives the test a server that has just one drawing."""
-    global server, drawing
-    os.environ["DATA"] = tempfile.mkdtemp(dir=os.getcwd())
-    server = start()
-    try:
-        log_in()
-        drawing = json.loads(send("/drawings?name=link.dwg", b"lines"))["id"]
-        test(*arguments)
-    finally:
-        server.kill()
-        server.wait()
-
-
 for seed in range(3):
-    run(test_no_request_pays_for_other_chairs_repairs, seed)
-run(test_a_mistyped_part_can_still_be_withdrawn)
+    with empty_server() as (server, drawing):
+        test_no_request_pays_for_other_chairs_repairs(seed)
+with empty_server() as (server, drawing):
+    test_a_mistyped_part_can_still_be_withdrawn()

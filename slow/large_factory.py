@@ -1,0 +1,49 @@
+#!/usr/bin/env python3
+"""Runs the built server on factories with long histories, many mechanisms or a large catalog."""
+import sys
+import time
+from itertools import product
+from pathlib import Path
+
+sys.path.append(str(Path(__file__).resolve().parent.parent / "test"))
+from client import empty_server, for_each, get, post
+
+
+def publish(part, label, serial, inside=(), quantity=1, **fields):
+    lines = [{"name": each, "part": each, "quantity": quantity} for each in inside]
+    fields.update(label=label, from_serial=serial, drawings=[drawing], components=lines)
+    post(f"/parts/{part}/revisions", **fields)
+
+
+def get_within(limit, path):
+    began = time.monotonic()
+    found = get(path)
+    seconds = time.monotonic() - began
+    print(f"{seconds:.1f} s for {path}")
+    assert seconds < limit
+    return found
+
+
+def totals(found):
+    return found["chairs"], found["uncertain_chairs"], found["revisions"][0]["pieces"]
+
+
+def test_a_recall_is_quick_though_parts_have_long_histories():
+    parts, groups = [f"p{i}" for i in range(579)], [f"group{i}" for i in range(20)]
+    for_each(product(range(100), parts), lambda each: publish(each[1], f"R{each[0]}", each[0]))
+    for i, group in enumerate(groups):
+        publish(group, "A", 0, parts[i::20])
+    publish("rocker", "A", 0, groups)
+    post("/runs", first_serial=0, last_serial=1_999_999, mechanism="rocker")
+    swap = {"position": "mechanism/group0/p0", "part": "p0", "revision": "R1"}
+    repaired = [*range(100, 1_000_000, 200), *range(1_000_000, 1_020_000)]
+    for_each(repaired, lambda serial: post(f"/units/{serial}/repairs", **swap))
+
+    path = "/parts/p0/units/as-repaired?revisions=R1&first_serial=100&last_serial="
+    assert totals(get_within(10, f"{path}999999")) == (5_000, 0, 5_000)
+    assert totals(get_within(30, f"{path}1019999")) == (25_000, 0, 25_000)
+
+
+for test in [test_a_recall_is_quick_though_parts_have_long_histories]:
+    with empty_server() as (_, drawing):
+        test()
