@@ -1,0 +1,58 @@
+#!/usr/bin/env python3
+"""Checks what the cost of a request may depend on, in factories small enough to set up in seconds.
+slow/ has the full-sized ones."""
+import random
+from itertools import product
+
+from client import cpu_seconds, empty_server, for_each, get, post, send
+
+
+def publish(part, serial, inside=(), quantity=1):
+    lines = [{"name": each, "part": each, "quantity": quantity} for each in inside]
+    fields = {"from_serial": serial, "drawings": [drawing], "components": lines}
+    post(f"/parts/{part}/revisions", label=f"r{serial}", **fields)
+
+
+def cost(call, *arguments, **fields):
+    began = cpu_seconds(server)
+    call(*arguments, **fields)
+    return cpu_seconds(server) - began
+
+
+def costs_of_reading(paths):
+    return {path: min(cost(send, path) for _ in range(5)) for path in paths}
+
+
+def expect_no_slower(before, after):
+    slower = [
+        f"{request} went from {before[request]:.4f} s to {seconds:.4f} s"
+        for request, seconds in after.items()
+        if seconds > 3 * before[request] + 0.005
+    ]
+    assert not slower, "\n".join(slower)
+
+
+def test_no_chair_costs_more_for_revisions_that_it_does_not_have(seed):
+    """Draws a nested design and repairs, and then files revisions from before and after its runs."""
+    rng, parts, serials = random.Random(seed), [f"p{i}" for i in range(6)], range(1_000, 2_000)
+    parents = {part: rng.choice(parts[:i]) for i, part in enumerate(parts) if i > 0}
+    for part in parts:
+        publish(part, serials[0], [each for each in parents if parents[each] == part])
+    post("/runs", first_serial=serials[0], last_serial=serials[-1], mechanism="p0")
+    publish("bench", 0, [parts[-1]], quantity=1_000)
+    post("/runs", first_serial=2_000, last_serial=2_000, mechanism="bench")
+
+    pieces = get(f"/units/{serials[0]}/as-built")["parts"]
+    swaps = [(serial, dict(rng.choice(pieces), contents_serial=serial)) for serial in serials]
+    for_each(swaps, lambda swap: post(f"/units/{swap[0]}/repairs", **swap[1]))
+
+    paths = [f"/parts/{part}/units/as-repaired?revisions=r{serials[0]}" for part in parts]
+    paths += [f"/units/2000/{view}" for view in ["as-built", "as-repaired"]]
+    before = costs_of_reading(paths)
+    others = [*range(200), *range(3_000, 3_200)]
+    for_each(product(others, parts), lambda each: publish(each[1], each[0]))
+    expect_no_slower(before, costs_of_reading(paths))
+
+
+with empty_server() as (server, drawing):
+    test_no_chair_costs_more_for_revisions_that_it_does_not_have(seed=0)
