@@ -222,7 +222,7 @@ fn Model.withdraw(edit self, edit state: State, at: Size) {
   if was_fitted { return }
 
   @designs = @designs.filter(each => each != design).map(each => @closed_up(each, design))
-  expect state.catalog.history("p{design.part}").revisions
+  expect state.catalog.history("p{design.part}").revisions.value
     == @designs
       .filter(each => each.part == design.part)
       .sorted_by(each => each.from)

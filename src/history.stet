@@ -26,7 +26,8 @@ pub data Revision { label: Name, from_serial: Serial, replaces: Name? = none }
 
 pub const max_revisions = 500
 
-pub type History { pub readonly revisions: List<Revision> = [] }
+// The list is frozen, or the store would copy or unpack all of it for each piece of each chair.
+pub type History { pub readonly revisions: Frozen<List<Revision>> = Frozen.of([]) }
   claim every i in 1..@revisions.size { @revisions[i - 1].from_serial < @revisions[i].from_serial }
   // allow(slow-guard): a part has at most 500 revisions, and only the store reads a History.
   claim every i in 0..@revisions.size {
@@ -58,7 +59,10 @@ pub fn History.in_effect(self, serial: Serial) -> Revision? {
     }
   }
 
-  @revisions.last_where(revision => revision.from_serial <= serial)
+  // A recall asks this of every piece, and mostly gets the newest.
+  if @revisions.last() is some(newest) and newest.from_serial <= serial { return newest }
+
+  @revisions.get(@revisions.partition_point(revision => revision.from_serial <= serial) - 1)
 }
 
 // When each revision is in effect, by label.
@@ -100,7 +104,7 @@ pub fn History.add(edit self, take new: Revision) {
     if not is_previous { fail Refusal.not_the_previous_revision }
   }
 
-  @revisions.insert(at, new)
+  @revisions.edit_value(revisions => revisions.insert(at, new))
 }
 
 // Changes when the revision with this label takes effect, and what it replaces.
@@ -125,8 +129,9 @@ pub fn History.correct(edit self, take corrected: Revision) {
       })
   }
 
+  at = @find(corrected.label) else fail Refusal.no_such_revision
   var others = copy self
-  others.revisions.remove(@find(corrected.label) else fail Refusal.no_such_revision)
+  _ = others.revisions.edit_value(revisions => revisions.remove(at))
   others.add(corrected)
   self = others
 }
@@ -175,15 +180,18 @@ pub fn History.withdraw(edit self, label: Name) {
   }
 
   at = @find(label) else fail Refusal.no_such_revision
-  withdrawn = @revisions.remove(at)
+  var others = copy @revisions.value
+  withdrawn = others.remove(at)
 
   // The next revision is only known to fit in place of the earlier one if the withdrawn one did.
-  is_linked = at > 0 and withdrawn.replaces == @revisions[at - 1].label
+  is_linked = at > 0 and withdrawn.replaces == others[at - 1].label
 
   // The label may be used again, and the new revision mustn't inherit a link to this one.
-  for i, edit other in @revisions {
+  for i, edit other in others {
     if other.replaces == label {
       other.replaces = if i == at and is_linked { withdrawn.replaces } else { none }
     }
   }
+
+  @revisions = Frozen.of(others)
 }

@@ -28,19 +28,19 @@ test "a revision can only replace the one just before it" {
 test "a withdrawal clears a link from an earlier revision too" {
   var history = history_of([revision("A", 10, "B"), revision("B", 20, "A"), revision("C", 30, "B")])
   history.withdraw("B")
-  expect history.revisions == [revision("A", 10), revision("C", 30, "A")]
+  expect history.revisions.value == [revision("A", 10), revision("C", 30, "A")]
 }
 
 test "the earliest revision doesn't pass on its link to one that isn't on file" {
   var history = history_of([revision("B", 20, "A"), revision("C", 30, "B")])
   history.withdraw("B")
-  expect history.revisions == [revision("C", 30)]
+  expect history.revisions.value == [revision("C", 30)]
 }
 
 test "withdrawing a revision that was filed between two others gives back their link" {
   var history = history_of([revision("A", 10), revision("B", 20, "A"), revision("X", 15)])
   history.withdraw("X")
-  expect history.revisions == [revision("A", 10), revision("B", 20, "A")]
+  expect history.revisions.value == [revision("A", 10), revision("B", 20, "A")]
 }
 
 test "a part has at most 500 revisions" {

@@ -80,7 +80,7 @@ pub State is saved_state.Stored {
 
     revisions_are_whole = parts.all_changes(before.catalog.parts, (part, was, now) => {
       listed = now else History()
-      ((was?.revisions else []) + listed.revisions).all(revision => {
+      ((was else History()).revisions.value + listed.revisions.value).all(revision => {
         contents.has((part, revision.label)) == (listed.find(revision.label) is not none)
       })
     })

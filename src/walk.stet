@@ -270,12 +270,9 @@ fn walk(catalog: Catalog, mechanism: Name, serial: Serial, fitted: Map<Text, Swa
     follows_outline(catalog, mechanism, serial, if succeeds { some(result) } else { none })
   }
 
-  // The store copies or unpacks all of a history to read it, so that's done once for each part.
-  var histories = Map<Name, History>()
   var slots: List<Slot> = [top_slot(mechanism, serial)], pieces = List<Piece>()
   while slots.get(pieces.size) is some(slot) {
     invariant pieces.size <= slots.size
-    invariant every part, history in histories { history == catalog.history(part) }
     invariant if fitted.is_empty() {
       every each in slots { each.serial == serial and each.lineup is none }
     }
@@ -294,8 +291,7 @@ fn walk(catalog: Catalog, mechanism: Name, serial: Serial, fitted: Map<Text, Swa
 
     if slots.size > max_pieces or slot.assemblies.size > max_nesting { fail Refusal.too_large }
 
-    if not histories.has(slot.part) { histories[slot.part] = catalog.history(slot.part) }
-    piece = fill(catalog, histories[slot.part], slot, fitted)
+    piece = fill(catalog, catalog.history(slot.part), slot, fitted)
     inner = slots_in(catalog, piece)
     prove if fitted.is_empty() {
       inner.map(each => place_of(each))
