@@ -9,7 +9,7 @@ import ./outline { follows_outline }
 import ./production { Run }
 import ./refusal { Refusal }
 import ./state { State }
-import ./walk { Piece }
+import ./walk { Piece, Shelf }
 
 pub type Kind = as_built | as_repaired
 pub data Search { sought: Sought, kind: Kind, first: Serial, last: Serial }
@@ -54,7 +54,12 @@ pub spec fn Batch.is_right(self, state: State, search: Search) -> Bool {
 data Sample { last: Serial, finding: Frozen<Finding> }
 
 // `samples` has each mechanism's latest, so that runs which take turns needn't each be walked.
-type Sweep { changes: Changes, samples: Map<Name, Sample> = Map(), pieces_walked: Int = 0 }
+type Sweep {
+  changes: Changes,
+  samples: Map<Name, Sample> = Map(),
+  shelf: Shelf = Shelf(),
+  pieces_walked: Int = 0,
+}
 
 spec fn Sweep.is_ready_for(self, state: State, search: Search, next: Int) -> Bool {
   search.first <= next
@@ -98,6 +103,7 @@ pub fn batches_of(state: State, search: Search, limits: Limits = Limits {}) -> L
   var sweep = Sweep { changes: Changes(state.catalog, search.sought, search.first, search.last) }
   var batches = List<Batch>(), next: Int = search.first
   while state.production.next_built(next) is some((serial, run)) and serial <= search.last {
+    invariant sweep.shelf.is_from(state.catalog)
     invariant if runs_are_apart { sweep.is_ready_for(state, search, next) }
 
     invariant if runs_are_apart {
@@ -130,6 +136,8 @@ pub fn batches_of(state: State, search: Search, limits: Limits = Limits {}) -> L
 }
 
 fn Sweep.batch_at(edit self, state: State, search: Search, first: Serial, run: Run) -> Batch {
+  proved require @shelf.is_from(state.catalog)
+  claim @shelf.is_from(state.catalog)
   claim result.first == first and result.mechanism == run.mechanism
   claim if (old self).is_ready_for(state, search, first)
       and first <= min(run.last_serial, search.last) {
@@ -199,7 +207,20 @@ fn Sweep.judge_repaired(
   mechanism: Name,
   serial: Serial,
 ) -> Finding {
-  fitted = pieces_of(state, :as_repaired, mechanism, serial)
+  proved require @shelf.is_from(state.catalog)
+  claim @shelf.is_from(state.catalog)
+  claim identical(@changes, old @changes) and identical(@samples, old @samples)
+  claim if pieces_of(state, :as_repaired, mechanism, serial) returns own {
+    result.is_true_of(sought, own)
+  }
+
+  (catalog, swaps) = (state.catalog, state.service_log.swaps_in(serial))
+  fitted = some(
+    walk.as_repaired_with_shelf(catalog, mechanism, serial, swaps, edit @shelf)
+  ) catch _ {
+    none
+  }
+
   @pieces_walked += fitted?.size else max_pieces
   @pieces_walked += pieces_per_repair * state.service_log.repairs.count_under(serial)
   Finding(sought, fitted)

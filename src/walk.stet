@@ -1,4 +1,6 @@
 // Walks a chair's nested assemblies, and finds the revision at each position.
+part shelf
+
 import ./catalog { Catalog, Component, max_pieces }
 import ./history { History, Name, Serial }
 import ./outline {
