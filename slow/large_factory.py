@@ -44,6 +44,33 @@ def test_a_recall_is_quick_though_parts_have_long_histories():
     assert totals(get_within(30, f"{path}1019999")) == (25_000, 0, 25_000)
 
 
-for test in [test_a_recall_is_quick_though_parts_have_long_histories]:
+def test_a_recall_is_quick_though_the_line_builds_many_mechanisms_in_turn():
+    plain, mechanisms = [f"p{i}" for i in range(299)], [f"m{i}" for i in range(40)]
+    for_each(["link", *plain], lambda part: publish(part, "A", 0))
+
+    def publish_side(side, i):
+        serial = i and 2_000 * i + (1_000 if side == "right" else 0)
+        publish(side, f"R{i}", serial, [*plain[:297], plain[297 + i % 2]])
+
+    for_each(product(["left", "right"], range(500)), lambda each: publish_side(*each))
+    for_each(mechanisms, lambda part: publish(part, "A", 0, ["link", "left", "right"]))
+
+    def add_run(i):
+        post("/runs", first_serial=25 * i, last_serial=25 * i + 24, mechanism=mechanisms[i % 40])
+
+    for_each(range(40_000), add_run)
+    swap = {"position": "mechanism/link", "part": "link", "revision": "A"}
+    for_each(range(100, 1_000_000, 200), lambda serial: post(f"/units/{serial}/repairs", **swap))
+
+    for kind, part in product(["as-built", "as-repaired"], ["link", "p0"]):
+        found = get_within(10, f"/parts/{part}/units/{kind}?revisions=A")
+        assert len(found["ranges"]) == 40_000
+        assert totals(found) == (1_000_000, 0, 1_000_000 if part == "link" else 2_000_000)
+
+
+for test in [
+    test_a_recall_is_quick_though_parts_have_long_histories,
+    test_a_recall_is_quick_though_the_line_builds_many_mechanisms_in_turn,
+]:
     with empty_server() as (_, drawing):
         test()
