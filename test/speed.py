@@ -54,5 +54,40 @@ def test_no_chair_costs_more_for_revisions_that_it_does_not_have(seed):
     expect_no_slower(before, costs_of_reading(paths))
 
 
-with empty_server() as (server, drawing):
-    test_no_chair_costs_more_for_revisions_that_it_does_not_have(seed=0)
+def test_mechanisms_that_take_turns_cost_no_more_than_one(seed):
+    """Draws shared assemblies of 600 pieces that change 50 times, and 40 mechanisms that hold them
+    at any depth. The first 1,000 runs are of one mechanism, and the next 1,000 take turns."""
+    rng, shared = random.Random(seed), [f"s{i}" for i in range(4)]
+    plain = [f"p{i}" for i in range(150)]
+    parents = {part: rng.choice(shared[:i]) for i, part in enumerate(shared) if i > 0}
+    lists = {part: plain + [each for each in parents if parents[each] == part] for part in shared}
+    for_each(["link", *plain], lambda part: publish(part, 0))
+    changes = [(rng.choice(shared), 1_000 * i) for i in range(1, 50)]
+    for part, serial in [*product(shared, [0]), *changes]:
+        lists[part] = sorted(set(lists[part]) ^ {"link"})
+        publish(part, serial, lists[part])
+    for i in range(40):
+        nest = [f"m{i}", *(f"frame{i}-{level}" for level in range(rng.randrange(3))), "s0"]
+        for outer, inner in zip(nest, nest[1:]):
+            publish(outer, 0, [inner, "link"])
+
+    def add_run(i):
+        mechanism = f"m{i % 40 if i >= 1_000 else 0}"
+        post("/runs", first_serial=25 * i, last_serial=25 * i + 24, mechanism=mechanism)
+
+    for_each(range(2_000), add_run)
+    paths = [f"/parts/{part}/units/as-built?revisions=r0" for part in ["link", "p0", "m0"]]
+    alone = costs_of_reading(f"{path}&last_serial=24999" for path in paths)
+    in_turn = costs_of_reading(f"{path}&first_serial=25000" for path in paths)
+    expect_no_slower(dict(zip(in_turn, alone.values())), in_turn)
+
+    # That's a fortieth of the runs and changes that have to be searched in 10 s.
+    assert max(in_turn.values()) < 10 / 40, in_turn
+
+
+for test in [
+    test_no_chair_costs_more_for_revisions_that_it_does_not_have,
+    test_mechanisms_that_take_turns_cost_no_more_than_one,
+]:
+    with empty_server() as (server, drawing):
+        test(seed=0)
