@@ -101,16 +101,21 @@ no list of the motor's is on file, a recall of links doesn't list its chairs for
 
 A search works in batches of consecutive chairs. A batch ends with its run, or where one of the chair's
 parts gets its first revision, changes its list, or starts or stops being a revision sought. As
-repaired, each chair that has had a repair is a batch by itself. The search walks each such chair, and
-one chair of each mechanism between changes. It gets 409 `too_large`, and has to be narrowed, if:
+repaired, each chair that has had a repair is a batch by itself. The search walks each such chair. For
+the others, it reads an assembly's list once, and again after each change to it or to a part inside it,
+however many mechanisms share it. It gets 409 `too_large`, and has to be narrowed, if:
 - it has more than 1,000,000 batches;
-- it has walked 20,000,000 pieces and still has chairs left. That's about 33,000 walks of 600 pieces. A
-  chair that's too large counts as 10,000 pieces, and each repair, voided or not, as 10 more; or
+- it has read 100,000,000 lines of lists and still has chairs left. That's 200 mechanisms of 500 lines
+  each, through 1,000 changes. A list is read for each depth that it's at, and each time that it's met if
+  it leads to an assembly that contains itself or to too many pieces. No chair counts as over 10,000 lines;
+- it has walked 20,000,000 pieces of repaired chairs and still has chairs left. That's about 33,000 chairs
+  of 600 pieces. One that's too large counts as 10,000 pieces, and each repair, voided or not, as 10 more; or
 - a revision's `pieces` would be over 2^63 - 1. Totals are exact up to there, though some JSON readers
   round a number of more than 15 digits.
 
 A search of one serial number is never too large. A million chairs of 600 pieces, with 1,000 design
-changes and 5,000 chairs repaired, took 2 to 4 s, depending on the design. Repairs go on meanwhile.
+changes and 5,000 chairs repaired, took 1 to 2 s, with one mechanism or 40, and with 100 old revisions of
+each part. With 25,000 chairs repaired it took 5 s. Repairs go on meanwhile.
 
 ## What's proved
 
@@ -149,7 +154,7 @@ the right values is only tested.
   and through any revisions. That it has no others, and that a recall uses that list, are only tested.
 - A revision's `pieces` is the number of positions that show it, in all the chairs searched.
 - A recall never offers a revision that it seeks as a spare. A chair's own `/spares` still may.
-- The limits on batches and on pieces walked never refuse a search of one serial number.
+- The limits on batches, lines and pieces never refuse a search of one serial number.
 
 **Of each change:**
 - A revision is filed with just the serial number, `replaces`, drawings and list that it was given.

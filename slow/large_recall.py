@@ -61,17 +61,19 @@ def test_a_large_recall_is_quick_and_holds_up_no_repair():
 
 
 def add_bench(serial):
-    """Each is a mechanism of its own, with 10,000 pieces."""
-    publish(f"bench{serial}", 0, strip=99)
+    """Each is a mechanism of its own. Its 9,990 pieces and its repair count as 10,000."""
+    publish(f"bench{serial}", 0, strip=98, spring=91)
     post("/runs", first_serial=serial, last_serial=serial, mechanism=f"bench{serial}")
+    post(f"/units/{serial}/repairs", position="mechanism/spring:1", part="spring", revision="r1000")
 
 
 def test_a_recall_may_walk_twenty_million_pieces_and_no_more():
     publish("strip", 0, spring=100)
     for_each(range(CHAIRS, CHAIRS + 2_001), add_bench)
-    path = "/parts/spring/units/as-built?revisions=r1000&first_serial="
-    assert get(f"{path}{CHAIRS + 1}")["revisions"] == [{"revision": "r1000", "pieces": 19_800_000}]
+    path = "/parts/spring/units/as-repaired?revisions=r1000&first_serial="
+    assert get(f"{path}{CHAIRS + 1}")["revisions"][0]["pieces"] == 2_000 * 9_891
     assert refusal(get, f"{path}{CHAIRS}") == "too_large"
+    assert get(f"{path}{CHAIRS}".replace("as-repaired", "as-built"))["chairs"] == 2_001
 
 
 def test_a_large_recall_is_quick_in_a_large_catalog():

@@ -1,14 +1,13 @@
 // Divides the chairs that a recall covers into batches, so that a long run costs no more than a
-// short one. Each batch is judged by the walk that makes one chair's file set.
-import ./alike { holds_throughout }
+// short one. A repaired chair is judged by the walk that makes its file set, and others by a tally.
 import ./catalog { max_pieces }
-import ./changes { Changes, holds_between_changes }
 import ./finding { Finding, Sought }
 import ./history { Name, Serial }
 import ./outline { follows_outline }
 import ./production { Run }
 import ./refusal { Refusal }
 import ./state { State }
+import ./tally { Sample, Tallies, holds_throughout }
 import ./walk { Piece, Shelf }
 
 pub type Kind = as_built | as_repaired
@@ -19,7 +18,7 @@ pub spec fn Search.covers(self, state: State, serial: Int, mechanism: Text) -> B
 }
 
 // README.md gives these to users.
-pub data Limits { batches: Int = 1_000_000, pieces: Int = 20_000_000 }
+pub data Limits { batches: Int = 1_000_000, lines: Int = 100_000_000, pieces: Int = 20_000_000 }
 
 // Reading a repair and applying it can take as long as walking this many pieces.
 const pieces_per_repair = 10
@@ -50,21 +49,17 @@ pub spec fn Batch.is_right(self, state: State, search: Search) -> Bool {
   }
 }
 
-// What was found in a chair as built, which holds for its mechanism as far as `last`.
-data Sample { last: Serial, finding: Frozen<Finding> }
-
-// `samples` has each mechanism's latest, so that runs which take turns needn't each be walked.
+// `samples` has each mechanism's latest, so that runs which take turns needn't each be counted.
 type Sweep {
-  changes: Changes,
+  tallies: Tallies,
   samples: Map<Name, Sample> = Map(),
   shelf: Shelf = Shelf(),
   pieces_walked: Int = 0,
 }
 
 spec fn Sweep.is_ready_for(self, state: State, search: Search, next: Int) -> Bool {
-  search.first <= next
-    and @changes.last == search.last
-    and @changes.are_complete(state.catalog, search.sought, search.first)
+  @tallies.are_ready(state.catalog, search.sought, next)
+    and @tallies.last() == search.last
     and every mechanism, sample in @samples {
       sample.last <= search.last
         and holds_throughout(
@@ -100,7 +95,7 @@ pub fn batches_of(state: State, search: Search, limits: Limits = Limits {}) -> L
 
   claim if search.first == search.last and runs_are_apart and limits == Limits {} { succeeds }
 
-  var sweep = Sweep { changes: Changes(state.catalog, search.sought, search.first, search.last) }
+  var sweep = Sweep { tallies: Tallies(state.catalog, search.sought, search.first, search.last) }
   var batches = List<Batch>(), next: Int = search.first
   while state.production.next_built(next) is some((serial, run)) and serial <= search.last {
     invariant sweep.shelf.is_from(state.catalog)
@@ -122,7 +117,9 @@ pub fn batches_of(state: State, search: Search, limits: Limits = Limits {}) -> L
       }
     }
 
-    if batches.size >= limits.batches or sweep.pieces_walked >= limits.pieces {
+    if batches.size >= limits.batches
+        or sweep.tallies.lines_read >= limits.lines
+        or sweep.pieces_walked >= limits.pieces {
       fail Refusal.too_large
     }
 
@@ -184,18 +181,7 @@ fn Sweep.sample(
 
   if @samples.get(mechanism) is some(earlier) and serial <= earlier.last { return earlier }
 
-  built = pieces_of(state, :as_built, mechanism, serial)
-  @pieces_walked += built?.size else max_pieces
-  (last, finding) = (@changes.last_alike(serial, built), Finding(search.sought, built))
-  prove if (old self).is_ready_for(state, search, serial) {
-    holds_throughout(state.catalog, search.sought, mechanism, finding, serial, last)
-  } by {
-    holds_between_changes(
-      @changes, state.catalog, search.sought, search.first, mechanism, finding, built, serial, last,
-    )
-  }
-
-  sample = Sample { last, finding: Frozen.of(finding) }
+  sample = @tallies.sample(state.catalog, search.sought, mechanism, serial)
   @samples[mechanism] = sample
   sample
 }
@@ -209,7 +195,7 @@ fn Sweep.judge_repaired(
 ) -> Finding {
   proved require @shelf.is_from(state.catalog)
   claim @shelf.is_from(state.catalog)
-  claim identical(@changes, old @changes) and identical(@samples, old @samples)
+  claim identical(@tallies, old @tallies) and identical(@samples, old @samples)
   claim if pieces_of(state, :as_repaired, mechanism, serial) returns own {
     result.is_true_of(sought, own)
   }
@@ -226,7 +212,7 @@ fn Sweep.judge_repaired(
   Finding(sought, fitted)
 }
 
-// Returns none if the chair is too large.
+// For claims and tests: the chair's own file set, or none if it's too large.
 pub fn pieces_of(state: State, kind: Kind, mechanism: Name, serial: Serial) -> List<Piece>? {
   claim if kind is :as_built
       or every number: Int { state.service_log.repairs.row((serial, number)) is none } {

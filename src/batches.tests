@@ -39,18 +39,27 @@ test "a search is refused if it has too many batches" {
   expect seek_link_b(factory(), :as_built, limits: Limits { batches: 3 }) fails :too_large
 }
 
-// A rocker has 5 pieces, and a side has 2.
-test "a search is refused once it has walked too many pieces, and a sample counts only once" {
-  (kind, pieces) = each((Kind.as_built, 5 + 5 + 2), (Kind.as_repaired, 5 + (5 + 10) + 5 + 2))
-  _ = seek_link_b(factory(), kind, limits: Limits { pieces: pieces + 1 })
-  expect seek_link_b(factory(), kind, limits: Limits { pieces }) fails :too_large
+// A rocker has 2 lines and its sides 1 between them, before and after the link changes. A bare side
+// has 1.
+test "a search is refused once it has read too many lines, and a sample counts only once" {
+  (kind, lines) = (each(Kind.all), 3 + 3 + 1)
+  _ = seek_link_b(factory(), kind, limits: Limits { lines: lines + 1 })
+  expect seek_link_b(factory(), kind, limits: Limits { lines }) fails :too_large
 }
 
-test "a chair that's too large counts as 10,000 pieces, but can be searched by itself" {
+// A rocker has 5 pieces, and its repair counts as 10.
+test "a search is refused once it has walked too many pieces, which are repaired chairs' alone" {
+  _ = seek_link_b(factory(), :as_built, limits: Limits { pieces: 1 })
+  _ = seek_link_b(factory(), :as_repaired, limits: Limits { pieces: 5 + 10 + 1 })
+  expect seek_link_b(factory(), :as_repaired, limits: Limits { pieces: 5 + 10 }) fails :too_large
+}
+
+test "a repaired chair that's too large counts as 10,000 pieces, but can be searched by itself" {
   var state = factory()
   file(edit state.catalog, "strip", "A", 0, [line("link", "link", 1_000)])
   file(edit state.catalog, "rocker", "B", 150, [line("strip", "strip", 10)])
-  (kind, limits) = (each(Kind.all), Limits { pieces: 10_000 })
-  expect seek_link_b(state, kind, 150, 200, limits) fails :too_large
-  expect seek_link_b(state, kind, 150, 150, limits) == "150-150=0"
+  limits = Limits { pieces: 10_000 }
+  expect seek_link_b(state, :as_repaired, 150, 200, limits) fails :too_large
+  expect seek_link_b(state, :as_built, 150, 200, limits) == "150-199=0 200-200=0"
+  expect seek_link_b(state, each(Kind.all), 150, 150, limits) == "150-150=0"
 }

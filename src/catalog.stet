@@ -101,6 +101,8 @@ pub fn Catalog.history(self, part: Str) -> History {
 pub fn Catalog.has_revisions(self, part: Str) -> Bool { not @history(part).revisions.is_empty() }
 
 pub spec fn Catalog.label_in_effect(self, part: Str, serial: Serial) -> Name? {
+  if part.size > Size.max_items() { return none }  // Only a proof's text can be that long.
+
   @history(part).in_effect(serial)?.label
 }
 

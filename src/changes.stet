@@ -1,16 +1,32 @@
-// The serial numbers at which the design changes in a way that a recall could notice. Between them,
-// one chair's walk stands for all that were built as the same mechanism.
-part proofs/changes
-
-import ./alike { holds_throughout, looks_alike, may_have, same_finding }
+// The serial numbers at which each part changes in a way that a recall could notice.
 import ./catalog { Catalog }
-import ./finding { Finding, Sought }
+import ./finding { Sought }
 import ./history { History, Name, Serial }
-import ./outline { follows_outline }
-import ./walk { Piece }
+
+// A recall can't tell the part at one of these serial numbers from the part at the other.
+pub spec fn looks_alike(
+  catalog: Catalog,
+  sought: Sought,
+  part: Text,
+  a: Serial,
+  b: Serial,
+) -> Bool {
+  (at_a, at_b) = (catalog.label_in_effect(part, a), catalog.label_in_effect(part, b))
+  at_a == at_b
+    or (at_a is some(one)
+      and at_b is some(other)
+      and not sought.has(part, one)
+      and not sought.has(part, other)
+      and catalog.contents.row((part, one))?.components
+        == catalog.contents.row((part, other))?.components)
+}
 
 // Has just the changes that come after `first`, up to and including `last`.
-pub type Changes { by_part: Map<Text, List<Serial>>, pub readonly last: Serial }
+pub type Changes {
+  by_part: Map<Text, List<Serial>>,
+  pub readonly first: Serial,
+  pub readonly last: Serial,
+}
   claim every _, serials in @by_part { serials.is_sorted() }
 
 // None of `changes` comes after `serial` and by `later`.
@@ -33,16 +49,16 @@ spec fn misses_nothing(
   }
 }
 
-pub spec fn Changes.are_complete(self, catalog: Catalog, sought: Sought, first: Serial) -> Bool {
+pub spec fn Changes.are_complete(self, catalog: Catalog, sought: Sought) -> Bool {
   opaque
 
   every part: Text {
-    misses_nothing(catalog, sought, part, first, @last, @by_part.get(part) else [])
+    misses_nothing(catalog, sought, part, @first, @last, @by_part.get(part) else [])
   }
 }
 
 pub fn Changes.new(catalog: Catalog, sought: Sought, first: Serial, last: Serial) -> Changes {
-  claim result.last == last and result.are_complete(catalog, sought, first)
+  claim result.first == first and result.last == last and result.are_complete(catalog, sought)
 
   parts = catalog.parts.all().keys()
   var by_part = Map<Text, List<Serial>>()
@@ -55,7 +71,7 @@ pub fn Changes.new(catalog: Catalog, sought: Sought, first: Serial, last: Serial
     if not serials.is_empty() { by_part[part] = serials }
   }
 
-  Changes { by_part, last }
+  Changes { by_part, first, last }
 }
 
 fn changes_to(
@@ -107,36 +123,30 @@ fn are_alike(catalog: Catalog, sought: Sought, part: Text, one: Text, other: Tex
     and catalog.contents_of(part, one).components == catalog.contents_of(part, other).components
 }
 
-pub spec fn Changes.leave_alone(self, built: List<Piece>?, serial: Serial, last: Serial) -> Bool {
-  every part, serials in @by_part {
-    if may_have(built, part) { has_none_between(serials, serial, last) }
-  }
-}
-
-// `built` is the as-built set at `serial`. Returns the last serial number before one of its parts
-// changes. If the chair is too large to have that set, any part might be one of its own.
-pub fn Changes.last_alike(self, serial: Serial, built: List<Piece>?) -> Serial {
+// The last serial number, from this one on, before the part next changes.
+pub fn Changes.last_alike(self, part: Text, serial: Serial) -> Serial {
   claim min(serial, @last) <= result <= @last
-  claim @leave_alone(built, serial, result)
+  claim has_none_between(@by_part.get(part) else [], serial, result)
 
-  var last = @last
-  if built is some(pieces) {
-    for piece in pieces {
-      if @by_part.get(piece.slot.part) is some(serials) { last = cut_short(serial, last, serials) }
-    }
-  } else {
-    for _, serials in @by_part { last = cut_short(serial, last, serials) }
-  }
-
-  last
+  changes = @by_part.get(part) else return @last
+  next = changes.get(changes.partition_point(change => change <= serial)) else return @last
+  min(@last, next - 1)
 }
 
-// Ends the stretch from `first` to `last` just before the next of these changes, which are in
-// order.
-fn cut_short(first: Serial, last: Serial, changes: [Serial]) -> Serial {
-  claim min(first, last) <= result <= last
-  claim if changes.is_sorted() { has_none_between(changes, first, result) }
+pub proof fn stays_alike(
+  changes: Changes,
+  catalog: Catalog,
+  sought: Sought,
+  part: Text,
+  serial: Serial,
+  later: Serial,
+) {
+  require changes.are_complete(catalog, sought)
+  require changes.first <= serial <= later <= changes.last_alike(part, serial)
+  claim looks_alike(catalog, sought, part, serial, later)
+  decreases later
 
-  next = changes.get(changes.partition_point(serial => serial <= first)) else return last
-  min(last, next - 1)
+  if serial < later {
+    stays_alike(changes, catalog, sought, part, serial, later - 1)
+  }
 }

@@ -59,6 +59,13 @@ pub fn History.in_effect(self, serial: Serial) -> Revision? {
     }
   }
 
+  claim every i, revision in @revisions {
+    if revision.from_serial <= serial
+        and (i + 1 == @revisions.size or serial < @revisions[i + 1].from_serial) {
+      result == revision
+    }
+  }
+
   // A recall asks this of every piece, and mostly gets the newest.
   if @revisions.last() is some(newest) and newest.from_serial <= serial { return newest }
 

@@ -184,6 +184,8 @@ pub fn ServiceLog.record(
       and @repairs.differs_only_at(old @repairs, (serial, result))
   }
 
+  claim if succeeds and (old self).is_covered_by(catalog) { @is_covered_by(catalog) }
+
   // An assembly can't get around the next claim by leaving out its `contents_serial`.
   claim if succeeds { walk.has_known_contents(catalog, repair.swap) }
   claim if succeeds and repair.swap.contents_serial is some(contents_serial) {
