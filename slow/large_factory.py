@@ -6,7 +6,7 @@ from itertools import product
 from pathlib import Path
 
 sys.path.append(str(Path(__file__).resolve().parent.parent / "test"))
-from client import empty_server, for_each, get, post
+from client import empty_server, for_each, get, post, refusal, send
 
 
 def publish(part, label, serial, inside=(), quantity=1, **fields):
@@ -68,9 +68,31 @@ def test_a_recall_is_quick_though_the_line_builds_many_mechanisms_in_turn():
         assert totals(found) == (1_000_000, 0, 1_000_000 if part == "link" else 2_000_000)
 
 
+def withdraw(label):
+    return refusal(send, f"/parts/rivet/revisions/{label}", method="DELETE")
+
+
+def test_a_revision_is_withdrawn_from_a_large_catalog():
+    publish("rivet", "A", 0)
+    publish("rivet", "B", 2_000_000, replaces="A")
+    publish("rivet", "C", 3_000_000, replaces="B")
+    groups = [f"group{i}" for i in range(100)]
+    for_each(groups, lambda part: publish(part, "A", 0, ["rivet"], quantity=4))
+    revisions = list(product(range(100), [f"m{i}" for i in range(300)]))
+    for_each(revisions, lambda each: publish(each[1], f"R{each[0]}", 10_000 * each[0], groups))
+
+    assert withdraw("B") is None
+    assert get("/parts/rivet/revisions/C")["replaces"] == "A"
+    post("/runs", first_serial=0, last_serial=999, mechanism="m0")
+    swap = {"part": "group0", "revision": "A", "contents_serial": 3_000_000}
+    post("/units/5/repairs", position="mechanism/group0", **swap)
+    assert withdraw("C") == "revision_was_fitted"
+
+
 for test in [
     test_a_recall_is_quick_though_parts_have_long_histories,
     test_a_recall_is_quick_though_the_line_builds_many_mechanisms_in_turn,
+    test_a_revision_is_withdrawn_from_a_large_catalog,
 ]:
     with empty_server() as (_, drawing):
         test()
