@@ -29,6 +29,7 @@
 13. A withdrawal happens whole or not at all. One that's refused changes nothing.
 14. Once a revision is withdrawn, no revision of that part says that it replaces it.
 15. When I record a repair, I'm told of every earlier repair that it takes out, and of no other.
+16. A withdrawal that the rules allow isn't refused for the size of the catalog.
 
 ## Other rules
 - A production run is a range of serial numbers with its top assembly, and gives those chairs their

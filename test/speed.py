@@ -4,7 +4,7 @@ slow/ has the full-sized ones."""
 import random
 from itertools import product
 
-from client import cpu_seconds, empty_server, for_each, get, post, send
+from client import cpu_seconds, empty_server, for_each, get, post, refusal, send
 
 
 def publish(part, serial, inside=(), quantity=1):
@@ -85,9 +85,47 @@ def test_mechanisms_that_take_turns_cost_no_more_than_one(seed):
     assert max(in_turn.values()) < 10 / 40, in_turn
 
 
+def costs_of_withdrawing(parts, serials):
+    """Files a revision of each part at each of these serial numbers, and withdraws it again."""
+
+    def measure(part, serial):
+        publish(part, serial)
+        return cost(send, f"/parts/{part}/revisions/r{serial}", method="DELETE")
+
+    return {each: min(measure(*each) for _ in range(5)) for each in product(parts, serials)}
+
+
+def test_no_withdrawal_pays_for_assemblies_that_were_never_swapped(seed):
+    """Draws a nested design, of which 400 more mechanism revisions then list every part. Each
+    withdrawal covers no swap's contents_serial, or those of swaps that don't have the part."""
+    rng, groups = random.Random(seed), [f"group{i}" for i in range(100)]
+    for part in ["rivet", "spring"]:
+        publish(part, 0)
+    for i, group in enumerate(groups):
+        publish(group, 0, ["rivet", *rng.sample(groups[:i], min(i, 1))])
+    publish("arm", 0, ["spring"])
+    publish("rocker", 0, ["arm", groups[0]])
+    post("/runs", first_serial=0, last_serial=99, mechanism="rocker")
+    for serial in range(20):
+        part, path, first = rng.choice([("arm", "/arm", 2_000), ("rocker", "", 0)])
+        swap = {"position": f"mechanism{path}", "part": part, "revision": "r0"}
+        post(f"/units/{serial}/repairs", contents_serial=first + serial, **swap)
+
+    parts, serials = ["rivet", *rng.sample(groups, 3)], [1_000, 3_000]
+    before = costs_of_withdrawing(parts, serials)
+    revisions = product(range(20), range(0, 4_000, 200))
+    for_each(revisions, lambda each: publish(f"m{each[0]}", each[1], groups))
+    expect_no_slower(before, costs_of_withdrawing(parts, serials))
+
+    # The design now puts this one inside the rockers that were swapped.
+    publish("rivet", 1)
+    assert refusal(send, "/parts/rivet/revisions/r1", method="DELETE") == "revision_was_fitted"
+
+
 for test in [
     test_no_chair_costs_more_for_revisions_that_it_does_not_have,
     test_mechanisms_that_take_turns_cost_no_more_than_one,
+    test_no_withdrawal_pays_for_assemblies_that_were_never_swapped,
 ]:
     with empty_server() as (server, drawing):
         test(seed=0)
