@@ -80,6 +80,11 @@ that one's spares. If B replaces A and C replaces B, withdrawing B has C replace
 A, C is left with no `replaces`, since nobody has said that it fits in A's place. If it does, correct C's
 effectivity to say so.
 
+A withdrawal has to check that no swapped assembly holds the revision. It looks at the lists above the part
+or at those inside the swapped assemblies, whichever are fewer, and at none if no repair has a
+`contents_serial` at which the revision is in effect. If both come to over a million lines, it may get 422
+`over_cpu`, and change nothing. That took more than 9,000 different revisions of 100 lines swapped in.
+
 An error is `{"error": code, "message": text}`. To retry a write safely, send it with an
 `Idempotency-Key` header.
 
@@ -205,7 +210,8 @@ those assemblies and counting the chair's pieces are only tested.
   together, and its `chairs` and `uncertain_chairs`.
 - By generated cases: that the parts which a repair first showed never show as other revisions, whatever
   designers do; that a chair with voided repairs has the file sets of one that never had them; that a
-  repair's `takes_out` has just the repairs that vanish from the chair's file set; and that
+  repair's `takes_out` has just the repairs that vanish from the chair's file set; that a revision is found in
+  a swapped assembly just if the design puts it there; and that
   no withdrawal leads to a spare that doesn't fit, or to an older one while the newer is still on file.
 - By examples: that a chair within the limits gets its file sets, that one over them can be put right by
   repairs and have its repairs voided, and that voided repairs count toward the 1,000. Also which spare
@@ -213,8 +219,13 @@ those assemblies and counting the chair's pieces are only tested.
 - Through the server: that each handler passes on the right values, and its JSON; the other refusals;
   sign-in, and shutting out someone who leaves; that a download is the uploaded bytes; races, crashes
   and disk faults; the largest sizes; that other chairs' repairs don't slow down any request but a
-  recall; and that a large recall of one mechanism is answered in time, while repairs are recorded.
+  recall, in a design of 200 parts; that long histories, and mechanisms that take turns, don't slow down a
+  recall; that assemblies which were never swapped don't slow down a withdrawal; and that large recalls are
+  answered in time, while repairs are recorded.
 
-The large recall takes over a minute to set up and run, so the gate leaves it out. After `stet build`:
+The full-sized factories take minutes to set up, so the gate has only small ones, in test/speed.py. After
+`stet build`:
 
-    PROGRAM=tmp/main PORT=8081 URL=http://127.0.0.1:8081 DATA=$(mktemp -d) slow/large_recall.py
+    for script in slow/*.py; do
+      PROGRAM=tmp/main PORT=8081 URL=http://127.0.0.1:8081 DATA=$(mktemp -d) $script
+    done

@@ -88,6 +88,18 @@ def test_a_revision_is_withdrawn_from_a_large_catalog():
     post("/units/5/repairs", position="mechanism/group0", **swap)
     assert withdraw("C") == "revision_was_fitted"
 
+    def swap_mechanism(revision, number):
+        serial, part = 1_000 + 300 * revision + number, f"m{number}"
+        swap = {"part": part, "revision": f"R{revision}", "contents_serial": 10_000 * revision + 1}
+        post("/runs", first_serial=serial, last_serial=serial, mechanism=part)
+        post(f"/units/{serial}/repairs", position="mechanism", **swap)
+
+    # With 3,000 of the mechanisms' revisions swapped in, only the design puts D inside them.
+    for_each(product(range(10), range(300)), lambda each: swap_mechanism(*each))
+    publish("rivet", "D", 1)
+    publish("rivet", "E", 2_000_000)
+    assert (withdraw("D"), withdraw("E")) == ("revision_was_fitted", None)
+
 
 for test in [
     test_a_recall_is_quick_though_parts_have_long_histories,

@@ -72,15 +72,21 @@ pub fn History.in_effect(self, serial: Serial) -> Revision? {
   @revisions.get(@revisions.partition_point(revision => revision.from_serial <= serial) - 1)
 }
 
-// When each revision is in effect, by label.
-pub fn History.spans(self) -> Map<Text, Span> {
-  var by_label = Map<Text, Span>()
-  for at, revision in @revisions {
-    end: Int = @revisions.get(at + 1)?.from_serial else Int.max_value()
-    by_label[revision.label] = Span { start: revision.from_serial, end }
-  }
+// When the revision at `at` is in effect.
+pub fn History.span_at(self, at: Size) -> Span {
+  require at < @revisions.size
 
-  by_label
+  end: Int = @revisions.get(at + 1)?.from_serial else Int.max_value()
+  Span { start: @revisions[at].from_serial, end }
+}
+
+pub fn History.span_of(self, label: Str) -> Span? { @span_at(try @find(label)) }
+
+// The first revision that's in effect at one of these serial numbers, and at which of them.
+pub fn History.first_during(self, serials: Span) -> (Name, Span)? {
+  at = max(@revisions.partition_point(revision => revision.from_serial <= serials.start) - 1, 0)
+  revision = try @revisions.get(at)
+  (revision.label, try @span_at(at).overlap(serials))
 }
 
 // A revision may go anywhere in the order, so that older drawings can be filed late. For the same

@@ -4,9 +4,10 @@ import server/store
 import ./catalog { Catalog }
 import ./history { Name, Serial }
 import ./refusal { Refusal }
+import ./spans { Span }
+import ./swapped_contents
 import ./swaps { Swap, is_at_or_inside }
 import ./walk
-import ./where_used
 
 const max_repairs_per_chair = 1_000
 
@@ -25,13 +26,17 @@ pub Voiding is Json
 pub data RepairIndexes {
   fitted: store.Index<(Text, Text)>,           // by part number and label
   assemblies: store.Index<(Text, Text, Int)>,  // the same, and then by `contents_serial`
+  contents_serials: store.Index<Int>,
 }
 
 pub RepairIndexes is store.Indexes<(Int, Int), Repair> {
   fn add_keys(edit self, _key: (Int, Int), repair: Repair) {
     Swap { part, revision, contents_serial, .. } = repair.swap
     @fitted.add((part, revision))
-    if contents_serial is some(serial) { @assemblies.add((part, revision, serial)) }
+    if contents_serial is some(serial) {
+      @assemblies.add((part, revision, serial))
+      @contents_serials.add(serial)
+    }
   }
 }
 
@@ -66,19 +71,35 @@ pub spec fn ServiceLog.is_covered_by(self, catalog: Catalog) -> Bool {
 pub fn ServiceLog.has_fitted(self, catalog: Catalog, part: Name, label: Name) -> Bool {
   @repairs.count_by(it => it.fitted, (part, label)) > 0
     or @brought_in.has((part, label))
-    or @is_in_swapped_assembly(catalog, part, label)
+    or swapped_contents.has(catalog, self, part, label)
 }
 
-// Goes by the design as it is now, so it finds a revision that was filed after the repair. Other
-// writers wait for this, and repairs only pile up, so it mustn't visit each of them.
-fn ServiceLog.is_in_swapped_assembly(self, catalog: Catalog, part: Name, label: Name) -> Bool {
-  where_used.holders_of(catalog, part, label).any(holder => {
-    swapped = @repairs
-      .all_by(it => it.assemblies)
-      .from((holder.assembly, holder.label, holder.serials.start))
-      .before((holder.assembly, holder.label, holder.serials.end))
-    swapped.count() > 0
-  })
+// The first of these serial numbers that's any repair's `contents_serial`.
+pub fn ServiceLog.first_contents_serial(self, serials: Span) -> Int? {
+  for row in @repairs.all_by(it => it.contents_serials).from(serials.start).before(serials.end) {
+    return row.walk_key()
+  }
+
+  none
+}
+
+// Whether this revision was swapped in with one of these as its `contents_serial`.
+pub fn ServiceLog.has_swapped(self, part: Str, label: Str, serials: Span) -> Bool {
+  swapped = @repairs
+    .all_by(it => it.assemblies)
+    .from((part, label, serials.start))
+    .before((part, label, serials.end))
+  swapped.count() > 0
+}
+
+// The next part and label that was swapped in with a `contents_serial`, however many times.
+pub fn ServiceLog.swapped_after(self, part: Str, label: Str) -> (Text, Text)? {
+  for row in @repairs.all_by(it => it.assemblies).from((part, label, Int.max_value())) {
+    (next_part, next_label, _) = row.walk_key()
+    return (next_part, next_label)
+  }
+
+  none
 }
 
 // One chair's repairs, oldest first, each with its key.

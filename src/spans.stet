@@ -21,3 +21,14 @@ pub fn merged(spans: [Span]) -> List<Span> {
 
   apart
 }
+
+// The numbers that are in both lists, each of which is merged.
+pub fn common(ones: [Span], others: [Span]) -> List<Span> {
+  var both = List<Span>(), i = 0, j = 0
+  while ones.get(i) is some(one) and others.get(j) is some(other) {
+    if one.overlap(other) is some(span) { both.push(span) }
+    if one.end < other.end { i += 1 } else { j += 1 }
+  }
+
+  both
+}

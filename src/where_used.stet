@@ -1,36 +1,27 @@
-// Which assemblies hold a revision, at any depth, and at which serial numbers. The search goes up
-// from the part, so it reads nothing but the assemblies that have listed it or one of its holders.
+// Which assemblies hold a part, at any depth, and at which serial numbers.
 import ./catalog { Catalog }
-import ./spans { Span, merged }
+import ./spans { Span, common, merged }
 
-// Made at any of these serial numbers, this revision of the assembly holds the one asked about.
-pub data Holder { assembly: Text, label: Text, serials: Span }
+// Some of the design's lines: for a part, the assemblies that list it, and when each does.
+pub type Listings { by_part: Map<Text, Map<Text, List<Span>>> = Map() }
 
-// A revision counts as holding itself.
-pub fn holders_of(catalog: Catalog, part: Text, label: Text) -> List<Holder> {
-  if not catalog.contents.has((part, label)) { return [] }
+pub fn Listings.new() -> Listings { Listings {} }
 
-  var holders = List<Holder>()
-  for assembly, holding in serials_by_assembly(catalog, part, label) {
-    for revision, in_effect in catalog.history(assembly).spans() {
-      for serials in holding.filter_map(span => span.overlap(in_effect)) {
-        holders.push(Holder { assembly, label: revision, serials })
-      }
-    }
-  }
-
-  holders
+pub fn Listings.add(edit self, part: Str, assembly: Str, serials: Span) {
+  @by_part.get_or_insert(part, Map()).get_or_insert(assembly, []).push(serials)
 }
 
-// A part is looked at again only if it has gained serial numbers, so a cycle ends.
-fn serials_by_assembly(catalog: Catalog, part: Text, label: Text) -> Map<Text, List<Span>> {
-  var holding = Map.of_pairs([(part, serials_of(catalog, part, [label]))])
-  var changed = Set.of([part])
+// At which of these serial numbers each assembly holds the part, by these lines alone. The part
+// counts as holding itself.
+pub fn Listings.holders_of(self, part: Text, serials: Span) -> Map<Text, List<Span>> {
+  var holding = Map<Text, List<Span>>(), changed = Set.of([part])
+  holding[part] = [serials]
+
+  // A part is looked at again only if it has gained serial numbers, so a cycle ends.
   while not changed.is_empty() {
     for inner in replace(edit changed, Set()) {
-      for assembly, keys in catalog.revisions_that_list(inner).group_by(key => key.0) {
-        listing = serials_of(catalog, assembly, keys.map(key => key.1))
-        found = holding[inner].flat_map(held => listing.filter_map(span => span.overlap(held)))
+      for assembly, listing in @by_part.get(inner) else continue {
+        found = common(holding[inner], merged(listing))
         edit known = holding.get_or_insert(assembly, [])
         both = merged(found + copy known)
         if both != known {
@@ -42,12 +33,6 @@ fn serials_by_assembly(catalog: Catalog, part: Text, label: Text) -> Map<Text, L
   }
 
   holding
-}
-
-// When one of these revisions of the part is in effect.
-fn serials_of(catalog: Catalog, part: Str, labels: [Text]) -> List<Span> {
-  in_effect = catalog.history(part).spans()
-  merged(labels.map(label => in_effect.get(label) else panic("the revision is on file")))
 }
 
 spec fn has_holders_of(catalog: Catalog, parts: Set<Text>, inner: Text) -> Bool {
