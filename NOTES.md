@@ -1,11 +1,10 @@
 # Notes
 
 ## Open questions
-- Should a withdrawal link the next revision to the one before, even if the withdrawn one didn't replace
-  that one? Say that C replaces B, but B doesn't replace A. The ticket on withdrawals, read to the letter,
-  has C replace A once B is withdrawn. Chairs with A would then be offered C, which nobody said would fit,
-  against rule 2 and SPEC.md's unbroken chain. So B is withdrawn, and C is left with no `replaces`. If C
-  does fit, a designer says so with a correction.
+- Is it enough that rule 16 holds unless the repairs are huge too? A withdrawal can still get 422 `over_cpu`
+  if the part is in over a million lines, and as many more are in the different revisions that were swapped
+  in with a `contents_serial` at which it's in effect. The store gives a change about a second. To lift that,
+  the check would have to be made before the change, and could no longer be one of the store's own rules.
 
 ## Rules that must always hold
 1. Every part in my chair has exactly one revision, or I'm told that there's a gap. None is guessed,
@@ -48,8 +47,8 @@
 - A revision can't be withdrawn if a repair fitted it. Once it's withdrawn, its label is free, like any
   that isn't on file. A drawing can't be removed while a revision has it.
 - A withdrawal closes up the history. If the next revision replaced the withdrawn one, and that replaced
-  the one just before it, the next now replaces that one. Any other `replaces` that named the withdrawn
-  revision is cleared. Nothing else in the other revisions changes.
+  the one just before it, the next now replaces that one. If the withdrawn one didn't, the next is left
+  with no `replaces`, and so is any other that named it. Nothing else in the other revisions changes.
 - A revision counts as fitted for good if it was inside a swapped assembly when the repair was recorded.
   One that the design puts there later counts until it's moved out again, even if it shows as a gap. So
   does one inside a repair that was saved by a version before 2027-01-08. Later repairs release neither.
