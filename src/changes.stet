@@ -107,6 +107,7 @@ fn changes_to(
     }
   }
 
+  // Nothing changes at a serial number where no revision starts.
   prove every serial: Serial {
     if serial > 0 and revisions.all(each => each.from_serial != serial) {
       catalog.label_in_effect(part, serial - 1) == catalog.label_in_effect(part, serial)

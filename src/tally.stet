@@ -120,8 +120,6 @@ pub fn Tallies.sample(
   }
 
   spec is_ready = (old self).are_ready(catalog, sought, serial) and serial <= @last()
-  spec top = Place { part: mechanism, assemblies: [] }
-  prove tally.gives(finding, catalog.label_in_effect(sought.part, serial))
   prove every later: Serial {
     if is_ready and serial <= later <= last and not tally.is_too_large and tally.quantity > 0 {
       looks_alike(catalog, sought, sought.part, serial, later)
@@ -139,7 +137,6 @@ pub fn Tallies.sample(
       }
     }
   } by {
-    prove is_reached(catalog, later, top)
     finding_is_true(catalog, sought, mechanism, serial, later, tally, finding, file_set)
   }
 

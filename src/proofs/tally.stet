@@ -81,7 +81,6 @@ proof fn more_lines_add_pieces(
 
   if done < lines.size {
     more_lines_add_pieces(catalog, sought, serial, place, lines[..lines.size - 1], done)
-    prove lines[..lines.size - 1][..done] == lines[..done]
   }
 }
 
@@ -172,14 +171,10 @@ proof fn line_is_reached(catalog: Catalog, serial: Serial, place: Place, line: C
   } by {
     one_more_level(catalog, serial, place.part, levels)
   }
-
-  prove every levels: Int {
-    if has_levels_within(catalog, serial, place.part, levels) {
-      has_levels_within(catalog, serial, line.part, levels - 1)
-    }
-  }
 }
 
+// Otherwise it would have fewer levels than itself. So a tally with no loop can be used again,
+// whichever assemblies are around the part.
 proof fn is_not_inside_itself(catalog: Catalog, serial: Serial, place: Place, levels: Int) {
   require is_reached(catalog, serial, place), has_levels_within(catalog, serial, place.part, levels)
   claim not place.assemblies.has(place.part)
@@ -303,11 +298,8 @@ proof fn counts_a_line(
       }
     }
   } by {
-    prove was.stands_for(catalog, serial, place, other)
-    prove was.is_subtotal_of(catalog, sought, serial, other, lines[..done])
     line_is_reached(catalog, serial, other, lines[done])
     prove inner.is_total_of(catalog, sought, serial, place_in(other, lines[done]))
-    adds_a_line(catalog, sought, serial, other, lines, done, was, inner, now)
   }
 }
 
@@ -319,37 +311,6 @@ spec fn Tally.is_sum_of(self, was: Tally, quantity: Int, inner: Tally) -> Bool {
         and @quantity == was.quantity + quantity * inner.quantity
         and @doubts == was.doubts + quantity * inner.doubts
         and @has_loop == (was.has_loop or inner.has_loop)))
-}
-
-proof fn adds_a_line(
-  catalog: Catalog,
-  sought: Sought,
-  serial: Serial,
-  place: Place,
-  lines: [Component],
-  done: Int,
-  was: Tally,
-  inner: Tally,
-  now: Tally,
-) {
-  require 0 <= done < lines.size, not was.is_too_large, place.assemblies.size <= max_nesting
-  require was.is_subtotal_of(catalog, sought, serial, place, lines[..done])
-  require inner.is_total_of(catalog, sought, serial, place_in(place, lines[done]))
-  require now.is_sum_of(was, lines[done].quantity, inner)
-  claim now.is_subtotal_of(catalog, sought, serial, place, lines[..done + 1])
-
-  prove lines[..done + 1][..done] == lines[..done]
-  prove every measure: Measure {
-    subtotal(catalog, sought, serial, place, lines[..done + 1], measure)
-      == subtotal(catalog, sought, serial, place, lines[..done], measure)
-        + lines[done].quantity * total(
-          catalog,
-          sought,
-          serial,
-          place_in(place, lines[done]),
-          measure,
-        )
-  }
 }
 
 proof fn is_finished(
@@ -373,8 +334,6 @@ proof fn is_finished(
       }
     }
   } by {
-    prove lines_at(catalog, serial, other) == lines
-    prove tally.is_subtotal_of(catalog, sought, serial, other, lines[..done])
     more_lines_add_pieces(catalog, sought, serial, other, lines, done)
   }
 
@@ -395,8 +354,6 @@ proof fn is_finished(
     } by {
       is_not_inside_itself(catalog, serial, other, levels)
     }
-
-    prove tally.holds_anywhere(catalog, sought, first, place.part, place.assemblies.size)
   }
 }
 
@@ -438,8 +395,6 @@ proof fn total_of_lines(
     spec earlier = lines[..lines.size - 1]
     total_of_lines(catalog, sought, serial, place, earlier, measure)
     total_of_copies(catalog, sought, serial, place_in(place, line), line.quantity, measure)
-    prove places_in(place, lines)
-      == places_in(place, earlier) + copies(place_in(place, line), line.quantity)
   }
 }
 
@@ -469,19 +424,11 @@ proof fn total_of_outline(
     if places.size <= max_pieces and place.assemblies.size <= max_nesting {
       spec inner = places_in(place, lines_at(catalog, serial, place))
       total_of_lines(catalog, sought, serial, place, lines_at(catalog, serial, place), measure)
-      prove total(catalog, sought, serial, place, measure)
-        == weight(catalog, sought, serial, place, measure)
-          + inner.sum(each => total(catalog, sought, serial, each, measure))
       total_of_outline(catalog, sought, serial, places + inner, done + 1, measure)
-      prove (places + inner)[..done + 1] == places[..done] + [place]
       prove (places + inner)[done + 1..] == places[done + 1..] + inner
       prove places[done..] == [place] + places[done + 1..]
     } else if measure is :pieces {
       prove places[..done].sum(each => weight(catalog, sought, serial, each, measure)) == done
-      prove places[done..].sum(each => total(catalog, sought, serial, each, measure))
-        >= places.size - done
-      prove places[done..].sum(each => total(catalog, sought, serial, each, measure))
-        >= total(catalog, sought, serial, place, measure)
     }
   }
 }
@@ -510,8 +457,6 @@ proof fn totals_are_of_file_set(
   total_of_outline(catalog, sought, serial, [top], 0, :doubts)
   if file_set is some(pieces) {
     spec places = pieces.map(piece => place_of(piece.slot))
-    prove opened_up(catalog, serial, [top], 0) == places
-    prove places.sum(each => weight(catalog, sought, serial, each, :pieces)) == places.size
     prove every piece in pieces {
       weight(catalog, sought, serial, place_of(piece.slot), :sought)
         == if shows_one_of(piece, sought) { 1 } else { 0 }
