@@ -83,7 +83,8 @@ effectivity to say so.
 A withdrawal has to check that no swapped assembly holds the revision. It looks at the lists above the part
 or at those inside the swapped assemblies, whichever are fewer, and at none if no repair has a
 `contents_serial` at which the revision is in effect. If both come to over a million lines, it may get 422
-`over_cpu`, and change nothing. That took more than 9,000 different revisions of 100 lines swapped in.
+`over_cpu`, and change nothing. With 9,000 different revisions of 100 lines swapped in, it took 0.4 s, and
+with 30,000 it was refused.
 
 An error is `{"error": code, "message": text}`. To retry a write safely, send it with an
 `Idempotency-Key` header.
@@ -149,8 +150,8 @@ the right values is only tested.
   complete exactly when it has no gap.
 - A serial number in a run gets that run's mechanism, and one that's in no run gets none.
 
-**Of a recall,** which makes its own file set for a chair. That this has the chair's repairs in it, just as
-`/units/:serial/as-repaired` does, is only tested.
+**Of a recall,** which is held to the walk that makes a chair's file set. That the proof gives this walk the
+chair's repairs, just as `/units/:serial/as-repaired` does, is only tested.
 - Each chair searched is in exactly one range if its file set shows a revision sought, has a gap that
   could hide the part, or is too large, or if its mechanism isn't on file. No other serial number is in any.
 - A range's mechanism, quantity and `uncertain` are true of each of its chairs. One whose mechanism isn't
@@ -210,9 +211,9 @@ those assemblies and counting the chair's pieces are only tested.
   together, and its `chairs` and `uncertain_chairs`.
 - By generated cases: that the parts which a repair first showed never show as other revisions, whatever
   designers do; that a chair with voided repairs has the file sets of one that never had them; that a
-  repair's `takes_out` has just the repairs that vanish from the chair's file set; that a revision is found in
-  a swapped assembly just if the design puts it there; and that
-  no withdrawal leads to a spare that doesn't fit, or to an older one while the newer is still on file.
+  repair's `takes_out` has just the repairs that vanish from the chair's file set; that a revision is found
+  in a swapped assembly just if the design puts it there; and that no withdrawal leads to a spare that
+  doesn't fit, or to an older one while the newer is still on file.
 - By examples: that a chair within the limits gets its file sets, that one over them can be put right by
   repairs and have its repairs voided, and that voided repairs count toward the 1,000. Also which spare
   a recall offers, and when one is too large.

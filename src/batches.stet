@@ -34,7 +34,7 @@ pub spec fn are_in_order(batches: [Batch]) -> Bool {
   }
 }
 
-// The finding is true of each chair's own file set, though only one may have been made.
+// The finding is true of each chair's own file set, though none may have been made.
 pub spec fn Batch.is_right(self, state: State, search: Search) -> Bool {
   opaque
 
@@ -211,7 +211,7 @@ fn Sweep.judge_repaired(
   Finding(sought, fitted)
 }
 
-// For claims and tests: the chair's own file set, or none if it's too large.
+// For claims: the chair's own file set, or none if it's too large.
 pub fn pieces_of(state: State, kind: Kind, mechanism: Name, serial: Serial) -> List<Piece>? {
   claim if kind is :as_built
       or every number: Int { state.service_log.repairs.row((serial, number)) is none } {

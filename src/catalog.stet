@@ -98,7 +98,11 @@ pub fn Catalog.history(self, part: Str) -> History {
   @parts.get(part) else History()
 }
 
-pub fn Catalog.has_revisions(self, part: Str) -> Bool { not @history(part).revisions.is_empty() }
+pub fn Catalog.has_revisions(self, part: Str) -> Bool {
+  claim result == (@parts.row(part) is some(history) and history.revisions.size > 0)
+
+  not @history(part).revisions.is_empty()
+}
 
 pub spec fn Catalog.label_in_effect(self, part: Str, serial: Serial) -> Name? {
   if part.size > Size.max_items() { return none }  // Only a proof's text can be that long.

@@ -103,7 +103,8 @@ pub fn Tallies.sample(
       and holds_throughout(catalog, sought, mechanism, result.finding.value, serial, result.last)
   }
 
-  // A chair that's too large may take more lines than that to count, but isn't charged for them.
+  // One that's too large may take more lines to count, but costs a search no more than its walk
+  // would.
   most_lines = @lines_read + max_pieces
   tally = @count(catalog, sought, serial, mechanism, [])
   @lines_read = min(@lines_read, most_lines)
