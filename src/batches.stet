@@ -98,7 +98,13 @@ pub fn batches_of(state: State, search: Search, limits: Limits = Limits {}) -> L
   var sweep = Sweep { tallies: Tallies(state.catalog, search.sought, search.first, search.last) }
   var batches = List<Batch>(), next: Int = search.first
   while state.production.next_built(next) is some((serial, run)) and serial <= search.last {
+    invariant sweep.shelf.is_from(state.catalog)
     invariant if runs_are_apart { sweep.is_ready_for(state, search, next) }
+
+    // No limit is reached before the first batch.
+    invariant if runs_are_apart and next == search.first {
+      batches.is_empty() and sweep.tallies.lines_read == 0 and sweep.pieces_walked == 0
+    }
 
     invariant if runs_are_apart {
       search.first <= next
