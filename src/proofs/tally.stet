@@ -176,21 +176,14 @@ proof fn line_is_reached(catalog: Catalog, serial: Serial, place: Place, line: C
 // Otherwise it would have fewer levels than itself. So a tally with no loop can be used again,
 // whichever assemblies are around the part.
 proof fn is_not_inside_itself(catalog: Catalog, serial: Serial, place: Place, levels: Int) {
-  require is_reached(catalog, serial, place), has_levels_within(catalog, serial, place.part, levels)
-  claim not place.assemblies.has(place.part)
+  require is_reached(catalog, serial, place)
+  claim if place.assemblies.has(place.part) {
+    not has_levels_within(catalog, serial, place.part, levels)
+  }
+
   decreases levels
 
-  if place.assemblies.has(place.part) {
-    prove every outer in place.assemblies {
-      if has_levels_within(catalog, serial, outer, levels) {
-        has_levels_within(catalog, serial, place.part, levels - 1)
-      }
-    } by {
-      unfold is_reached(catalog, serial, place) 1
-    }
-
-    is_not_inside_itself(catalog, serial, place, levels - 1)
-  }
+  if levels > 0 { is_not_inside_itself(catalog, serial, place, levels - 1) }
 }
 
 // ## What a tally says of later chairs, and of other assemblies
