@@ -1,17 +1,12 @@
 # Notes
 
-## Open questions
-- Is it enough that rule 16 holds unless the repairs are huge too? A withdrawal can still get 422 `over_cpu`
-  if the part is in over a million lines, and as many more are in the different revisions that were swapped
-  in with a `contents_serial` at which it's in effect. The store gives a change about a second. To lift that,
-  the check would have to be made before the change, and could no longer be one of the store's own rules.
-
 ## Rules that must always hold
 1. Every part in my chair has exactly one revision, or I'm told that there's a gap. None is guessed,
    and none is left out.
 2. I'm offered a spare only if each revision from the one in my chair up to that spare can replace
-   the one before it, and it's the newest such revision.
-3. A repair never changes what any chair was built with.
+   the one before it, and it's the newest such revision. A recall never offers one that it seeks.
+3. Neither a repair nor its voiding changes what any chair was built with, and a voided repair has no
+   effect on any file set.
 4. A recorded repair is never lost or rewritten, voided or not, and nor is its voiding. The drawings of
    the revision that it fitted stay. So do those of every revision that came inside it.
 5. The drawing that I download is the one that was published with that revision, byte for byte.
@@ -19,16 +14,14 @@
 7. Only designers change the design, and only service staff record or void repairs. Admins count as both.
 8. A change to the design never makes a part that a repair brought in show as another revision. I'm
    told of a gap instead.
-9. A voided repair has no effect on any file set, and voiding never changes what a chair was built with.
-10. A recall never misses a chair. If its file set shows a revision sought, or has a gap that could hide
-    the part, or its mechanism isn't on file, it's listed, exactly once.
-11. A recall lists no other chair, unless that chair is too large, and its quantities and totals agree
-    with the chairs' own file sets.
-12. A revision that's being sought is never offered as the spare.
-13. A withdrawal happens whole or not at all. One that's refused changes nothing.
-14. Once a revision is withdrawn, no revision of that part says that it replaces it.
-15. When I record a repair, I'm told of every earlier repair that it takes out, and of no other.
-16. A withdrawal that the rules allow isn't refused for the size of the catalog.
+9. A recall lists a chair, exactly once, if its file set shows a revision sought or has a gap that could
+   hide the part, or if it's too large or its mechanism isn't on file. It lists no other, and its
+   quantities and totals agree with the chairs' own file sets.
+10. When I record a repair, I'm told of every earlier repair that it takes out, and of no other.
+11. A withdrawal happens whole, and then no revision of that part says that it replaces the withdrawn
+    one. One that's refused changes nothing.
+12. A withdrawal that the rules allow isn't refused for the size of the catalog alone. It may get 422
+    `over_cpu` when the catalog and the swapped assemblies are both as large as README.md says.
 
 ## Other rules
 - A production run is a range of serial numbers with its top assembly, and gives those chairs their
@@ -44,26 +37,25 @@
 - `replaces` has to name the revision just before. The earliest may name one that isn't on file yet.
   Without it a revision isn't interchangeable, and a correction that leaves it out clears it.
 - Filing a revision between two others breaks the later one's link, until a designer corrects that.
-- A revision can't be withdrawn if a repair fitted it. Once it's withdrawn, its label is free, like any
-  that isn't on file. A drawing can't be removed while a revision has it.
-- A withdrawal closes up the history. If the next revision replaced the withdrawn one, and that replaced
-  the one just before it, the next now replaces that one. If the withdrawn one didn't, the next is left
-  with no `replaces`, and so is any other that named it. Nothing else in the other revisions changes.
-- A revision counts as fitted for good if it was inside a swapped assembly when the repair was recorded.
-  One that the design puts there later counts until it's moved out again, even if it shows as a gap. So
-  does one inside a repair that was saved by a version before 2027-01-08. Later repairs release neither.
+- A revision can't be withdrawn if a repair fitted it, even one that's since been voided or taken out. It
+  counts as fitted for good if the repair named it, or if it was inside the swapped assembly when the
+  repair was recorded. One that the design puts there later counts until it's moved out again, even if
+  it shows as a gap. So does one inside a repair that was saved by a version before 2027-01-08.
+- A withdrawal frees the label and closes up the history. If the next revision replaced the withdrawn
+  one, and that replaced the one just before it, the next now replaces that one. Every other `replaces`
+  that named the withdrawn one is cleared.
+- A drawing can't be removed while a revision has it.
 - A list or a run may name a part that has no revisions yet. That's the gap `no_revision_in_effect`.
   An assembly that's inside itself is the gap `contains_itself`.
 - A serial number that's in no run has no file sets, and gets 404. Its repairs can still be listed.
 - A position is a path from `mechanism`. A line whose quantity is over 1 has `name:1`, `name:2` and so
   on, which are swapped one at a time. Positions are listed level by level.
-- Repairs apply in the order that they're recorded. As-repaired, spares and the checks on a new repair's
-  position go as if a voided one had never been recorded. Earlier repairs that it took out come back,
-  and later ones stay, with the usual gaps if they no longer agree.
-- A voided repair keeps its number, counts toward the chair's 1,000, and keeps on file every revision
-  that it would keep unvoided.
-- Voiding is final, and a second one gets 409 `already_voided`. It works whatever the design says, even
-  if the chair is in no run, or is or becomes too large. An unknown repair gets 404.
+- Repairs apply in the order that they're recorded.
+- A repair can be voided whatever the design says, even if the chair is in no run, or is or becomes too
+  large. That's final: a second voiding gets 409 `already_voided`, and an unknown repair gets 404. The
+  repair keeps its number and counts toward the chair's 1,000, but file sets and the checks on a new
+  repair's position go as if it had never been recorded. Earlier repairs that it took out come back, and
+  later ones stay, with the usual gaps if they no longer agree.
 - A swap that would make a chair too large is refused. A chair that's too large already, as after a
   change to the design, still takes repairs, so that it can be put right.
 - Swapping an assembly takes out earlier repairs inside it. It holds what the line was fitting at its
@@ -78,7 +70,7 @@
   or a later repair is recorded at that position or around it. A position that's `no_revision_in_effect`
   or `contains_itself` keeps that reason.
 - A part of which the repair brought in no revision follows the design. So does all that's inside an
-  assembly whose repair was saved by a version without that gap. Such data opens, and isn't upgraded.
+  assembly whose repair was saved by a version before 2027-01-08.
 - A gap could hide a recalled part if its own part is that one, or lists it at any depth through any
   revisions on file, whatever their serial numbers. For `repair_fitted_another_part`, the part that the
   repair fitted is tried too.
