@@ -1,5 +1,4 @@
-import ./samples { file, line, rocker_catalog }
-import ./service_log { Repair }
+import ./samples { file, line, repair_of, rocker_catalog }
 import ./swaps { Swap }
 
 // Link B is in effect from 200 to 399, and chair 150 was given one. Bare sides are sold too.
@@ -10,8 +9,7 @@ fn factory() -> State {
   state.production.add_run(240, Run { last_serial: 299, mechanism: "rocker" })
 
   swap = Swap { position: "mechanism/left/link", part: "link", revision: "B" }
-  repair = Repair { swap, note: "", recorded_by: "sam", recorded_at: Moment.epoch() }
-  _ = state.service_log.record(state.catalog, "rocker", 150, repair)
+  _ = state.service_log.record(state.catalog, "rocker", 150, repair_of(swap))
   state
 }
 

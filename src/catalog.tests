@@ -1,6 +1,4 @@
-import server/saved_state
-import ./access { Role }
-import ./samples { rocker_catalog }
+import ./samples { broken_rule, rocker_catalog }
 import ./state { State }
 
 // These rules are tested here because only this module can break them.
@@ -13,20 +11,19 @@ test "a revision's drawings have to be on file" {
 
   before.catalog.contents.insert(("cam", "A"), Contents { drawings: ["used"], components: [] })
 
-  var after = copy before, tx = saved_state.fake_tx("dana", Moment.epoch(), Role.designer.level)
+  var after = copy before
   if each(true, false) {
     after.catalog.drawings.remove("used")
   } else {
     after.catalog.contents.insert(("cam", "B"), Contents { drawings: ["missing"], components: [] })
   }
 
-  saved_state.run_rules(before, after, edit tx)
-  expect tx.broken_rule is some(rule) and "{rule.text()}" == "a revision's drawings are on file"
+  expect broken_rule(before, after, :designer) == "a revision's drawings are on file"
 }
 
 test "a history and the contents can't go separate ways" {
   before = State { catalog: rocker_catalog() }
-  var after = copy before, tx = saved_state.fake_tx("dana", Moment.epoch(), Role.designer.level)
+  var after = copy before
   match each(0..4) {
     0 => after.catalog.contents.remove(("link", "D"))
     1 => after.catalog.contents.insert(("link", "E"), Contents { drawings: [], components: [] })
@@ -34,7 +31,6 @@ test "a history and the contents can't go separate ways" {
     else => after.catalog.parts.put("cam", before.catalog.history("link"))
   }
 
-  saved_state.run_rules(before, after, edit tx)
-  expect tx.broken_rule is some(rule)
-    and "{rule.text()}" == "a history lists just the revisions that have contents"
+  expect broken_rule(before, after, :designer)
+    == "a history lists just the revisions that have contents"
 }

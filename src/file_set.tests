@@ -2,12 +2,10 @@
 // branches as a technician would. When the design changes, the model builds the chair again and
 // replays its repairs. It calls none of the code that it checks.
 import server/attachments
-import server/saved_state
-import ./access { Role }
 import ./catalog { Component, Contents, Drawing }
 import ./history { Revision }
 import ./refusal { Refusal }
-import ./service_log { Repair, Voiding }
+import ./samples { broken_rule, mistake, repair_of }
 import ./spares
 import ./state { State }
 import ./swaps { Swap }
@@ -152,14 +150,13 @@ type Step =
 
 // A refused change is thrown away, as it is in the store. One that's kept has to pass its rules.
 fn expect_outcome(edit state: State, refusal: Refusal?, change: fn(edit State) fails Refusal) {
-  var after = copy state, tx = saved_state.fake_tx("olive", Moment.epoch(), Role.owner.level)
+  var after = copy state
   change(edit after) catch actual {
     expect refusal == actual
     return
   }
 
-  saved_state.run_rules(state, after, edit tx)
-  expect refusal is none and tx.broken_rule is none
+  expect refusal is none and broken_rule(state, after, :owner) is none
   state = after
 }
 
@@ -253,9 +250,8 @@ fn Model.swap(edit self, edit state: State, node: Node, design: Design, contents
   }
 
   swap = Swap { position: node.position, part: "p{part}", revision: "r{label}", contents_serial }
-  repair = Repair { swap, note: "", recorded_by: "sam", recorded_at: Moment.epoch() }
   expect_outcome(edit state, refusal, after => {
-    _ = after.service_log.record(after.catalog, "p0", @serial, repair)
+    _ = after.service_log.record(after.catalog, "p0", @serial, repair_of(swap))
   })
 
   if refusal is none {
@@ -266,8 +262,7 @@ fn Model.swap(edit self, edit state: State, node: Node, design: Design, contents
 
 fn Model.void(edit self, edit state: State, at: Size) {
   refusal: Refusal? = if @fittings[at].is_voided { :already_voided } else { none }
-  voiding = Voiding { reason: "a mistake", by: "sam", at: Moment.epoch() }
-  expect_outcome(edit state, refusal, after => after.service_log.void(@serial, at + 1, voiding))
+  expect_outcome(edit state, refusal, after => after.service_log.void(@serial, at + 1, mistake))
   @fittings[at].is_voided = true
 }
 

@@ -1,5 +1,4 @@
-import server/saved_state
-import ./access { Role }
+import ./samples { broken_rule }
 import ./state { State }
 
 type SmallSerial = Int where 0 <= it <= 12
@@ -27,12 +26,12 @@ test "the store refuses runs that overlap" (first: SmallSerial, last: SmallSeria
   var before = State {}
   before.production.add_run(4, Run { last_serial: 7, mechanism: "rocker" })
 
-  var after = copy before, tx = saved_state.fake_tx("dana", Moment.epoch(), Role.designer.level)
+  var after = copy before
   after.production.runs.put(first, Run { last_serial: last, mechanism: "glider" })
-  saved_state.run_rules(before, after, edit tx)
+  broken = broken_rule(before, after, :designer)
   if first <= last and (last < 4 or first == 4 or first > 7) {
-    expect tx.broken_rule is none
+    expect broken is none
   } else {
-    expect tx.broken_rule is some(rule) and "{rule.text()}" == "runs don't overlap"
+    expect broken == "runs don't overlap"
   }
 }

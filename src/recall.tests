@@ -5,8 +5,7 @@ import ./catalog { Catalog }
 import ./file_set { FileSet }
 import ./history { Revision }
 import ./production { Run }
-import ./samples { file, line, rocker_catalog }
-import ./service_log { Repair, Voiding }
+import ./samples { file, line, mistake, repair_of, rocker_catalog }
 import ./swaps { Swap }
 import ./walk
 
@@ -125,8 +124,7 @@ fn swap_a_part(edit state: State, serial: Serial, position: u8, pick: u8, made_l
   Revision { label, from_serial, .. } = revisions[pick % revisions.size]
   contents_serial: Serial = from_serial + made_later_by % 4
   swap = Swap { position: slot.position, part: slot.part, revision: label, contents_serial }
-  repair = Repair { swap, note: "", recorded_by: "sam", recorded_at: Moment.epoch() }
-  _ = state.service_log.record(state.catalog, mechanism, serial, repair) catch refusal {
+  _ = state.service_log.record(state.catalog, mechanism, serial, repair_of(swap)) catch refusal {
     expect refusal is :no_such_position | :wrong_contents_serial | :too_large
   }
 }
@@ -141,8 +139,7 @@ fn follow(edit state: State, step: Step) {
     :swap(serial, position, pick, later) => swap_a_part(edit state, serial, position, pick, later)
     :void(pick) => {
       (serial, number) = choose(state.service_log.repairs.all().keys(), pick) else return
-      voiding = Voiding { reason: "a mistake", by: "sam", at: Moment.epoch() }
-      state.service_log.void(serial, number, voiding) catch :already_voided {}
+      state.service_log.void(serial, number, mistake) catch :already_voided {}
     }
     :change_run(pick, mechanism) => {
       (first, run) = choose(state.production.runs.all().to_list(), pick) else return

@@ -1,12 +1,10 @@
-import server/saved_state
-import ./access { Role }
-import ./samples { file, line, rocker_catalog }
+import ./samples { broken_by, file, line, mistake, repair_of, rocker_catalog }
 import ./state { State }
 
 test "a chair has at most 1,000 repairs, whatever other chairs have" {
   catalog = rocker_catalog()
   swap = Swap { position: "mechanism", part: "link", revision: "B" }
-  repair = Repair { swap, note: "", recorded_by: "sam", recorded_at: Moment.epoch() }
+  repair = repair_of(swap)
   var log = ServiceLog()
   for number in 1..1_000 { log.repairs.insert((100, number), repair) }
 
@@ -24,8 +22,7 @@ fn fit(
   contents_serial: Serial? = none,
 ) {
   swap = Swap { position: "mechanism{path}", part, revision, contents_serial }
-  repair = Repair { swap, note: "", recorded_by: "sam", recorded_at: Moment.epoch() }
-  _ = log.record(catalog, "frame", 0, repair)
+  _ = log.record(catalog, "frame", 0, repair_of(swap))
 }
 
 fn piece_count(log: ServiceLog, catalog: Catalog) -> Int {
@@ -110,8 +107,6 @@ test "a late revision counts as fitted just if it's in effect at the swap's cont
 
 // ## Voiding
 
-const mistake = Voiding { reason: "a mistake", by: "sam", at: Moment.epoch() }
-
 test "a voided repair still counts toward the chair's 1,000" {
   catalog = frame_catalog()
   var log = ServiceLog()
@@ -141,31 +136,31 @@ test "a repair can be voided even if the chair becomes too large, or is already"
 
 // ## The store's rules that only this module can break
 
-// Returns the name of the rule that the edit breaks. The log has two repairs, the first voided.
-fn broken_by(make_edit: fn(edit ServiceLog)) -> Text? {
-  var before = State { catalog: frame_catalog() }
+// The log has two repairs, of which the first is voided.
+fn repaired_state() -> State {
+  var state = State { catalog: frame_catalog() }
   for side in 1..=2 {
-    fit(edit before.service_log, before.catalog, "/side:{side}", "side", "B", 10)
+    fit(edit state.service_log, state.catalog, "/side:{side}", "side", "B", 10)
   }
 
-  before.service_log.void(0, 1, mistake)
-
-  var after = copy before, tx = saved_state.fake_tx("sam", Moment.epoch(), Role.service.level)
-  make_edit(edit after.service_log)
-  saved_state.run_rules(before, after, edit tx)
-  tx.broken_rule.map(rule => "{rule.text()}")
+  state.service_log.void(0, 1, mistake)
+  state
 }
 
 test "the store keeps what a swapped assembly held" {
-  expect broken_by(log => log.brought_in.remove(("strip", "A")))
+  before = repaired_state()
+  expect broken_by(before, :service, state => state.service_log.brought_in.remove(("strip", "A")))
     == "a repair is never edited or removed"
 }
 
 test "the store keeps a voiding and its repair, and takes none for a repair that's yet to come" {
-  expect broken_by(log => log.voidings.remove((0, 1))) == "a voiding is never edited or removed"
-  expect broken_by(log => log.voidings.put((0, 1), Voiding { ..mistake, by: "sue" }))
+  (before, another) = (repaired_state(), Voiding { ..mistake, by: "sue" })
+  expect broken_by(before, :service, state => state.service_log.voidings.remove((0, 1)))
     == "a voiding is never edited or removed"
-  expect broken_by(log => log.repairs.remove((0, 1))) == "a repair is never edited or removed"
-  expect broken_by(log => log.voidings.insert((0, 3), mistake))
+  expect broken_by(before, :service, state => state.service_log.voidings.put((0, 1), another))
+    == "a voiding is never edited or removed"
+  expect broken_by(before, :service, state => state.service_log.repairs.remove((0, 1)))
+    == "a repair is never edited or removed"
+  expect broken_by(before, :service, state => state.service_log.voidings.insert((0, 3), mistake))
     == "only a recorded repair is voided"
 }

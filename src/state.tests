@@ -5,8 +5,7 @@ import ./access { Role }
 import ./catalog { Contents, Drawing }
 import ./history { Revision }
 import ./production { Run }
-import ./samples { file, rocker_catalog }
-import ./service_log { Repair, Voiding }
+import ./samples { broken_by, file, mistake, repair_of, rocker_catalog }
 import ./swaps { Swap }
 
 fn add_drawing(edit state: State, id: Str, contents: Str) {
@@ -25,44 +24,37 @@ fn add_repair(edit state: State) {
     Swap { position: "mechanism/left/link", part: "link", revision: "D" },
     Swap { position: "mechanism/right", part: "side", revision: "B", contents_serial: 310 },
   ] {
-    repair = Repair { swap, note: "", recorded_by: "sam", recorded_at: Moment.epoch() }
-    _ = state.service_log.record(state.catalog, "rocker", 100, repair)
+    _ = state.service_log.record(state.catalog, "rocker", 100, repair_of(swap))
   }
 }
 
-fn void_repair(edit state: State) {
-  state.service_log.void(100, 1, Voiding { reason: "a mistake", by: "sam", at: Moment.epoch() })
-}
+fn void_repair(edit state: State) { state.service_log.void(100, 1, mistake) }
 
-// Returns the name of the rule that the edit breaks, if someone in that role makes it.
-fn broken_by<E>(role: Role, make_edit: fn(edit State) fails E) -> Text? {
-  var before = State { catalog: rocker_catalog() }
-  add_drawing(edit before, "unused", "lines")
-  add_repair(edit before)
-  file(edit before.catalog, "link", "late", 305)
-
-  var after = copy before, tx = saved_state.fake_tx("ann", Moment.epoch(), role.level)
-  make_edit(edit after)
-  saved_state.run_rules(before, after, edit tx)
-  tx.broken_rule.map(rule => "{rule.text()}")
+// The design puts link "late" inside the swapped side, though it was filed after the repair.
+fn repaired_state() -> State {
+  var state = State { catalog: rocker_catalog() }
+  add_drawing(edit state, "unused", "lines")
+  add_repair(edit state)
+  file(edit state.catalog, "link", "late", 305)
+  state
 }
 
 test "each role changes only its own tables" {
-  role = each(Role.all)
+  (before, role) = (repaired_state(), each(Role.all))
   design_rule: Text? = if role is :reader | :service {
     "only a designer changes the design"
   } else {
     none
   }
 
-  expect broken_by(role, state => add_drawing(edit state, "new", "lines")) == design_rule
-  expect broken_by(role, state => add_cam(edit state, "new")) == design_rule
-  expect broken_by(role, state => state.catalog.correct("link", Revision {
+  expect broken_by(before, role, state => add_drawing(edit state, "new", "lines")) == design_rule
+  expect broken_by(before, role, state => add_cam(edit state, "new")) == design_rule
+  expect broken_by(before, role, state => state.catalog.correct("link", Revision {
     label: "A",
     from_serial: 0,
   })) == design_rule
 
-  expect broken_by(role, state => state.production.add_run(1, Run {
+  expect broken_by(before, role, state => state.production.add_run(1, Run {
     last_serial: 2,
     mechanism: "rocker",
   })) == design_rule
@@ -73,19 +65,19 @@ test "each role changes only its own tables" {
     none
   }
 
-  expect broken_by(role, state => add_repair(edit state)) == repair_rule
-  expect broken_by(role, state => void_repair(edit state)) == repair_rule
+  expect broken_by(before, role, state => add_repair(edit state)) == repair_rule
+  expect broken_by(before, role, state => void_repair(edit state)) == repair_rule
 }
 
 test "what's published can't be edited" {
-  redrawn = broken_by(:owner, state => {
+  redrawn = broken_by(repaired_state(), :owner, state => {
     state.catalog.remove_drawing("unused")
     add_drawing(edit state, "unused", "other lines")
   })
 
   expect redrawn == "a drawing is never edited"
 
-  relisted = broken_by(:owner, state => {
+  relisted = broken_by(repaired_state(), :owner, state => {
     state.catalog.withdraw("rocker", "A")
     file(edit state.catalog, "rocker", "A", 100)
   })
@@ -94,7 +86,7 @@ test "what's published can't be edited" {
 }
 
 test "a withdrawal can't leave a link to the withdrawn revision" {
-  left_behind = broken_by(:owner, state => {
+  left_behind = broken_by(repaired_state(), :owner, state => {
     state.catalog.withdraw("link", "A")
     state.catalog.correct("link", Revision { label: "B", from_serial: 200, replaces: "A" })
   })
@@ -103,16 +95,16 @@ test "a withdrawal can't leave a link to the withdrawn revision" {
 }
 
 test "a repair stays, and so does the revision that it fitted" {
-  expect broken_by(:owner, state => { state.service_log = ServiceLog() })
+  expect broken_by(repaired_state(), :owner, state => { state.service_log = ServiceLog() })
     == "a repair is never edited or removed"
 
   (part, label) = each(("link", "D"), ("spring", "A"), ("link", "late"))
-  expect broken_by(:owner, state => state.catalog.withdraw(part, label))
+  expect broken_by(repaired_state(), :owner, state => state.catalog.withdraw(part, label))
     == "a revision that a repair fitted is on file"
 }
 
 test "a repair can't change the design" {
-  both = broken_by(:owner, state => {
+  both = broken_by(repaired_state(), :owner, state => {
     add_repair(edit state)
     file(edit state.catalog, "link", "E", 600)
   })
@@ -121,7 +113,7 @@ test "a repair can't change the design" {
 }
 
 test "a voiding can't change the design" {
-  both = broken_by(:owner, state => {
+  both = broken_by(repaired_state(), :owner, state => {
     void_repair(edit state)
     file(edit state.catalog, "link", "E", 600)
   })

@@ -1,4 +1,4 @@
-import ./samples { file, line }
+import ./samples { Draft, file, file_drafts, line }
 
 fn holders_by_every_line(catalog: Catalog, part: Text, label: Text) -> Map<Text, List<Span>> {
   var listings = Listings()
@@ -10,24 +10,11 @@ fn holders_by_every_line(catalog: Catalog, part: Text, label: Text) -> Map<Text,
   listings.holders_of(part, catalog.history(part).span_of(label) else panic("it's on file"))
 }
 
-// There are few parts and serial numbers, so that lists often share parts or go round in a circle.
-type PartNumber = Int where 0 <= it <= 5
-type SmallSerial = Int where 0 <= it <= 7
-
-data Draft { part: PartNumber, from: SmallSerial, lines: [PartNumber?; 3] }
-
 test "an assembly is found just at the serial numbers whose line-up has the revision" (
-  drafts: [Draft; 24],
+  drafts: [Draft<3>; 24],
 ) {
   var catalog = Catalog()
-  for Draft { part, from, lines } in drafts {
-    if catalog.contents.has(("p{part}", "r{from}")) { continue }
-
-    listed = lines.filter_map(each => each)
-    components = List.filled_by(listed.size, i => line("line{i}", "p{listed[i]}"))
-    file(edit catalog, "p{part}", "r{from}", from, components)
-  }
-
+  file_drafts(edit catalog, drafts)
   for (part, label) in catalog.contents.all().keys() {
     holders = holders_by_every_line(catalog, part, label)
     for assembly in catalog.parts.all().keys() {
