@@ -311,11 +311,20 @@ test "a gap is reported until the missing revision is filed" {
 
 // ## Repairs
 
-fn repair(technician: TestClient, serial: Int, path: Str, part: Str, revision: Str) -> Reply {
-  body =
-    json.object().put("position", "mechanism{path}").put("part", part).put("revision", revision)
-  technician.post("/units/{serial}/repairs", body.finish())
+// `path` is the position without its leading "mechanism".
+fn repair(
+  technician: TestClient,
+  serial: Int,
+  path: Str,
+  part: Str,
+  revision: Str,
+  contents_serial: Int? = none,
+) -> Reply {
+  body = SentRepair { position: "mechanism{path}", part, revision, contents_serial }
+  technician.post("/units/{serial}/repairs", json.encode(body))
 }
+
+data SentRepair is json.Json { position: Text, part: Text, revision: Text, contents_serial: Int? }
 
 test "a repair changes that chair's as-repaired set, and nothing else" {
   with_server(() => {
@@ -356,9 +365,8 @@ test "a repair has to name a real position, its part and a published revision" {
     expect repair(olive, 150, "/spring", "spring", "B").text_at("error") == "no_such_revision"
     expect repair(olive, 150, "", "rocker", "A").text_at("error") == "contents_serial_needed"
 
-    whole = `{"position":"mechanism","part":"rocker","revision":"A","contents_serial":99}`
-    expect olive.post("/units/150/repairs", whole).text_at("error") == "wrong_contents_serial"
-    expect olive.post("/units/150/repairs", whole.replace("99", "300")).int_at("number") == 1
+    expect repair(olive, 150, "", "rocker", "A", 99).text_at("error") == "wrong_contents_serial"
+    expect repair(olive, 150, "", "rocker", "A", 300).int_at("number") == 1
     expect file_names(olive.get("/units/150/as-repaired")) == "rocker-A.pdf link-C.pdf spring-A.pdf"
   })
 }
@@ -471,31 +479,24 @@ fn design_side(designer: TestClient) {
   expect replies.all(reply => reply.status() == 201)
 }
 
-fn swap_side(
-  technician: TestClient,
-  revision: Str,
-  contents_serial: Int,
-  serial: Int = 150,
-) -> Reply {
-  body = json.object()
-    .put("position", "mechanism/side")
-    .put("part", "side")
-    .put("revision", revision)
-    .put("contents_serial", contents_serial)
-  technician.post("/units/{serial}/repairs", body.finish())
+fn correct(designer: TestClient, part: Str, label: Str, from_serial: Int, replaces: Str? = none) {
+  body = json.encode(SentEffectivity { from_serial, replaces })
+  expect designer.put("/parts/{part}/revisions/{label}/effectivity", body).status() == 200
 }
 
-fn move_revision(designer: TestClient, part: Str, label: Str, from_serial: Int) {
-  body = json.object().put("from_serial", from_serial).finish()
-  expect designer.put("/parts/{part}/revisions/{label}/effectivity", body).status() == 200
+data SentEffectivity is json.Json { from_serial: Int, replaces: Text? }
+
+fn clear_replaces(designer: TestClient, part: Str, label: Str) {
+  from_serial = designer.get("/parts/{part}/revisions/{label}").int_at("from_serial")
+  correct(designer, part, label, from_serial, replaces: none)
 }
 
 test "a swapped assembly is a gap once the design says that the line wasn't fitting it then" {
   with_server(() => {
     olive = log_in("olive")
     design_side(olive)
-    expect swap_side(olive, "B", 300).status() == 201
-    for part in ["side", "link"] { move_revision(olive, part, "B", 400) }
+    expect repair(olive, 150, "/side", "side", "B", 300).status() == 201
+    for part in ["side", "link"] { correct(olive, part, "B", 400) }
 
     for path in ["/units/150/as-repaired", "/units/150/spares"] {
       set = olive.get(path)
@@ -504,7 +505,7 @@ test "a swapped assembly is a gap once the design says that the line wasn't fitt
         == `[{"position":"mechanism/side","part":"side","reason":"repair_contents_are_unknown"}]`
     }
 
-    expect swap_side(olive, "B", 400).status() == 201
+    expect repair(olive, 150, "/side", "side", "B", 400).status() == 201
     expect file_names(olive.get("/units/150/spares")) == "rocker-A.pdf side-B.pdf link-B.pdf"
   })
 }
@@ -513,11 +514,11 @@ test "a revision that came inside a swapped assembly stays on file, even if it's
   with_server(() => {
     olive = log_in("olive")
     design_side(olive)
-    expect swap_side(olive, "B", 300).status() == 201
+    expect repair(olive, 150, "/side", "side", "B", 300).status() == 201
     url = olive.get("/parts/link/revisions/B").text_at("drawings.0.url")
     expect olive.delete("/parts/link/revisions/B").text_at("error") == "revision_was_fitted"
 
-    move_revision(olive, "link", "B", 400)
+    correct(olive, "link", "B", 400)
     kill()
     start([])
     expect olive.delete("/parts/link/revisions/B").text_at("error") == "revision_was_fitted"
@@ -530,13 +531,13 @@ test "a revision that's filed late stays on file while the design puts it in a s
   with_server(() => {
     olive = log_in("olive")
     design_side(olive)
-    expect swap_side(olive, "B", 350).status() == 201
+    expect repair(olive, 150, "/side", "side", "B", 350).status() == 201
     expect publish(olive, "link", "C", 350).status() == 201
     expect summary(olive.get("/units/150/as-repaired"))
       == "=A /side=B /side/link=repair_contents_changed"
     expect olive.delete("/parts/link/revisions/C").text_at("error") == "revision_was_fitted"
 
-    move_revision(olive, "link", "C", 351)
+    correct(olive, "link", "C", 351)
     expect olive.delete("/parts/link/revisions/C").status() == 204
   })
 }
@@ -601,7 +602,7 @@ test "a part that came inside an assembly is a gap while the design gives anothe
   with_server(() => {
     olive = log_in("olive")
     design_sprung_rocker(olive)
-    expect swap_side(olive, "B", 1000).status() == 201
+    expect repair(olive, 150, "/side", "side", "B", 1000).status() == 201
     expect publish(olive, "link", "Z", 900).status() == 201
 
     (repaired, offered) = (olive.get("/units/150/as-repaired"), olive.get("/units/150/spares"))
@@ -611,7 +612,7 @@ test "a part that came inside an assembly is a gap while the design gives anothe
     expect file_names(offered) == "rocker-A.pdf side-B.pdf spring-B.pdf"
     expect summary(olive.get("/units/150/as-built")) == "=A /side=A /spring=A /side/link=A"
 
-    move_revision(olive, "link", "Z", 1001)
+    correct(olive, "link", "Z", 1001)
     expect summary(olive.get("/units/150/as-repaired")) == "=A /side=B /spring=A /side/link=A"
     expect summary(olive.get("/units/150/spares")) == "=A /side=B /spring=B /side/link=A"
   })
@@ -621,9 +622,9 @@ test "each repair keeps its own contents, and a later repair settles a gap in th
   with_server(() => {
     olive = log_in("olive")
     design_sprung_rocker(olive)
-    expect swap_side(olive, "B", 1000).status() == 201
+    expect repair(olive, 150, "/side", "side", "B", 1000).status() == 201
     expect publish(olive, "link", "Z", 900, "A").status() == 201
-    expect swap_side(olive, "B", 1000, serial: 151).status() == 201
+    expect repair(olive, 151, "/side", "side", "B", 1000).status() == 201
 
     for _ in 0..2 {
       expect summary(olive.get("/units/150/as-repaired"))
@@ -644,7 +645,7 @@ test "a part of which the repair brought in no revision follows the design" {
     olive = log_in("olive")
     design_sprung_rocker(olive)
     publish_side_c(olive)
-    expect swap_side(olive, "C", 1500).status() == 201
+    expect repair(olive, 150, "/side", "side", "C", 1500).status() == 201
     expect summary(olive.get("/units/150/as-repaired"))
       == "=A /side=C /spring=A /side/link=A /side/bush=no_revision_in_effect"
 
@@ -691,7 +692,7 @@ test "voiding an assembly's repair brings back the ones that it took out, and ke
     design_sprung_rocker(olive)
     expect publish(olive, "link", "B", 1200, "A").status() == 201
     expect repair(olive, 150, "/side/link", "link", "B").status() == 201
-    expect swap_side(olive, "B", 1000).status() == 201
+    expect repair(olive, 150, "/side", "side", "B", 1000).status() == 201
     expect summary(olive.get("/units/150/as-repaired")) == "=A /side=B /spring=A /side/link=A"
 
     expect void(olive, 150, 2).int_at("contents_serial") == 1000
@@ -710,7 +711,7 @@ test "a later repair stays when the assembly around it is voided" {
     design_sprung_rocker(olive)
     publish_side_c(olive)
     expect publish(olive, "bush", "A", 1500).status() == 201
-    expect swap_side(olive, "C", 1500).status() == 201
+    expect repair(olive, 150, "/side", "side", "C", 1500).status() == 201
     expect repair(olive, 150, "/side/bush", "bush", "A").status() == 201
 
     expect void(olive, 150, 1).status() == 200
@@ -727,7 +728,7 @@ test "service staff void a repair once, with a reason, even if the chair is in n
   with_server(() => {
     (dana, sam) = (hire("dana", :designer), hire("sam", :service))
     design_sprung_rocker(dana)
-    expect swap_side(sam, "B", 1000).status() == 201
+    expect repair(sam, 150, "/side", "side", "B", 1000).status() == 201
     for other in [dana, hire("rita", :reader)] { expect void(other, 150, 1).status() == 403 }
 
     longest = "é".repeat(1_000)
@@ -750,7 +751,7 @@ test "whatever fails while two people void a repair, just one voiding is kept" {
   with_server(() => {
     design_sprung_rocker(log_in("olive"))
     staff = ["sam", "sue"].map(name => hire(name, :service))
-    expect swap_side(staff[0], "B", 1000).status() == 201
+    expect repair(staff[0], 150, "/side", "side", "B", 1000).status() == 201
 
     keyed = staff.map(each => each.with_header("idempotency-key", "voiding"))
     replies = simulate(() => tasks.map_index(2, i => void(keyed[i], 150, 1, "reason {i}")))
@@ -770,8 +771,8 @@ fn carry_out(technician: TestClient, serial: Int, job: Job) {
   reply = match job {
     :old_link => repair(technician, serial, "/side/link", "link", "A")
     :new_link => repair(technician, serial, "/side/link", "link", "B")
-    :old_side => swap_side(technician, "A", 900, serial)
-    :new_side => swap_side(technician, "B", 1200, serial)
+    :old_side => repair(technician, serial, "/side", "side", "A", 900)
+    :new_side => repair(technician, serial, "/side", "side", "B", 1200)
     :new_spring => repair(technician, serial, "/spring", "spring", "B")
   }
 
@@ -920,7 +921,7 @@ test "a recall may seek several revisions between two serial numbers, and offers
     expect unbuilt.json_at("ranges") == "[]" and totals(unbuilt) == (0, 0, 0)
     expect unbuilt.text_at("revisions.0.spare") == "C"
 
-    move_revision(olive, "link", "C", 600)
+    clear_replaces(olive, "link", "C")
     expect seek(olive, "link", "B").json_at("revisions") == `[{"revision":"B","pieces":530}]`
     expect seek(olive, "link", "A").text_at("revisions.0.spare") == "B"
   })
@@ -962,13 +963,12 @@ test "a recall follows repairs and voidings, and leaves out repaired chairs that
 
 test "a recall looks inside a swapped assembly, and is uncertain once the design disagrees with it" {
   with_recall_design(olive => {
-    expect swap_side(olive, "A", 590, serial: 700).status() == 201
-    expect swap_side(olive, "A", 600, serial: 350).status() == 201
+    expect repair(olive, 700, "/side", "side", "A", 590).status() == 201
+    expect repair(olive, 350, "/side", "side", "A", 600).status() == 201
     earlier = "300-349 rocker 2, 351-499 rocker 2, 500-549 glider 1"
     expect ranges(seek(olive, "link", "B")) == "{earlier}, 560-599 rocker 2, 700-700 rocker 2"
 
-    correction = `{"from_serial":580,"replaces":"B"}`
-    expect olive.put("/parts/link/revisions/C/effectivity", correction).status() == 200
+    correct(olive, "link", "C", 580, replaces: "B")
     found = seek(olive, "link", "B")
     expect ranges(found) == "{earlier}, 560-579 rocker 2, 700-700 rocker 0?"
     expect totals(found) == (269, 1, 488)
@@ -1115,10 +1115,10 @@ fn takes_out(recorded: Reply) -> Text {
 
 test "a repair that's recorded again says which later ones inside it have to be recorded again" {
   with_plain_rockers(olive => {
-    expect takes_out(swap_side(olive, "A", 650)) == "[]"
+    expect takes_out(repair(olive, 150, "/side", "side", "A", 650)) == "[]"
     expect takes_out(repair(olive, 150, "/side/link:1", "link", "B")) == "[]"
     expect void(olive, 150, 1).status() == 200
-    expect takes_out(swap_side(olive, "A", 660)) == "[2]"
+    expect takes_out(repair(olive, 150, "/side", "side", "A", 660)) == "[2]"
     expect summary(olive.get("/units/150/as-repaired"))
       == "=A /side=A /side/link:1=C /side/link:2=C"
 
@@ -1130,13 +1130,12 @@ test "a repair that's recorded again says which later ones inside it have to be 
 
 test "a repair takes out those at its position or inside it, unless they're voided or out already" {
   with_plain_rockers(olive => {
-    whole = `{"position":"mechanism","part":"rocker","revision":"A","contents_serial":100}`
     replies = [
       repair(olive, 160, "/side/link:1", "link", "B"),
       repair(olive, 160, "/side/link:2", "link", "B"),
       repair(olive, 160, "/side/link:1", "link", "C"),
-      swap_side(olive, "A", 100, serial: 160),
-      olive.post("/units/160/repairs", whole),
+      repair(olive, 160, "/side", "side", "A", 100),
+      repair(olive, 160, "", "rocker", "A", 100),
     ]
     expect replies.map(reply => takes_out(reply)) == ["[]", "[]", "[1]", "[2,3]", "[4]"]
 
@@ -1145,7 +1144,7 @@ test "a repair takes out those at its position or inside it, unless they're void
       expect voided.status() == 200 and not voided.contains("takes_out")
     }
 
-    expect takes_out(swap_side(olive, "A", 100, serial: 160)) == "[1,2]"
+    expect takes_out(repair(olive, 160, "/side", "side", "A", 100)) == "[1,2]"
     listed = olive.get("/units/160/repairs")
     expect listed.int_at("repairs.size") == 6 and not listed.contains("takes_out")
   })
@@ -1159,7 +1158,7 @@ test "a repair takes out one inside it whose position the design no longer lists
       == "=A /side=B /side/link=A /side/link:2=repaired_position_is_unlisted"
 
     expect takes_out(repair(olive, 170, "/side/link", "link", "B")) == "[]"
-    expect takes_out(swap_side(olive, "B", 170, serial: 170)) == "[1,2]"
+    expect takes_out(repair(olive, 170, "/side", "side", "B", 170)) == "[1,2]"
     expect summary(olive.get("/units/170/as-repaired")) == "=A /side=B /side/link=A"
   })
 }
@@ -1184,12 +1183,7 @@ fn fit_numbered(admin: TestClient, spot: Spot, number: Int) -> Reply {
 
   serial = spot.first_serial + number
   expect publish(admin, spot.part, "{number}", serial, none, lines).status() == 201
-  body = json.object()
-    .put("position", "mechanism{spot.path}")
-    .put("part", spot.part)
-    .put("revision", "{number}")
-    .put("contents_serial", serial)
-  admin.post("/units/150/repairs", body.finish())
+  repair(admin, 150, spot.path, spot.part, "{number}", serial)
 }
 
 fn numbers_shown(member: TestClient) -> List<Int> {
@@ -1228,7 +1222,10 @@ test "a repair takes out just those that the chair's file set showed before it, 
 test "of two repairs at one position at once, just the later is told of the other" {
   with_plain_rockers(olive => {
     staff = [olive, hire("sam", :service)]
-    replies = simulate(only: [], () => tasks.map_index(2, i => swap_side(staff[i], "A", 100)))
+    replies = simulate(
+      only: [],
+      () => tasks.map_index(2, i => repair(staff[i], 150, "/side", "side", "A", 100)),
+    )
     expect replies.map(reply => "{reply.int_at("number")} {takes_out(reply)}").sorted()
       == ["1 []", "2 [1]"]
   })
@@ -1322,7 +1319,7 @@ test "of two revisions that name a withdrawn one, only the next keeps a link" {
 
 test "a revision that didn't replace a withdrawn one doesn't replace the one before it" {
   with_chain_of_links(olive => {
-    move_revision(olive, "link", "C", 600)
+    clear_replaces(olive, "link", "C")
     expect withdraw_link(olive, "B").status() == 204
     expect link_history(olive) == "A 100, C 600, D 800 for C"
     expect link_in(olive, 350, "as-built") == "A" and link_in(olive, 350, "spares") == "A"
@@ -1331,7 +1328,7 @@ test "a revision that didn't replace a withdrawn one doesn't replace the one bef
 
 test "withdrawing a revision that wasn't interchangeable leaves the chain of spares broken" {
   with_chain_of_links(olive => {
-    move_revision(olive, "link", "B", 300)
+    clear_replaces(olive, "link", "B")
     expect withdraw_link(olive, "B").status() == 204
     expect link_history(olive) == "A 100, C 600, D 800 for C"
     expect link_in(olive, 150, "spares") == "A"
