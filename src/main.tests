@@ -254,33 +254,88 @@ test "runs can touch, but can't overlap or go backward" {
   })
 }
 
-// ## Chairs
+// ## Designs
 
-// Chairs 100 to 999 are rockers, with two links and a spring. The spring has no drawing before 150.
-fn design_rocker(designer: TestClient) {
-  replies = [
-    add_run(designer, 100, 999, "rocker"),
-    publish(designer, "rocker", "A", 100, components: [
-      line("link", "link", 2),
-      line("spring", "spring"),
-    ]),
-    publish(designer, "link", "A", 100),
-    publish(designer, "link", "B", 200, "A"),
-    publish(designer, "link", "C", 300),
-    publish(designer, "link", "D", 400, "C"),
-    publish(designer, "spring", "A", 150),
-  ]
-
-  expect replies.all(reply => reply.status() == 201)
+// Starts a server, has the owner send the design, and gives the scene the owner's client.
+fn with_design(scene: fn(TestClient), design: fn(TestClient) -> List<Reply>) {
+  with_server(() => {
+    olive = log_in("olive")
+    expect design(olive).all(reply => reply.status() == 201)
+    scene(olive)
+  })
 }
+
+// A side has two links. Link B starts at 300 and C at 600, and each replaces the last.
+fn publish_side_and_links(designer: TestClient) -> List<Reply> {
+  [
+    publish(designer, "link", "A", 100),
+    publish(designer, "link", "B", 300, "A"),
+    publish(designer, "link", "C", 600, "B"),
+    publish(designer, "side", "A", 100, none, [line("link", "link", 2)]),
+  ]
+}
+
+// Chairs 100 to 999 are rockers, which have just that side.
+fn with_plain_rockers(scene: fn(TestClient)) {
+  with_design(
+    scene,
+    olive => publish_side_and_links(olive) + [
+      publish(olive, "rocker", "A", 100, none, [line("side", "side")]),
+      add_run(olive, 100, 999, "rocker"),
+    ],
+  )
+}
+
+// A rocker has that side and a spring, and a glider has one link. Chairs 550 to 559 are in no run.
+fn with_rockers_and_gliders(scene: fn(TestClient)) {
+  with_design(
+    scene,
+    olive => publish_side_and_links(olive) + [
+      publish(olive, "spring", "A", 100),
+      publish(olive, "rocker", "A", 100, none, [line("side", "side"), line("spring", "spring")]),
+      publish(olive, "glider", "A", 100, none, [line("link", "link")]),
+      add_run(olive, 100, 399, "rocker"),
+      add_run(olive, 400, 499, "rocker"),
+      add_run(olive, 500, 549, "glider"),
+      add_run(olive, 560, 999, "rocker"),
+    ],
+  )
+}
+
+// A rocker has no side. Its spring is a gap before chair 150, and link C doesn't replace B.
+fn with_gap_and_broken_chain(scene: fn(TestClient)) {
+  with_design(scene, olive => [
+    publish(olive, "link", "A", 100),
+    publish(olive, "link", "B", 200, "A"),
+    publish(olive, "link", "C", 300),
+    publish(olive, "link", "D", 400, "C"),
+    publish(olive, "spring", "A", 150),
+    publish(olive, "rocker", "A", 100, none, [line("link", "link", 2), line("spring", "spring")]),
+    add_run(olive, 100, 999, "rocker"),
+  ])
+}
+
+// A rocker's side and spring each have a revision B, and the side's one link has only A.
+fn with_newer_side_and_spring(scene: fn(TestClient)) {
+  with_design(scene, olive => [
+    publish(olive, "link", "A", 100),
+    publish(olive, "spring", "A", 100),
+    publish(olive, "spring", "B", 500, "A"),
+    publish(olive, "side", "A", 100, none, [line("link", "link")]),
+    publish(olive, "side", "B", 1000, "A", [line("link", "link")]),
+    publish(olive, "rocker", "A", 100, none, [line("side", "side"), line("spring", "spring")]),
+    add_run(olive, 100, 1999, "rocker"),
+  ])
+}
+
+// ## Chairs
 
 fn file_names(file_set: Reply) -> Text {
   List.filled_by(file_set.int_at("files.size"), i => file_set.text_at("files.{i}.name")).join(" ")
 }
 
 test "a chair's as-built set has each of its drawings once" {
-  with_server(() => {
-    design_rocker(hire("dana", :designer))
+  with_gap_and_broken_chain(_ => {
     rita = hire("rita", :reader)
     built = rita.get("/units/200/as-built")
     expect file_names(built) == "rocker-A.pdf link-B.pdf spring-A.pdf"
@@ -296,9 +351,8 @@ test "a chair's as-built set has each of its drawings once" {
 }
 
 test "a gap is reported until the missing revision is filed" {
-  with_server(() => {
+  with_gap_and_broken_chain(_ => {
     dana = hire("dana", :designer)
-    design_rocker(dana)
     built = dana.get("/units/149/as-built")
     expect file_names(built) == "rocker-A.pdf link-A.pdf" and built.json_at("complete") == "false"
     expect built.json_at("gaps")
@@ -327,9 +381,8 @@ fn repair(
 data SentRepair is json.Json { position: Text, part: Text, revision: Text, contents_serial: Int? }
 
 test "a repair changes that chair's as-repaired set, and nothing else" {
-  with_server(() => {
+  with_gap_and_broken_chain(_ => {
     (dana, sam) = (hire("dana", :designer), hire("sam", :service))
-    design_rocker(dana)
     built = sam.get("/units/150/as-built").body
     expect sam.get("/units/150/as-repaired").body == built
 
@@ -346,9 +399,7 @@ test "a repair changes that chair's as-repaired set, and nothing else" {
 }
 
 test "a repair fills a gap as repaired, but not as built" {
-  with_server(() => {
-    olive = log_in("olive")
-    design_rocker(olive)
+  with_gap_and_broken_chain(olive => {
     expect repair(olive, 100, "/spring", "spring", "A").status() == 201
     expect olive.get("/units/100/as-repaired").json_at("complete") == "true"
     expect olive.get("/units/100/as-built").json_at("complete") == "false"
@@ -356,9 +407,7 @@ test "a repair fills a gap as repaired, but not as built" {
 }
 
 test "a repair has to name a real position, its part and a published revision" {
-  with_server(() => {
-    olive = log_in("olive")
-    design_rocker(olive)
+  with_gap_and_broken_chain(olive => {
     expect repair(olive, 99, "/spring", "spring", "A").status() == 404
     expect repair(olive, 150, "/link:3", "link", "A").text_at("error") == "no_such_position"
     expect repair(olive, 150, "/spring", "link", "A").text_at("error") == "wrong_part"
@@ -382,8 +431,7 @@ fn repair_once(technician: TestClient, i: Int) -> Reply {
 
 test "whatever fails while two people record repairs, each is kept, and a retry doesn't double it" {
   set_time_limit(5m)
-  with_server(() => {
-    design_rocker(log_in("olive"))
+  with_gap_and_broken_chain(_ => {
     staff = [hire("sam", :service), hire("sue", :service)]
     replies = simulate(() => tasks.map_index(2, i => repair_once(staff[i], i)))
 
@@ -401,9 +449,7 @@ test "whatever fails while two people record repairs, each is kept, and a retry 
 // ## Spares
 
 test "spares follow from what's in the chair now, and a gap has none" {
-  with_server(() => {
-    olive = log_in("olive")
-    design_rocker(olive)
+  with_gap_and_broken_chain(olive => {
     offered = olive.get("/units/100/spares")
     expect file_names(offered) == "rocker-A.pdf link-B.pdf"
     expect offered.text_at("gaps.0.part") == "spring"
@@ -416,9 +462,8 @@ test "spares follow from what's in the chair now, and a gap has none" {
 // ## Corrections
 
 test "a designer can correct a revision's serial number, or take back that it's interchangeable" {
-  with_server(() => {
+  with_gap_and_broken_chain(_ => {
     dana = hire("dana", :designer)
-    design_rocker(dana)
     path = "/parts/link/revisions/B/effectivity"
     expect dana.put(path, `{"from_serial":300}`).text_at("error") == "serial_taken"
     expect dana.put(path.replace("B", "Z"), `{"from_serial":1}`).status() == 404
@@ -431,9 +476,7 @@ test "a designer can correct a revision's serial number, or take back that it's 
 }
 
 test "a revision stays if a repair fitted it, and a drawing stays while a revision has it" {
-  with_server(() => {
-    olive = log_in("olive")
-    design_rocker(olive)
+  with_gap_and_broken_chain(olive => {
     expect repair(olive, 150, "/link:1", "link", "B").status() == 201
     expect olive.delete("/parts/link/revisions/B").text_at("error") == "revision_was_fitted"
 
@@ -450,9 +493,7 @@ test "a revision stays if a repair fitted it, and a drawing stays while a revisi
 }
 
 test "a chair's repairs outlast a correction to its run" {
-  with_server(() => {
-    olive = log_in("olive")
-    design_rocker(olive)
+  with_gap_and_broken_chain(olive => {
     expect repair(olive, 150, "/link:1", "link", "B").status() == 201
     expect olive.delete("/runs/150").status() == 404
     expect olive.delete("/runs/100").status() == 204
@@ -463,20 +504,6 @@ test "a chair's repairs outlast a correction to its run" {
       == "repaired_position_is_unlisted"
     expect repair(olive, 150, "/link:1", "link", "B").text_at("error") == "no_such_position"
   })
-}
-
-// Chairs 100 to 999 have one side. Side B and link B start at 300, and link B doesn't replace A.
-fn design_side(designer: TestClient) {
-  replies = [
-    add_run(designer, 100, 999, "rocker"),
-    publish(designer, "rocker", "A", 100, components: [line("side", "side")]),
-    publish(designer, "side", "A", 100, components: [line("link", "link")]),
-    publish(designer, "side", "B", 300, components: [line("link", "link")]),
-    publish(designer, "link", "A", 100),
-    publish(designer, "link", "B", 300),
-  ]
-
-  expect replies.all(reply => reply.status() == 201)
 }
 
 fn correct(designer: TestClient, part: Str, label: Str, from_serial: Int, replaces: Str? = none) {
@@ -492,9 +519,9 @@ fn clear_replaces(designer: TestClient, part: Str, label: Str) {
 }
 
 test "a swapped assembly is a gap once the design says that the line wasn't fitting it then" {
-  with_server(() => {
-    olive = log_in("olive")
-    design_side(olive)
+  with_plain_rockers(olive => {
+    expect publish(olive, "side", "B", 300, none, [line("link", "link")]).status() == 201
+    clear_replaces(olive, "link", "C")
     expect repair(olive, 150, "/side", "side", "B", 300).status() == 201
     for part in ["side", "link"] { correct(olive, part, "B", 400) }
 
@@ -511,10 +538,8 @@ test "a swapped assembly is a gap once the design says that the line wasn't fitt
 }
 
 test "a revision that came inside a swapped assembly stays on file, even if it's moved first" {
-  with_server(() => {
-    olive = log_in("olive")
-    design_side(olive)
-    expect repair(olive, 150, "/side", "side", "B", 300).status() == 201
+  with_plain_rockers(olive => {
+    expect repair(olive, 150, "/side", "side", "A", 300).status() == 201
     url = olive.get("/parts/link/revisions/B").text_at("drawings.0.url")
     expect olive.delete("/parts/link/revisions/B").text_at("error") == "revision_was_fitted"
 
@@ -528,24 +553,21 @@ test "a revision that came inside a swapped assembly stays on file, even if it's
 }
 
 test "a revision that's filed late stays on file while the design puts it in a swapped assembly" {
-  with_server(() => {
-    olive = log_in("olive")
-    design_side(olive)
-    expect repair(olive, 150, "/side", "side", "B", 350).status() == 201
-    expect publish(olive, "link", "C", 350).status() == 201
+  with_plain_rockers(olive => {
+    expect repair(olive, 150, "/side", "side", "A", 350).status() == 201
+    expect publish(olive, "link", "X", 350).status() == 201
     expect summary(olive.get("/units/150/as-repaired"))
-      == "=A /side=B /side/link=repair_contents_changed"
-    expect olive.delete("/parts/link/revisions/C").text_at("error") == "revision_was_fitted"
+      == "=A /side=A /side/link:1=repair_contents_changed /side/link:2=repair_contents_changed"
+    expect olive.delete("/parts/link/revisions/X").text_at("error") == "revision_was_fitted"
 
-    correct(olive, "link", "C", 351)
-    expect olive.delete("/parts/link/revisions/C").status() == 204
+    correct(olive, "link", "X", 351)
+    expect olive.delete("/parts/link/revisions/X").status() == 204
   })
 }
 
 test "a revision is either withdrawn or fitted, if both are tried at once" {
-  with_server(() => {
+  with_gap_and_broken_chain(_ => {
     (dana, sam) = (hire("dana", :designer), hire("sam", :service))
-    design_rocker(dana)
     statuses = simulate(only: [], () => tasks.map_index(2, i => {
       reply = if i == 0 {
         dana.delete("/parts/link/revisions/D")
@@ -561,21 +583,6 @@ test "a revision is either withdrawn or fitted, if both are tried at once" {
 }
 
 // ## What a swapped assembly holds
-
-// Chairs 100 to 1999 have a side and a spring. Side B starts at 1000, and either side has one link.
-fn design_sprung_rocker(designer: TestClient) {
-  replies = [
-    add_run(designer, 100, 1999, "rocker"),
-    publish(designer, "rocker", "A", 100, none, [line("side", "side"), line("spring", "spring")]),
-    publish(designer, "side", "A", 100, none, [line("link", "link")]),
-    publish(designer, "side", "B", 1000, "A", [line("link", "link")]),
-    publish(designer, "link", "A", 100),
-    publish(designer, "spring", "A", 100),
-    publish(designer, "spring", "B", 500, "A"),
-  ]
-
-  expect replies.all(reply => reply.status() == 201)
-}
 
 // Side C starts at 1500, and also has a bush, which has no revisions.
 fn publish_side_c(designer: TestClient) {
@@ -599,9 +606,7 @@ fn summary(file_set: Reply) -> Text {
 }
 
 test "a part that came inside an assembly is a gap while the design gives another revision" {
-  with_server(() => {
-    olive = log_in("olive")
-    design_sprung_rocker(olive)
+  with_newer_side_and_spring(olive => {
     expect repair(olive, 150, "/side", "side", "B", 1000).status() == 201
     expect publish(olive, "link", "Z", 900).status() == 201
 
@@ -619,9 +624,7 @@ test "a part that came inside an assembly is a gap while the design gives anothe
 }
 
 test "each repair keeps its own contents, and a later repair settles a gap in them" {
-  with_server(() => {
-    olive = log_in("olive")
-    design_sprung_rocker(olive)
+  with_newer_side_and_spring(olive => {
     expect repair(olive, 150, "/side", "side", "B", 1000).status() == 201
     expect publish(olive, "link", "Z", 900, "A").status() == 201
     expect repair(olive, 151, "/side", "side", "B", 1000).status() == 201
@@ -641,9 +644,7 @@ test "each repair keeps its own contents, and a later repair settles a gap in th
 }
 
 test "a part of which the repair brought in no revision follows the design" {
-  with_server(() => {
-    olive = log_in("olive")
-    design_sprung_rocker(olive)
+  with_newer_side_and_spring(olive => {
     publish_side_c(olive)
     expect repair(olive, 150, "/side", "side", "C", 1500).status() == 201
     expect summary(olive.get("/units/150/as-repaired"))
@@ -663,9 +664,8 @@ fn void(technician: TestClient, serial: Int, number: Int, reason: Str = "a mista
 }
 
 test "a stranded repair can be voided, and stays in the list with its number" {
-  with_server(() => {
-    (olive, sam) = (log_in("olive"), hire("sam", :service))
-    design_sprung_rocker(olive)
+  with_newer_side_and_spring(olive => {
+    sam = hire("sam", :service)
     first = repair(olive, 160, "/spring", "spring", "B")
     lines: List<Component> = [line("side", "side"), line("spring", "spring", 2)]
     expect publish(olive, "rocker", "B", 155, components: lines).status() == 201
@@ -687,9 +687,7 @@ test "a stranded repair can be voided, and stays in the list with its number" {
 }
 
 test "voiding an assembly's repair brings back the ones that it took out, and keeps it on file" {
-  with_server(() => {
-    olive = log_in("olive")
-    design_sprung_rocker(olive)
+  with_newer_side_and_spring(olive => {
     expect publish(olive, "link", "B", 1200, "A").status() == 201
     expect repair(olive, 150, "/side/link", "link", "B").status() == 201
     expect repair(olive, 150, "/side", "side", "B", 1000).status() == 201
@@ -706,9 +704,7 @@ test "voiding an assembly's repair brings back the ones that it took out, and ke
 }
 
 test "a later repair stays when the assembly around it is voided" {
-  with_server(() => {
-    olive = log_in("olive")
-    design_sprung_rocker(olive)
+  with_newer_side_and_spring(olive => {
     publish_side_c(olive)
     expect publish(olive, "bush", "A", 1500).status() == 201
     expect repair(olive, 150, "/side", "side", "C", 1500).status() == 201
@@ -725,9 +721,8 @@ test "a later repair stays when the assembly around it is voided" {
 }
 
 test "service staff void a repair once, with a reason, even if the chair is in no run" {
-  with_server(() => {
+  with_newer_side_and_spring(_ => {
     (dana, sam) = (hire("dana", :designer), hire("sam", :service))
-    design_sprung_rocker(dana)
     expect repair(sam, 150, "/side", "side", "B", 1000).status() == 201
     for other in [dana, hire("rita", :reader)] { expect void(other, 150, 1).status() == 403 }
 
@@ -748,8 +743,7 @@ test "service staff void a repair once, with a reason, even if the chair is in n
 
 test "whatever fails while two people void a repair, just one voiding is kept" {
   set_time_limit(5m)
-  with_server(() => {
-    design_sprung_rocker(log_in("olive"))
+  with_newer_side_and_spring(_ => {
     staff = ["sam", "sue"].map(name => hire(name, :service))
     expect repair(staff[0], 150, "/side", "side", "B", 1000).status() == 201
 
@@ -784,9 +778,7 @@ test "once its mistakes are voided, a chair has the file sets of a twin that nev
   has_late_paperwork: Bool,
 ) {
   set_time_limit(5m)
-  with_server(() => {
-    olive = log_in("olive")
-    design_sprung_rocker(olive)
+  with_newer_side_and_spring(olive => {
     expect publish(olive, "link", "B", 1200).status() == 201
     for (job, is_mistake) in jobs {
       carry_out(olive, 160, job)
@@ -814,32 +806,6 @@ test "once its mistakes are voided, a chair has the file sets of a twin that nev
 
 // ## Recalls
 
-fn design_for_recall(designer: TestClient) {
-  replies = [
-    publish(designer, "link", "A", 100),
-    publish(designer, "link", "B", 300, "A"),
-    publish(designer, "link", "C", 600, "B"),
-    publish(designer, "spring", "A", 100),
-    publish(designer, "side", "A", 100, none, [line("link", "link", 2)]),
-    publish(designer, "rocker", "A", 100, none, [line("side", "side"), line("spring", "spring")]),
-    publish(designer, "glider", "A", 100, none, [line("link", "link")]),
-    add_run(designer, 100, 399, "rocker"),
-    add_run(designer, 400, 499, "rocker"),
-    add_run(designer, 500, 549, "glider"),
-    add_run(designer, 560, 999, "rocker"),
-  ]
-
-  expect replies.all(reply => reply.status() == 201)
-}
-
-fn with_recall_design(scene: fn(TestClient)) {
-  with_server(() => {
-    olive = log_in("olive")
-    design_for_recall(olive)
-    scene(olive)
-  })
-}
-
 fn seek(member: TestClient, part: Str, labels: Str, kind: Str = "as-repaired") -> Reply {
   member.get("/parts/{part}/units/{kind}?revisions={labels}")
 }
@@ -865,7 +831,7 @@ fn totals(recall: Reply) -> (Int, Int, Int) {
 const usual_three = "300-499 rocker 2, 500-549 glider 1, 560-599 rocker 2"
 
 test "any member can find the chairs that have a revision, of a part or of the mechanism itself" {
-  with_recall_design(_ => {
+  with_rockers_and_gliders(_ => {
     rita = hire("rita", :reader)
     for kind in ["as-built", "as-repaired"] {
       found = seek(rita, "link", "B", kind)
@@ -882,7 +848,7 @@ test "any member can find the chairs that have a revision, of a part or of the m
 }
 
 test "a malformed recall gets 400, and otherwise one for something that isn't on file gets 404" {
-  with_recall_design(olive => {
+  with_rockers_and_gliders(olive => {
     for part in ["link", "hinge", "no%20name"] {
       expect olive.get("/parts/{part}/units/as-repaired").status() == 400
       for labels in ["", "B,", ",B", "A,,B", "B,B", "Z,Z", "A&revisions=B"] {
@@ -906,7 +872,7 @@ test "a malformed recall gets 400, and otherwise one for something that isn't on
 }
 
 test "a recall may seek several revisions between two serial numbers, and offers none of them" {
-  with_recall_design(olive => {
+  with_rockers_and_gliders(olive => {
     older = seek(olive, "link", "B,A&first_serial=250&last_serial=520")
     expect ranges(older) == "250-499 rocker 2, 500-520 glider 1" and totals(older) == (271, 0, 100)
     expect older.json_at("revisions")
@@ -928,7 +894,7 @@ test "a recall may seek several revisions between two serial numbers, and offers
 }
 
 test "a recall follows repairs and voidings, and leaves out repaired chairs that are in no run" {
-  with_recall_design(olive => {
+  with_rockers_and_gliders(olive => {
     replies = [
       repair(olive, 150, "/side/link:1", "link", "B"),
       repair(olive, 310, "/side/link:1", "link", "C"),
@@ -962,7 +928,7 @@ test "a recall follows repairs and voidings, and leaves out repaired chairs that
 }
 
 test "a recall looks inside a swapped assembly, and is uncertain once the design disagrees with it" {
-  with_recall_design(olive => {
+  with_rockers_and_gliders(olive => {
     expect repair(olive, 700, "/side", "side", "A", 590).status() == 201
     expect repair(olive, 350, "/side", "side", "A", 600).status() == 201
     earlier = "300-349 rocker 2, 351-499 rocker 2, 500-549 glider 1"
@@ -977,7 +943,7 @@ test "a recall looks inside a swapped assembly, and is uncertain once the design
 }
 
 test "a recall is uncertain of a gap only if it could hide the part" {
-  with_recall_design(olive => {
+  with_rockers_and_gliders(olive => {
     replies = [
       publish(olive, "arm", "A", 2000, none, [line("link", "link")]),
       publish(olive, "glider", "B", 540, none, [line("link", "link"), line("arm", "arm")]),
@@ -994,7 +960,7 @@ test "a recall is uncertain of a gap only if it could hide the part" {
 }
 
 test "a recall is uncertain of a chair whose repair the design no longer has a place for" {
-  with_recall_design(olive => {
+  with_rockers_and_gliders(olive => {
     replies = [
       repair(olive, 800, "/side/link:1", "link", "B"),
       repair(olive, 900, "/side/link:1", "link", "B"),
@@ -1010,7 +976,7 @@ test "a recall is uncertain of a chair whose repair the design no longer has a p
 }
 
 test "a recall is uncertain of a chair that's too large, and goes on" {
-  with_recall_design(olive => {
+  with_rockers_and_gliders(olive => {
     replies = [
       publish(olive, "strip", "A", 100, none, [line("spring", "spring", 1_000)]),
       publish(olive, "rocker", "B", 900, none, [line("side", "side"), line("strip", "strip", 11)]),
@@ -1028,7 +994,7 @@ test "a recall is uncertain of a chair that's too large, and goes on" {
 }
 
 test "a recall covers the longest run" {
-  with_recall_design(olive => {
+  with_rockers_and_gliders(olive => {
     expect add_run(olive, 1000, 999_999_999_999_999, "glider").status() == 201
     found = seek(olive, "link", "C")
     expect ranges(found) == "600-999 rocker 2, 1000-999999999999999 glider 1"
@@ -1038,7 +1004,7 @@ test "a recall covers the longest run" {
 
 // Link B goes into chair 150, and then out of chair 599, so there are never just 529 pieces.
 test "a recall shows one moment, while repairs are being recorded" {
-  with_recall_design(olive => {
+  with_rockers_and_gliders(olive => {
     sam = hire("sam", :service)
     replies = simulate(only: [], () => tasks.map_index(2, i => {
       if i == 0 { return seek(olive, "link", "B") }
@@ -1053,23 +1019,6 @@ test "a recall shows one moment, while repairs are being recorded" {
 }
 
 // ## A mechanism that isn't on file
-
-// Chairs 100 to 999 are rockers, with two links in a side. Link B starts at 300, and C at 600.
-fn with_plain_rockers(scene: fn(TestClient)) {
-  with_server(() => {
-    olive = log_in("olive")
-    replies = [
-      publish(olive, "link", "A", 100),
-      publish(olive, "link", "B", 300, "A"),
-      publish(olive, "link", "C", 600, "B"),
-      publish(olive, "side", "A", 100, none, [line("link", "link", 2)]),
-      publish(olive, "rocker", "A", 100, none, [line("side", "side")]),
-      add_run(olive, 100, 999, "rocker"),
-    ]
-    expect replies.all(reply => reply.status() == 201)
-    scene(olive)
-  })
-}
 
 test "a recall is uncertain of a run whose mechanism was mistyped, until that's put right" {
   with_plain_rockers(olive => {
@@ -1233,19 +1182,10 @@ test "of two repairs at one position at once, just the later is told of the othe
 
 // ## Withdrawing a revision that another replaces
 
-fn with_chain_of_links(scene: fn(TestClient)) {
-  with_server(() => {
-    olive = log_in("olive")
-    replies = [
-      publish(olive, "link", "A", 100),
-      publish(olive, "link", "B", 300, "A"),
-      publish(olive, "link", "C", 600, "B"),
-      publish(olive, "link", "D", 800, "C"),
-      publish(olive, "rocker", "A", 100, none, [line("link", "link")]),
-      add_run(olive, 100, 999, "rocker"),
-    ]
-
-    expect replies.all(reply => reply.status() == 201)
+// The plain rockers, with a link D from 800 that replaces C.
+fn with_four_links(scene: fn(TestClient)) {
+  with_plain_rockers(olive => {
+    expect publish(olive, "link", "D", 800, "C").status() == 201
     scene(olive)
   })
 }
@@ -1266,22 +1206,24 @@ data Listed is json.Json { label: Text, from_serial: Int, replaces: Text? }
 
 const whole_chain = "A 100, B 300 for A, C 600 for B, D 800 for C"
 
-// The link's revision in one of a chair's file sets, or the reason for its gap.
-fn link_in(member: TestClient, serial: Int, kind: Str) -> Text {
-  summary(member.get("/units/{serial}/{kind}")).trim_prefix("=A /link=")
+// For each of the two links in one of a chair's file sets, its revision or the reason for its gap.
+fn links_in(member: TestClient, serial: Int, kind: Str) -> Text {
+  summary(member.get("/units/{serial}/{kind}"))
+    .trim_prefix("=A /side=A /side/link:1=")
+    .replace("/side/link:2=", "")
 }
 
 test "the next revision replaces the one before a withdrawn one, at once and after a restart" {
-  with_chain_of_links(olive => {
+  with_four_links(olive => {
     expect withdraw_link(hire("dana", :designer), "B").status() == 204
     for _ in 0..2 {
       expect link_history(olive) == "A 100, C 600 for A, D 800 for C"
-      expect link_in(olive, 350, "as-built") == "A" and link_in(olive, 350, "spares") == "D"
-      expect file_names(olive.get("/units/600/as-built")) == "rocker-A.pdf link-C.pdf"
+      expect links_in(olive, 350, "as-built") == "A A" and links_in(olive, 350, "spares") == "D D"
+      expect file_names(olive.get("/units/600/as-built")) == "rocker-A.pdf side-A.pdf link-C.pdf"
 
       found = seek(olive, "link", "A", "as-built")
-      expect ranges(found) == "100-599 rocker 1"
-      expect found.json_at("revisions") == `[{"revision":"A","pieces":500,"spare":"D"}]`
+      expect ranges(found) == "100-599 rocker 2"
+      expect found.json_at("revisions") == `[{"revision":"A","pieces":1000,"spare":"D"}]`
       expect seek(olive, "link", "B", "as-built").status() == 404
       kill()
       start([])
@@ -1290,76 +1232,76 @@ test "the next revision replaces the one before a withdrawn one, at once and aft
 }
 
 test "the chain of spares outlasts two withdrawals" {
-  with_chain_of_links(olive => {
+  with_four_links(olive => {
     for label in ["C", "B"] { expect withdraw_link(olive, label).status() == 204 }
     expect link_history(olive) == "A 100, D 800 for A"
-    expect link_in(olive, 700, "as-built") == "A" and link_in(olive, 700, "spares") == "D"
+    expect links_in(olive, 700, "as-built") == "A A" and links_in(olive, 700, "spares") == "D D"
   })
 }
 
 test "a new revision with a withdrawn one's label isn't replaced by anything" {
-  with_chain_of_links(olive => {
+  with_four_links(olive => {
     expect withdraw_link(olive, "A").status() == 204
     expect link_history(olive) == "B 300, C 600 for B, D 800 for C"
-    expect link_in(olive, 150, "as-built") == "no_revision_in_effect"
+    expect links_in(olive, 150, "as-built") == "no_revision_in_effect no_revision_in_effect"
 
     expect publish(olive, "link", "A", 100).status() == 201
-    expect link_in(olive, 150, "spares") == "A"
+    expect links_in(olive, 150, "spares") == "A A"
   })
 }
 
 test "of two revisions that name a withdrawn one, only the next keeps a link" {
-  with_chain_of_links(olive => {
+  with_four_links(olive => {
     expect publish(olive, "link", "X", 450, "B").status() == 201
     expect withdraw_link(olive, "B").status() == 204
     expect link_history(olive) == "A 100, X 450 for A, C 600, D 800 for C"
-    expect link_in(olive, 150, "spares") == "X" and link_in(olive, 650, "spares") == "D"
+    expect links_in(olive, 150, "spares") == "X X" and links_in(olive, 650, "spares") == "D D"
   })
 }
 
 test "a revision that didn't replace a withdrawn one doesn't replace the one before it" {
-  with_chain_of_links(olive => {
+  with_four_links(olive => {
     clear_replaces(olive, "link", "C")
     expect withdraw_link(olive, "B").status() == 204
     expect link_history(olive) == "A 100, C 600, D 800 for C"
-    expect link_in(olive, 350, "as-built") == "A" and link_in(olive, 350, "spares") == "A"
+    expect links_in(olive, 350, "as-built") == "A A" and links_in(olive, 350, "spares") == "A A"
   })
 }
 
 test "withdrawing a revision that wasn't interchangeable leaves the chain of spares broken" {
-  with_chain_of_links(olive => {
+  with_four_links(olive => {
     clear_replaces(olive, "link", "B")
     expect withdraw_link(olive, "B").status() == 204
     expect link_history(olive) == "A 100, C 600, D 800 for C"
-    expect link_in(olive, 150, "spares") == "A"
-    expect seek(olive, "link", "A").json_at("revisions") == `[{"revision":"A","pieces":500}]`
+    expect links_in(olive, 150, "spares") == "A A"
+    expect seek(olive, "link", "A").json_at("revisions") == `[{"revision":"A","pieces":1000}]`
   })
 }
 
 test "so does withdrawing one whose link was broken by a revision filed just before it" {
-  with_chain_of_links(olive => {
+  with_four_links(olive => {
     expect publish(olive, "link", "X", 200, "A").status() == 201
     expect withdraw_link(olive, "B").status() == 204
     expect link_history(olive) == "A 100, X 200 for A, C 600, D 800 for C"
-    expect link_in(olive, 150, "spares") == "X"
+    expect links_in(olive, 150, "spares") == "X X"
   })
 }
 
 test "a fitted revision keeps its links, and gets the one of a withdrawn revision after it" {
-  with_chain_of_links(olive => {
-    expect repair(olive, 150, "/link", "link", "B").status() == 201
+  with_four_links(olive => {
+    expect repair(olive, 150, "/side/link:1", "link", "B").status() == 201
     refused = withdraw_link(olive, "B")
     expect refused.status() == 409 and refused.text_at("error") == "revision_was_fitted"
     expect link_history(olive) == whole_chain
 
     expect withdraw_link(olive, "C").status() == 204
     expect link_history(olive) == "A 100, B 300 for A, D 800 for B"
-    expect link_in(olive, 150, "as-repaired") == "B" and link_in(olive, 150, "spares") == "D"
+    expect links_in(olive, 150, "as-repaired") == "B A" and links_in(olive, 150, "spares") == "D D"
   })
 }
 
 test "a withdrawal by service staff, or of an unknown revision, changes nothing" {
-  with_chain_of_links(olive => {
+  with_four_links(olive => {
     expect withdraw_link(hire("sam", :service), "B").status() == 403
     expect withdraw_link(hire("dana", :designer), "Z").status() == 404
     expect link_history(olive) == whole_chain
@@ -1368,7 +1310,7 @@ test "a withdrawal by service staff, or of an unknown revision, changes nothing"
 
 test "whatever fails while two neighbors are withdrawn at once, each goes whole or not at all" {
   set_time_limit(5m)
-  with_chain_of_links(olive => {
+  with_four_links(olive => {
     (designers, labels) = ([olive, hire("dana", :designer)], ["B", "C"])
     replies = simulate(() => tasks.map_index(2, i => withdraw_link(designers[i], labels[i])))
 
@@ -1387,13 +1329,13 @@ test "whatever fails while two neighbors are withdrawn at once, each goes whole 
 }
 
 test "a withdrawal and a repair at once leave the chain whole, whichever wins" {
-  with_chain_of_links(olive => {
+  with_four_links(olive => {
     sam = hire("sam", :service)
     statuses = simulate(only: [], () => tasks.map_index(2, i => {
       reply = if i == 0 {
         withdraw_link(olive, "B")
       } else {
-        repair(sam, 150, "/link", "link", "B")
+        repair(sam, 150, "/side/link:1", "link", "B")
       }
 
       reply.status()
@@ -1402,7 +1344,7 @@ test "a withdrawal and a repair at once leave the chain whole, whichever wins" {
     outcome = (statuses[0], statuses[1], link_history(olive))
     expect outcome == (204, 409, "A 100, C 600 for A, D 800 for C")
       or outcome == (409, 201, whole_chain)
-    expect link_in(olive, 150, "spares") == "D"
+    expect links_in(olive, 150, "spares") == "D D"
   })
 }
 
