@@ -228,5 +228,5 @@ The full-sized factories take minutes to set up, so the gate has only small ones
 `stet build`:
 
     for script in slow/*.py; do
-      PROGRAM=tmp/main PORT=8081 URL=http://127.0.0.1:8081 DATA=$(mktemp -d) $script
+      PROGRAM=tmp/main PORT=8081 URL=http://127.0.0.1:8081 $script
     done

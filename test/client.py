@@ -1,18 +1,18 @@
 """Starts the built server and calls it, for the scripts in this folder."""
 import contextlib
-import ctypes
 import json
 import os
 import subprocess
 import tempfile
-import time
 import urllib.error
 import urllib.request
+from collections import Counter
 from concurrent.futures import ThreadPoolExecutor
 
 OWNER = {"name": "olive", "password": "olive password"}
 headers = {"content-type": "application/json"}
 opener = urllib.request.build_opener(urllib.request.ProxyHandler({}))
+default_drawings = []
 
 
 def start():
@@ -52,21 +52,23 @@ def for_each(items, call):
         list(pool.map(call, items))
 
 
+def publish(part, serial, inside=(), **fields):
+    """Files the revision rSERIAL, unless it's given a label. `inside` is a list of parts, or a dict
+    of their quantities."""
+    lines = [{"name": each, "part": each, "quantity": n} for each, n in Counter(inside).items()]
+    usual = {"label": f"r{serial}", "drawings": default_drawings, "components": lines}
+    post(f"/parts/{part}/revisions", from_serial=serial, **(usual | fields))
+
+
 @contextlib.contextmanager
 def empty_server():
-    """Starts a server that has just one drawing, and gives it with the drawing's id."""
+    """Starts a server that has just one drawing, which `publish` then gives to each revision."""
     with tempfile.TemporaryDirectory(dir=os.getcwd()) as os.environ["DATA"]:
         server = start()
         try:
             log_in()
-            yield server, json.loads(send("/drawings?name=link.dwg", b"lines"))["id"]
+            default_drawings[:] = [json.loads(send("/drawings?name=link.dwg", b"lines"))["id"]]
+            yield server
         finally:
             server.kill()
             server.wait()
-
-
-def cpu_seconds(server):
-    """The server's own CPU time, which a busy machine disturbs less than a reply's delay."""
-    clock = ctypes.c_int()
-    assert ctypes.CDLL(None).clock_getcpuclockid(server.pid, ctypes.byref(clock)) == 0
-    return time.clock_gettime(clock.value)

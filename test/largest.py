@@ -4,28 +4,25 @@ and checks that both survive a kill."""
 import hashlib
 import json
 
-from client import get, log_in, post, refusal, send, start
+from client import get, log_in, post, publish, refusal, send, start
 
 
 def longest(name):
     return str(name).ljust(40, "_")
 
 
-def publish(part, serial, **fields):
-    post(f"/parts/{longest(part)}/revisions", label=longest(serial), from_serial=serial, **fields)
-
-
 def design_mechanism(drawing):
     """Makes 10,000 pieces, most of them inside 20 assemblies and with 500 revisions."""
     for serial in range(500):
-        publish("rivet", serial, drawings=[drawing], replaces=longest(serial - 1))
+        labels = {"label": longest(serial), "replaces": longest(serial - 1)}
+        publish(longest("rivet"), serial, drawings=[drawing], **labels)
 
     inside = [(level + 1, 1) for level in range(18)] + [(19, 10), ("rivet", 997)]
     for level, (part, quantity) in enumerate(inside):
         lines = [{"name": longest(part), "part": longest(part), "quantity": quantity}]
         if level == 0:
             lines.append({"name": "last", "part": longest("rivet")})
-        publish(level, 0, components=lines)
+        publish(longest(level), 0, label=longest(0), components=lines)
 
     post("/runs", first_serial=0, last_serial=999_999_999_999_999, mechanism=longest(0))
 
@@ -44,7 +41,8 @@ try:
     post("/units/0/repairs", note="n" * 2_000, **swapped)
 
     # This is the slowest repair, since the chair is walked both with it and without it.
-    publish(19, 1, components=[{"name": "rivet", "part": longest("rivet"), "quantity": 998}])
+    rivets = {"name": "rivet", "part": longest("rivet"), "quantity": 998}
+    publish(longest(19), 1, label=longest(1), components=[rivets])
     strip = next(piece for piece in reversed(built["parts"]) if piece["part"] == longest(19))
     larger = dict(strip, revision=longest(1), contents_serial=1)
     assert refusal(post, "/units/0/repairs", **larger) == "too_large"

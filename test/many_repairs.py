@@ -3,13 +3,8 @@
 import json
 import random
 
-from client import cpu_seconds, empty_server, for_each, post, refusal, send
-
-
-def publish(part, serial, inside=()):
-    lines = [{"name": each, "part": each} for each in inside]
-    fields = {"from_serial": serial, "drawings": [drawing], "components": lines}
-    post(f"/parts/{part}/revisions", label=f"r{serial}", **fields)
+from client import default_drawings, empty_server, for_each, post, publish, refusal, send
+from costs import cost, expect_no_slower
 
 
 def swap_mechanism(serial, part, revision, contents_serial):
@@ -35,14 +30,13 @@ def costs_of_requests(parts):
     costs = {}
 
     def measure(method, path, **fields):
-        began = cpu_seconds(server)
-        send(path, json.dumps(fields).encode() if fields else None, method)
-        costs.setdefault(f"{method} {path}", []).append(cpu_seconds(server) - began)
+        body = json.dumps(fields).encode() if fields else None
+        costs.setdefault(f"{method} {path}", []).append(cost(server, send, path, body, method))
 
     for _ in range(5):
         for part, serial in parts:
             path = f"/parts/{part}/revisions"
-            measure("POST", path, label="new", from_serial=9_999, drawings=[drawing])
+            measure("POST", path, label="new", from_serial=9_999, drawings=default_drawings)
             measure("PUT", f"{path}/new/effectivity", from_serial=serial)
             measure("GET", f"/parts/{part}")
             measure("GET", f"{path}/new")
@@ -76,16 +70,11 @@ def test_no_request_pays_for_other_chairs_repairs(seed):
     parts += [(part, len(serials)) for part in rng.sample(list(parents), 3)]
     before = costs_of_requests(parts)
     for_each(serials, lambda serial: swap_mechanism(serial, "p0", "r0", serial))
-    slower = [
-        f"{request} went from {before[request]:.4f} s to {cost:.4f} s"
-        for request, cost in costs_of_requests(parts).items()
-        if cost > 3 * before[request] + 0.015
-    ]
-    assert not slower, "\n".join(slower)
+    expect_no_slower(before, costs_of_requests(parts), slack=0.015)
 
 
 for seed in range(3):
-    with empty_server() as (server, drawing):
+    with empty_server() as server:
         test_no_request_pays_for_other_chairs_repairs(seed)
-with empty_server() as (server, drawing):
+with empty_server():
     test_a_mistyped_part_can_still_be_withdrawn()

@@ -4,32 +4,12 @@ slow/ has the full-sized ones."""
 import random
 from itertools import product
 
-from client import cpu_seconds, empty_server, for_each, get, post, refusal, send
-
-
-def publish(part, serial, inside=(), quantity=1):
-    lines = [{"name": each, "part": each, "quantity": quantity} for each in inside]
-    fields = {"from_serial": serial, "drawings": [drawing], "components": lines}
-    post(f"/parts/{part}/revisions", label=f"r{serial}", **fields)
-
-
-def cost(call, *arguments, **fields):
-    began = cpu_seconds(server)
-    call(*arguments, **fields)
-    return cpu_seconds(server) - began
+from client import empty_server, for_each, get, post, publish, refusal, send
+from costs import cost, expect_no_slower
 
 
 def costs_of_reading(paths):
-    return {path: min(cost(send, path) for _ in range(5)) for path in paths}
-
-
-def expect_no_slower(before, after):
-    slower = [
-        f"{request} went from {before[request]:.4f} s to {seconds:.4f} s"
-        for request, seconds in after.items()
-        if seconds > 3 * before[request] + 0.005
-    ]
-    assert not slower, "\n".join(slower)
+    return {path: min(cost(server, send, path) for _ in range(5)) for path in paths}
 
 
 def test_no_chair_costs_more_for_revisions_that_it_does_not_have(seed):
@@ -39,7 +19,7 @@ def test_no_chair_costs_more_for_revisions_that_it_does_not_have(seed):
     for part in parts:
         publish(part, serials[0], [each for each in parents if parents[each] == part])
     post("/runs", first_serial=serials[0], last_serial=serials[-1], mechanism="p0")
-    publish("bench", 0, [parts[-1]], quantity=1_000)
+    publish("bench", 0, {parts[-1]: 1_000})
     post("/runs", first_serial=2_000, last_serial=2_000, mechanism="bench")
 
     pieces = get(f"/units/{serials[0]}/as-built")["parts"]
@@ -90,7 +70,7 @@ def costs_of_withdrawing(parts, serials):
 
     def measure(part, serial):
         publish(part, serial)
-        return cost(send, f"/parts/{part}/revisions/r{serial}", method="DELETE")
+        return cost(server, send, f"/parts/{part}/revisions/r{serial}", method="DELETE")
 
     return {each: min(measure(*each) for _ in range(5)) for each in product(parts, serials)}
 
@@ -127,5 +107,5 @@ for test in [
     test_mechanisms_that_take_turns_cost_no_more_than_one,
     test_no_withdrawal_pays_for_assemblies_that_were_never_swapped,
 ]:
-    with empty_server() as (server, drawing):
+    with empty_server() as server:
         test(seed=0)
