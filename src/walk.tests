@@ -97,6 +97,12 @@ test "a repair that disagrees with the design is a gap, and isn't dropped" {
     == "=A /left=A /right=A /left/link=A /right/link=A /back=repaired_position_is_unlisted"
 }
 
+test "an unlisted position that's repaired again keeps its place among the gaps" {
+  swaps = [swap("/back", "link", "A"), swap("/arm", "link", "A"), swap("/back", "link", "B")]
+  expect repaired(swaps)
+    .ends_with("/back=repaired_position_is_unlisted /arm=repaired_position_is_unlisted")
+}
+
 test "an assembly that isn't in effect at its contents_serial is a gap, but a plain part isn't" {
   expect repaired([swap("/left", "side", "B", 299), swap("/left/link", "link", "D")])
     == "=A /left=repair_contents_are_unknown /right=A /right/link=A"

@@ -1,8 +1,9 @@
+import json
 import tasks
-import server/scenarios { anonymous, kill, start }
+import server/scenarios { Reply, TestClient, anonymous, kill, start }
 import ../samples { line }
-import ./client { add_run, file_names, hire, log_in, publish, with_server }
-import ./designs { with_gap_and_broken_chain }
+import ./client { add_run, file_names, hire, log_in, publish, upload, with_server }
+import ./designs { with_gap_and_broken_chain, with_plain_rockers }
 
 with scenarios
 
@@ -87,6 +88,51 @@ test "a malformed revision is refused, and nothing is saved" {
   })
 }
 
+test "a revision has up to ten different drawings, and each stays while any revision has it" {
+  with_plain_rockers(olive => {
+    ids = List.filled_by(11, i => upload(olive, "sheet-{i}.pdf"))
+    expect publish(olive, "link", "D", 900, drawings: ids).status() == 400
+    expect publish(olive, "link", "D", 900, drawings: [ids[0], ids[0]]).status() == 400
+    expect publish(olive, "link", "D", 900, drawings: copy ids[..10]).status() == 201
+
+    sheets = List.filled_by(10, i => "sheet-{i}.pdf").join(" ")
+    expect file_names(olive.get("/units/950/as-built")) == "rocker-A.pdf side-A.pdf {sheets}"
+
+    expect publish(olive, "spring", "A", 100, drawings: [ids[0]]).status() == 201
+    expect olive.delete("/parts/link/revisions/D").status() == 204
+    refused = olive.delete("/drawings/{ids[0]}")
+    expect refused.status() == 409 and refused.text_at("error") == "drawing_in_use"
+    for id in ids[1..10] { expect olive.delete("/drawings/{id}").status() == 204 }
+  })
+}
+
+// This is written by hand, since a Component can't have a quantity that's over the limit.
+fn publish_links(designer: TestClient, part: Str, label: Str, quantities: [Int]) -> Reply {
+  lines = List.filled_by(quantities.size, i => {
+    json.object().put("name", "l{i}").put("part", "link").put("quantity", quantities[i]).finish()
+  })
+
+  body = "\{\"label\":\"{label}\",\"from_serial\":900,\"components\":[{lines.join(",")}]}"
+  designer.post("/parts/{part}/revisions", body)
+}
+
+test "a list has up to 500 lines and 10,000 pieces, which is too many for a chair" {
+  with_plain_rockers(olive => {
+    most = List.filled(10, 1_000)
+    expect publish_links(olive, "strip", "A", List.filled(501, 1)).status() == 400
+    expect publish_links(olive, "strip", "A", [1_001]).status() == 400
+    expect publish_links(olive, "strip", "A", most + [1]).status() == 400
+    expect publish_links(olive, "strip", "A", List.filled(500, 1)).status() == 201
+
+    expect publish_links(olive, "side", "B", most).status() == 201
+    for view in ["as-built", "as-repaired", "spares"] {
+      refused = olive.get("/units/900/{view}")
+      expect refused.status() == 409 and refused.text_at("error") == "too_large"
+      expect olive.get("/units/899/{view}").json_at("complete") == "true"
+    }
+  })
+}
+
 test "when two designers pick the same serial number, only one succeeds" {
   with_server(() => {
     designers = [hire("dana", :designer), hire("dev", :designer)]
@@ -124,5 +170,23 @@ test "runs can touch, but can't overlap or go backward" {
     expect add_run(dana, 100, 199, "glider").status() == 201
     expect dana.get("/runs").json_at("runs.0")
       == `{"first_serial":100,"last_serial":199,"mechanism":"glider"}`
+  })
+}
+
+test "runs are listed in order of serial number, and a page has 1 to 1,000 runs or parts" {
+  with_plain_rockers(olive => {
+    expect add_run(olive, 2000, 2099, "rocker").status() == 201
+    expect add_run(olive, 10, 19, "rocker").status() == 201
+
+    first = olive.get("/runs?limit=2")
+    expect first.int_at("runs.size") == 2
+    expect first.int_at("runs.0.first_serial") == 10 and first.int_at("runs.1.first_serial") == 100
+    expect olive.get("/runs?limit=2&from={first.text_at("next")}").body
+      == `{"runs":[{"first_serial":2000,"last_serial":2099,"mechanism":"rocker"}]}`
+
+    for path in ["/runs", "/parts"] {
+      expect olive.get("{path}?limit=1000").status() == 200
+      for limit in [0, 1_001] { expect olive.get("{path}?limit={limit}").status() == 400 }
+    }
   })
 }

@@ -33,7 +33,7 @@ pub fn upload(designer: TestClient, name: Str) -> Text {
   designer.post("/drawings?name={name}", "drawing of {name}", :text).text_at("id")
 }
 
-// Publishes a revision that has one drawing, called PART-LABEL.pdf.
+// Unless it's given `drawings`, the revision has one new drawing, called PART-LABEL.pdf.
 pub fn publish(
   designer: TestClient,
   part: Str,
@@ -41,8 +41,9 @@ pub fn publish(
   from_serial: Int,
   replaces: Str? = none,
   components: List<Component> = [],
+  drawings: List<Text>? = none,
 ) -> Reply {
-  ids: List<Text> = [upload(designer, "{part}-{label}.pdf")]
+  ids = drawings else [upload(designer, "{part}-{label}.pdf")]
   body = SentRevision { label, from_serial, replaces, drawings: ids, components }
   designer.post("/parts/{part}/revisions", json.encode(body))
 }
@@ -89,12 +90,19 @@ pub fn repair(
   part: Str,
   revision: Str,
   contents_serial: Int? = none,
+  note: Str? = none,
 ) -> Reply {
-  body = SentRepair { position: "mechanism{path}", part, revision, contents_serial }
+  body = SentRepair { position: "mechanism{path}", part, revision, contents_serial, note }
   technician.post("/units/{serial}/repairs", json.encode(body))
 }
 
-data SentRepair is json.Json { position: Text, part: Text, revision: Text, contents_serial: Int? }
+data SentRepair is json.Json {
+  position: Text,
+  part: Text,
+  revision: Text,
+  contents_serial: Int?,
+  note: Text?,
+}
 
 pub fn void(technician: TestClient, serial: Int, number: Int, reason: Str = "a mistake") -> Reply {
   body = json.object().put("reason", reason).finish()

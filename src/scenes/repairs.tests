@@ -28,6 +28,21 @@ test "a repair has to name a real position, its part and a published revision" {
   })
 }
 
+test "a note of 2,000 bytes and its writer's name outlast the account and a restart" {
+  with_plain_rockers(olive => {
+    (sam, longest) = (hire("sam", :service), "é".repeat(1_000))
+    expect repair(sam, 150, "/side/link:1", "link", "B", note: longest + ".").status() == 400
+    expect repair(sam, 150, "/side/link:1", "link", "B", note: longest).int_at("number") == 1
+
+    expect olive.delete("/members/{olive.get("/members").text_at("members.1.id")}").status() == 204
+    kill()
+    start([])
+    listed = olive.get("/units/150/repairs")
+    expect listed.text_at("repairs.0.note") == longest
+    expect listed.text_at("repairs.0.recorded_by") == "sam"
+  })
+}
+
 fn repair_once(technician: TestClient, i: Int) -> Reply {
   repair(technician.with_header("idempotency-key", "key-{i}"), 150, "/link:{i + 1}", "link", "B")
 }
@@ -103,6 +118,24 @@ test "a repair takes out one inside it whose position the design no longer lists
     expect takes_out(repair(olive, 170, "/side/link", "link", "B")) == "[]"
     expect takes_out(repair(olive, 170, "/side", "side", "B", 170)) == "[1,2]"
     expect summary(olive.get("/units/170/as-repaired")) == "=A /side=B /side/link=A"
+  })
+}
+
+test "a retry gets its first reply, and doesn't take out what was recorded since" {
+  with_plain_rockers(olive => {
+    keyed = olive.with_header("idempotency-key", "side")
+    expect takes_out(repair(olive, 150, "/side/link:1", "link", "B")) == "[]"
+    first = repair(keyed, 150, "/side", "side", "A", 650)
+    expect first.int_at("number") == 2 and takes_out(first) == "[1]"
+    expect takes_out(repair(olive, 150, "/side/link:1", "link", "B")) == "[]"
+
+    kill()
+    start([])
+    retry = repair(keyed, 150, "/side", "side", "A", 650)
+    expect retry.status() == 201 and retry.body == first.body
+    expect olive.get("/units/150/repairs").int_at("repairs.size") == 3
+    expect summary(olive.get("/units/150/as-repaired"))
+      == "=A /side=A /side/link:1=B /side/link:2=C"
   })
 }
 

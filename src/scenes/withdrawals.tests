@@ -2,11 +2,15 @@ import json
 import tasks
 import server/scenarios { Reply, TestClient, kill, start }
 import ./client {
-  clear_replaces, correct, file_names, hire, publish, ranges, repair, seek, summary,
+  clear_replaces, correct, file_names, hire, publish, ranges, repair, seek, summary, void,
 }
 import ./designs { with_gap_and_broken_chain, with_plain_rockers }
 
 with scenarios
+
+fn withdraw_link(designer: TestClient, label: Str) -> Reply {
+  designer.delete("/parts/link/revisions/{label}")
+}
 
 // ## Revisions that a repair fitted
 
@@ -55,6 +59,19 @@ test "a revision that's filed late stays on file while the design puts it in a s
   })
 }
 
+test "a voided repair's mistyped contents_serial keeps a revision on file until that's moved" {
+  with_plain_rockers(olive => {
+    expect repair(olive, 150, "/side", "side", "A", 6500).status() == 201
+    expect void(olive, 150, 1).status() == 200
+    expect publish(olive, "link", "D", 2000).status() == 201
+    refused = withdraw_link(olive, "D")
+    expect refused.status() == 409 and refused.text_at("error") == "revision_was_fitted"
+
+    correct(olive, "link", "D", 6501)
+    expect withdraw_link(olive, "D").status() == 204
+  })
+}
+
 test "a revision is either withdrawn or fitted, if both are tried at once" {
   with_gap_and_broken_chain(_ => {
     (dana, sam) = (hire("dana", :designer), hire("sam", :service))
@@ -80,10 +97,6 @@ fn with_four_links(scene: fn(TestClient)) {
     expect publish(olive, "link", "D", 800, "C").status() == 201
     scene(olive)
   })
-}
-
-fn withdraw_link(designer: TestClient, label: Str) -> Reply {
-  designer.delete("/parts/link/revisions/{label}")
 }
 
 // For example, "A 100, B 300 for A", in which B replaces A.
@@ -176,6 +189,18 @@ test "so does withdrawing one whose link was broken by a revision filed just bef
     expect withdraw_link(olive, "B").status() == 204
     expect link_history(olive) == "A 100, X 200 for A, C 600, D 800 for C"
     expect links_in(olive, 150, "spares") == "X X"
+  })
+}
+
+test "the order of two withdrawals can decide the spare, and a correction puts that right" {
+  (first, second, spares) = each(("X", "B", "C C"), ("B", "X", "A A"))
+  with_plain_rockers(olive => {
+    expect publish(olive, "link", "X", 200, "A").status() == 201
+    for label in [first, second] { expect withdraw_link(olive, label).status() == 204 }
+    expect links_in(olive, 150, "spares") == spares
+
+    correct(olive, "link", "C", 600, replaces: "A")
+    expect links_in(olive, 150, "spares") == "C C"
   })
 }
 
