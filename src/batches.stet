@@ -1,14 +1,13 @@
 // Divides the chairs that a recall covers into batches, so that a long run costs no more than a
 // short one. A repaired chair is judged by the walk that makes its file set, and others by a tally.
 import ./catalog { max_pieces }
-import ./finding { Finding, Sought }
+import ./finding { Evidence, Finding, Sought }
 import ./history { Name, Serial }
-import ./outline { follows_outline }
 import ./production { Run }
 import ./refusal { Refusal }
 import ./state { State }
 import ./tally { Sample, Tallies, holds_throughout }
-import ./walk { Piece, Shelf }
+import ./walk { Shelf }
 
 pub type Kind = as_built | as_repaired
 pub data Search { sought: Sought, kind: Kind, first: Serial, last: Serial }
@@ -38,11 +37,9 @@ pub spec fn are_in_order(batches: [Batch]) -> Bool {
 pub spec fn Batch.is_right(self, state: State, search: Search) -> Bool {
   opaque
 
-  if not state.catalog.has_revisions(@mechanism) { return @finding.is_true_of(search.sought, none) }
-
   every serial: Serial {
     if @first <= serial <= @last {
-      if pieces_of(state, search.kind, @mechanism, serial) returns own {
+      if evidence_for(state, search.kind, @mechanism, serial) returns own {
         @finding.is_true_of(search.sought, own)
       }
     }
@@ -150,10 +147,9 @@ fn Sweep.batch_at(edit self, state: State, search: Search, first: Serial, run: R
 
   mechanism = run.mechanism
   var last = min(run.last_serial, search.last)
-
-  // Its name may be mistyped, so unlike a part with no revisions, it isn't taken to hold nothing.
   if not state.catalog.has_revisions(mechanism) {
-    return Batch { first, last, mechanism, finding: Frozen.of(Finding(search.sought, none)) }
+    finding = Finding(search.sought, :mechanism_not_on_file)
+    return Batch { first, last, mechanism, finding: Frozen.of(finding) }
   }
 
   if search.kind is :as_repaired and state.service_log.next_repaired(first) is some(repaired) {
@@ -201,35 +197,43 @@ fn Sweep.judge_repaired(
   proved require @shelf.is_from(state.catalog)
   claim @shelf.is_from(state.catalog)
   claim identical(@tallies, old @tallies) and identical(@samples, old @samples)
-  claim if pieces_of(state, :as_repaired, mechanism, serial) returns own {
-    result.is_true_of(sought, own)
+  claim if state.catalog.has_revisions(mechanism) {
+    if evidence_for(state, :as_repaired, mechanism, serial) returns own {
+      result.is_true_of(sought, own)
+    }
   }
 
   (catalog, swaps) = (state.catalog, state.service_log.swaps_in(serial))
-  fitted = some(
+  evidence = Evidence.file_set(
     walk.as_repaired_with_shelf(catalog, mechanism, serial, swaps, edit @shelf)
   ) catch _ {
-    none
+    :too_large
   }
 
-  @pieces_walked += fitted?.size else max_pieces
+  @pieces_walked += if evidence is :file_set(pieces) { pieces.size } else { max_pieces }
   @pieces_walked += pieces_per_repair * state.service_log.repairs.count_under(serial)
-  Finding(sought, fitted)
+  Finding(sought, evidence)
 }
 
-// For claims: the chair's own file set, or none if it's too large.
-pub fn pieces_of(state: State, kind: Kind, mechanism: Name, serial: Serial) -> List<Piece>? {
-  claim if kind is :as_built
-      or every number: Int { state.service_log.repairs.row((serial, number)) is none } {
-    follows_outline(state.catalog, mechanism, serial, result)
+// For claims: what would be learned by asking for this one chair's file set.
+pub fn evidence_for(state: State, kind: Kind, mechanism: Name, serial: Serial) -> Evidence {
+  spec ignores_repairs = kind is :as_built
+    or every number: Int { state.service_log.repairs.row((serial, number)) is none }
+  claim (result is :mechanism_not_on_file) == not state.catalog.has_revisions(mechanism)
+  claim if ignores_repairs and result is not :mechanism_not_on_file {
+    result.is_as_built(state.catalog, mechanism, serial)
   }
 
   State { catalog, service_log, .. } = state
-  match kind {
-    :as_built => some(walk.as_built(catalog, mechanism, serial))
-    :as_repaired => some(walk.as_repaired(catalog, mechanism, serial, service_log.swaps_in(serial)))
+  if not catalog.has_revisions(mechanism) { return :mechanism_not_on_file }
+
+  pieces = match kind {
+    :as_built => walk.as_built(catalog, mechanism, serial)
+    :as_repaired => walk.as_repaired(catalog, mechanism, serial, service_log.swaps_in(serial))
   } catch refusal {
     prove refusal is :too_large  // A walk has no other way to fail.
-    none
+    return :too_large
   }
+
+  :file_set(pieces)
 }

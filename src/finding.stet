@@ -1,5 +1,7 @@
 // What a recall finds in one chair's file set.
 import ./catalog { Catalog }
+import ./history { Name, Serial }
+import ./outline { follows_outline }
 import ./walk { Piece }
 import ./where_used
 
@@ -16,6 +18,19 @@ fn Sought.could_be_hidden_by(self, piece: Piece) -> Bool {
   :gap(gap) = piece.found else return false
   @holders.has(piece.slot.part)
     or (gap is :repair_fitted_another_part and piece.swap is some(swap) and @holders.has(swap.part))
+}
+
+// What a recall has to go on for one chair. A mechanism with no revisions may be mistyped, so
+// unlike a part with none, it isn't taken to hold nothing.
+pub type Evidence = file_set(List<Piece>) | too_large | mechanism_not_on_file
+
+// It's what a walk gives for this chair if it has no repairs.
+pub spec fn Evidence.is_as_built(self, catalog: Catalog, mechanism: Name, serial: Serial) -> Bool {
+  match self {
+    :file_set(pieces) => follows_outline(catalog, mechanism, serial, pieces)
+    :too_large => follows_outline(catalog, mechanism, serial, none)
+    :mechanism_not_on_file => false
+  }
 }
 
 // `quantity` is how many positions show a revision sought, and `by_label` says which they show.
@@ -39,11 +54,10 @@ pub spec fn could_hide(piece: Piece, sought: Sought) -> Bool {
   }
 }
 
-// `file_set` is none if the chair is too large to have one, or its mechanism isn't on file.
-pub spec fn Finding.is_true_of(self, sought: Sought, file_set: List<Piece>?) -> Bool {
+pub spec fn Finding.is_true_of(self, sought: Sought, evidence: Evidence) -> Bool {
   opaque
 
-  pieces = file_set else return @quantity == 0 and @by_label.is_empty() and @is_uncertain
+  :file_set(pieces) = evidence else return @quantity == 0 and @by_label.is_empty() and @is_uncertain
   @quantity == pieces.count(piece => shows_one_of(piece, sought))
     and @is_uncertain == pieces.any(piece => could_hide(piece, sought))
     and every label in sought.labels {
@@ -51,10 +65,10 @@ pub spec fn Finding.is_true_of(self, sought: Sought, file_set: List<Piece>?) -> 
     }
 }
 
-pub fn Finding.new(sought: Sought, file_set: List<Piece>?) -> Finding {
-  claim result.is_true_of(sought, file_set)
+pub fn Finding.new(sought: Sought, evidence: Evidence) -> Finding {
+  claim result.is_true_of(sought, evidence)
 
-  pieces = file_set else return Finding { is_uncertain: true }
+  :file_set(pieces) = evidence else return Finding { is_uncertain: true }
   var finding = Finding { is_uncertain: pieces.any(piece => sought.could_be_hidden_by(piece)) }
   for at, piece in pieces {
     invariant finding.quantity == pieces[..at].count(each => shows_one_of(each, sought))

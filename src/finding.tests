@@ -3,7 +3,8 @@ import ./samples { file, line, rocker_catalog }
 import ./swaps { Swap }
 
 fn find_links(catalog: Catalog, serial: Serial, swaps: [Swap] = []) -> Finding {
-  Finding(Sought(catalog, "link", ["A", "B"]), walk.as_repaired(catalog, "rocker", serial, swaps))
+  pieces = walk.as_repaired(catalog, "rocker", serial, swaps)
+  Finding(Sought(catalog, "link", ["A", "B"]), :file_set(pieces))
 }
 
 test "each position that shows a revision sought counts, and another part's label doesn't" {
@@ -38,6 +39,7 @@ test "where a repair fitted another part, either of the two could hide the one s
   expect find_links(catalog, 400, [neither]) == Finding {}
 }
 
-test "a chair that's too large is uncertain" {
-  expect Finding(Sought(rocker_catalog(), "link", ["A"]), none) == Finding { is_uncertain: true }
+test "a chair that's too large, or whose mechanism isn't on file, is uncertain" {
+  sought = Sought(rocker_catalog(), "link", ["A"])
+  expect Finding(sought, each(:too_large, :mechanism_not_on_file)) == Finding { is_uncertain: true }
 }

@@ -1,12 +1,11 @@
 // The reply that lists the chairs which have a revision, and what to order for them.
 import json { Json }
-import ./batches { Batch, Search, are_in_order, batches_of, pieces_of }
-import ./finding { Sought, could_hide, shows_one_of }
+import ./batches { Batch, Search, are_in_order, batches_of, evidence_for }
+import ./finding { Evidence, Sought, could_hide, shows_one_of }
 import ./history { History, Name, Serial }
 import ./refusal { Refusal }
 import ./spares
 import ./state { State }
-import ./walk { Piece }
 
 // `quantity` is for one chair.
 pub data Range {
@@ -37,14 +36,14 @@ spec fn Range.agrees_with(self, batch: Batch) -> Bool {
     and @uncertain == batch.finding.is_uncertain
 }
 
-spec fn Range.is_true_of(self, sought: Sought, file_set: List<Piece>?) -> Bool {
-  pieces = file_set else return @quantity == 0 and @uncertain
+spec fn Range.is_true_of(self, sought: Sought, evidence: Evidence) -> Bool {
+  :file_set(pieces) = evidence else return @quantity == 0 and @uncertain
   @quantity == pieces.count(piece => shows_one_of(piece, sought))
     and @uncertain == pieces.any(piece => could_hide(piece, sought))
 }
 
-spec fn is_clear(sought: Sought, file_set: List<Piece>?) -> Bool {
-  file_set is some(pieces) and every piece in pieces {
+spec fn is_clear(sought: Sought, evidence: Evidence) -> Bool {
+  evidence is :file_set(pieces) and every piece in pieces {
     not shows_one_of(piece, sought) and not could_hide(piece, sought)
   }
 }
@@ -72,7 +71,7 @@ pub fn Recall.new(state: State, search: Search) -> Recall {
       every mechanism: Name {
         if search.covers(state, serial, mechanism)
             and not result.ranges.any(range => range.has(serial)) {
-          if pieces_of(state, search.kind, mechanism, serial) returns own {
+          if evidence_for(state, search.kind, mechanism, serial) returns own {
             is_clear(search.sought, own)
           }
         }
@@ -97,9 +96,7 @@ pub fn Recall.new(state: State, search: Search) -> Recall {
       every serial: Serial {
         if range.has(serial) {
           search.covers(state, serial, range.mechanism)
-            and if not state.catalog.has_revisions(range.mechanism) {
-              range.is_true_of(search.sought, none)
-            } else if pieces_of(state, search.kind, range.mechanism, serial) returns own {
+            and if evidence_for(state, search.kind, range.mechanism, serial) returns own {
               range.is_true_of(search.sought, own) and not is_clear(search.sought, own)
             }
         }
@@ -122,7 +119,7 @@ pub fn Recall.new(state: State, search: Search) -> Recall {
 
   batches = batches_of(state, search)
   prove every batch in batches {
-    every own: List<Piece>? {
+    every own: Evidence {
       if batch.finding.is_true_of(search.sought, own) {
         is_clear(search.sought, own)
           == (batch.finding.quantity == 0 and not batch.finding.is_uncertain)

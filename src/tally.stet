@@ -4,12 +4,10 @@ part proofs/tally
 
 import ./catalog { Catalog, Component, max_pieces }
 import ./changes { Changes, looks_alike, stays_alike }
-import ./finding { Finding, Sought, could_hide, shows, shows_one_of }
+import ./finding { Evidence, Finding, Sought, could_hide, shows, shows_one_of }
 import ./history { Name, Serial }
-import ./outline {
-  Place, copies, follows_outline, label_at, lines_at, opened_up, place_of, places_in,
-}
-import ./walk { Piece, max_nesting }
+import ./outline { Place, copies, label_at, lines_at, opened_up, place_of, places_in }
+import ./walk { max_nesting }
 
 // What's found in a chair as built, which holds for its mechanism as far as `last`.
 pub data Sample { last: Serial, finding: Frozen<Finding> }
@@ -26,9 +24,9 @@ pub spec fn holds_throughout(
   opaque
 
   every serial: Serial {
-    every file_set: List<Piece>? {
-      if first <= serial <= last and follows_outline(catalog, mechanism, serial, file_set) {
-        finding.is_true_of(sought, file_set)
+    every evidence: Evidence {
+      if first <= serial <= last and evidence.is_as_built(catalog, mechanism, serial) {
+        finding.is_true_of(sought, evidence)
       }
     }
   }
@@ -109,7 +107,7 @@ pub fn Tallies.sample(
   tally = @count(catalog, sought, serial, mechanism, [])
   @lines_read = min(@lines_read, most_lines)
 
-  var last = tally.last, finding = Finding(sought, none)
+  var last = tally.last, finding = Finding(sought, :too_large)
   if not tally.is_too_large {
     finding = Finding { quantity: tally.quantity, is_uncertain: tally.doubts > 0 }
   }
@@ -130,15 +128,13 @@ pub fn Tallies.sample(
   }
 
   prove every later: Serial {
-    every file_set: List<Piece>? {
-      if is_ready
-          and serial <= later <= last
-          and follows_outline(catalog, mechanism, later, file_set) {
-        finding.is_true_of(sought, file_set)
+    every evidence: Evidence {
+      if is_ready and serial <= later <= last and evidence.is_as_built(catalog, mechanism, later) {
+        finding.is_true_of(sought, evidence)
       }
     }
   } by {
-    finding_is_true(catalog, sought, mechanism, serial, later, tally, finding, file_set)
+    finding_is_true(catalog, sought, mechanism, serial, later, tally, finding, evidence)
   }
 
   Sample { last, finding: Frozen.of(finding) }

@@ -432,15 +432,15 @@ proof fn totals_are_of_file_set(
   mechanism: Name,
   serial: Serial,
   tally: Tally,
-  file_set: List<Piece>?,
+  evidence: Evidence,
 ) {
   spec top = Place { part: mechanism, assemblies: [] }
 
-  require follows_outline(catalog, mechanism, serial, file_set),
+  require evidence.is_as_built(catalog, mechanism, serial),
     tally.is_total_of(catalog, sought, serial, top)
 
-  claim tally.is_too_large == (file_set is none)
-  claim if file_set is some(pieces) {
+  claim tally.is_too_large == (evidence is :too_large)
+  claim if evidence is :file_set(pieces) {
     tally.quantity == pieces.count(piece => shows_one_of(piece, sought))
       and tally.doubts == pieces.count(piece => could_hide(piece, sought))
   }
@@ -448,7 +448,7 @@ proof fn totals_are_of_file_set(
   total_of_outline(catalog, sought, serial, [top], 0, :pieces)
   total_of_outline(catalog, sought, serial, [top], 0, :sought)
   total_of_outline(catalog, sought, serial, [top], 0, :doubts)
-  if file_set is some(pieces) {
+  if evidence is :file_set(pieces) {
     spec places = pieces.map(piece => place_of(piece.slot))
     prove every piece in pieces {
       weight(catalog, sought, serial, place_of(piece.slot), :sought)
@@ -477,18 +477,18 @@ proof fn finding_is_true(
   serial: Serial,
   tally: Tally,
   finding: Finding,
-  file_set: List<Piece>?,
+  evidence: Evidence,
 ) {
-  require follows_outline(catalog, mechanism, serial, file_set)
+  require evidence.is_as_built(catalog, mechanism, serial)
   require tally.is_total_of(catalog, sought, serial, Place { part: mechanism, assemblies: [] })
   require tally.gives(finding, catalog.label_in_effect(sought.part, first))
   require tally.is_too_large
     or tally.quantity <= 0
     or looks_alike(catalog, sought, sought.part, first, serial)
-  claim finding.is_true_of(sought, file_set)
+  claim finding.is_true_of(sought, evidence)
 
-  totals_are_of_file_set(catalog, sought, mechanism, serial, tally, file_set)
-  if file_set is some(pieces) {
+  totals_are_of_file_set(catalog, sought, mechanism, serial, tally, evidence)
+  if evidence is :file_set(pieces) {
     prove every label in sought.labels {
       (finding.by_label.get(label) else 0)
         == pieces.count(piece => shows(piece, sought.part, label))
