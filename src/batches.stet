@@ -6,7 +6,7 @@ import ./history { Name, Serial }
 import ./production { Run }
 import ./refusal { Refusal }
 import ./state { State }
-import ./tally { Sample, Tallies, holds_throughout }
+import ./tally { Stretch, Tallies, holds_throughout }
 import ./walk { Shelf }
 
 pub type Kind = as_built | as_repaired
@@ -21,6 +21,10 @@ pub data Limits { batches: Int = 1_000_000, lines: Int = 100_000_000, pieces: In
 
 // Reading a repair and applying it can take as long as walking this many pieces.
 const pieces_per_repair = 10
+
+// A chair with loops, or with too many pieces, may take more lines to count. It's charged no more
+// than this, so that a mistake in one mechanism doesn't use up the search's limit.
+const max_lines_per_chair = 10_000
 
 // Consecutive chairs of one run that all have the same finding.
 pub data Batch { first: Serial, last: Serial, mechanism: Name, finding: Frozen<Finding> }
@@ -46,21 +50,24 @@ pub spec fn Batch.is_right(self, state: State, search: Search) -> Bool {
   }
 }
 
-// `samples` has each mechanism's latest, so that runs which take turns needn't each be counted.
+// `stretches` has each mechanism's latest, so that all its batches in that stretch share one
+// finding. `tallies` isn't enough for that: it keeps no finding, and nothing for a mechanism that
+// has a loop or is too large, which would be counted again for each run.
 type Sweep {
   tallies: Tallies,
-  samples: Map<Name, Sample> = Map(),
+  stretches: Map<Name, Stretch> = Map(),
   shelf: Shelf = Shelf(),
+  lines_charged: Int = 0,
   pieces_walked: Int = 0,
 }
 
 spec fn Sweep.is_ready_for(self, state: State, search: Search, next: Int) -> Bool {
   @tallies.are_ready(state.catalog, search.sought, next)
     and @tallies.last() == search.last
-    and every mechanism, sample in @samples {
-      sample.last <= search.last
+    and every mechanism, stretch in @stretches {
+      stretch.last <= search.last
         and holds_throughout(
-          state.catalog, search.sought, mechanism, sample.finding.value, next, sample.last,
+          state.catalog, search.sought, mechanism, stretch.finding.value, next, stretch.last,
         )
     }
 }
@@ -100,7 +107,7 @@ pub fn batches_of(state: State, search: Search, limits: Limits = Limits {}) -> L
 
     // No limit is reached before the first batch.
     invariant if runs_are_apart and next == search.first {
-      batches.is_empty() and sweep.tallies.lines_read == 0 and sweep.pieces_walked == 0
+      batches.is_empty() and sweep.lines_charged == 0 and sweep.pieces_walked == 0
     }
 
     invariant if runs_are_apart {
@@ -120,7 +127,7 @@ pub fn batches_of(state: State, search: Search, limits: Limits = Limits {}) -> L
     }
 
     if batches.size >= limits.batches
-        or sweep.tallies.lines_read >= limits.lines
+        or sweep.lines_charged >= limits.lines
         or sweep.pieces_walked >= limits.pieces {
       fail Refusal.too_large
     }
@@ -161,17 +168,17 @@ fn Sweep.batch_at(edit self, state: State, search: Search, first: Serial, run: R
     last = min(last, repaired - 1)
   }
 
-  sample = @sample(state, search, mechanism, first)
-  Batch { first, last: min(last, sample.last), mechanism, finding: sample.finding }
+  stretch = @stretch_at(state, search, mechanism, first)
+  Batch { first, last: min(last, stretch.last), mechanism, finding: stretch.finding }
 }
 
-fn Sweep.sample(
+fn Sweep.stretch_at(
   edit self,
   state: State,
   search: Search,
   mechanism: Name,
   serial: Serial,
-) -> Sample {
+) -> Stretch {
   claim if (old self).is_ready_for(state, search, serial) and serial <= search.last {
     @is_ready_for(state, search, serial)
       and serial <= result.last <= search.last
@@ -180,11 +187,13 @@ fn Sweep.sample(
       )
   }
 
-  if @samples.get(mechanism) is some(earlier) and serial <= earlier.last { return earlier }
+  if @stretches.get(mechanism) is some(earlier) and serial <= earlier.last { return earlier }
 
-  sample = @tallies.sample(state.catalog, search.sought, mechanism, serial)
-  @samples[mechanism] = sample
-  sample
+  read_before = @tallies.lines_read
+  stretch = @tallies.stretch_from(state.catalog, search.sought, mechanism, serial)
+  @lines_charged += min(@tallies.lines_read - read_before, max_lines_per_chair)
+  @stretches[mechanism] = stretch
+  stretch
 }
 
 fn Sweep.judge_repaired(
@@ -196,7 +205,7 @@ fn Sweep.judge_repaired(
 ) -> Finding {
   proved require @shelf.is_from(state.catalog)
   claim @shelf.is_from(state.catalog)
-  claim identical(@tallies, old @tallies) and identical(@samples, old @samples)
+  claim identical(@tallies, old @tallies) and identical(@stretches, old @stretches)
   claim if state.catalog.has_revisions(mechanism) {
     if evidence_for(state, :as_repaired, mechanism, serial) returns own {
       result.is_true_of(sought, own)

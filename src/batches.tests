@@ -39,10 +39,28 @@ test "a search is refused if it has too many batches" {
 
 // A rocker has 2 lines and its sides 1 between them, before and after the link changes. A bare side
 // has 1.
-test "a search is refused once it has read too many lines, and a sample counts only once" {
+test "a search is refused once it has read too many lines, and a stretch counts only once" {
   (kind, lines) = (each(Kind.all), 3 + 3 + 1)
   _ = seek_link_b(factory(), kind, limits: Limits { lines: lines + 1 })
   expect seek_link_b(factory(), kind, limits: Limits { lines }) fails :too_large
+}
+
+test "a chair never counts as more than 10,000 lines, however many loops it has" {
+  var state = factory()
+  for i in 0..12 {
+    file(edit state.catalog, "p{i}", "A", 0, List.filled_by(12, j => line("line{j}", "p{j}")))
+  }
+
+  search = Search {
+    sought: Sought(state.catalog, "link", ["A"]),
+    kind: :as_built,
+    first: 100,
+    last: 100,
+  }
+
+  var sweep = Sweep { tallies: Tallies(state.catalog, search.sought, 100, 100) }
+  expect sweep.stretch_at(state, search, "p0", 100).finding.value == Finding { is_uncertain: true }
+  expect sweep.lines_charged == 10_000
 }
 
 // A rocker has 5 pieces, and its repair counts as 10.

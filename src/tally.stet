@@ -9,8 +9,8 @@ import ./history { Name, Serial }
 import ./outline { Place, copies, label_at, lines_at, opened_up, place_of, places_in }
 import ./walk { max_nesting }
 
-// What's found in a chair as built, which holds for its mechanism as far as `last`.
-pub data Sample { last: Serial, finding: Frozen<Finding> }
+// A mechanism's chairs, up to the serial number `last`, that all have the same finding as built.
+pub data Stretch { last: Serial, finding: Frozen<Finding> }
 
 // The finding is true of this mechanism at each of these serial numbers, if it has no repairs.
 pub spec fn holds_throughout(
@@ -62,7 +62,23 @@ fn Tally.with_line(self, line: Component, inner: Tally) -> Tally {
   }
 }
 
-// For one search, which asks about serial numbers in order. `latest` is by part and depth.
+// `serial` is one that the tally holds for. With no repairs, a chair has one revision of a part.
+fn Tally.finding(self, catalog: Catalog, sought: Sought, serial: Serial) -> Finding {
+  claim @gives(result, catalog.label_in_effect(sought.part, serial))
+
+  if @is_too_large { return Finding(sought, :too_large) }
+
+  var finding = Finding { quantity: @quantity, is_uncertain: @doubts > 0 }
+  if @quantity > 0 {
+    shown = catalog.history(sought.part).in_effect(serial) else panic("what's counted is in effect")
+    finding.by_label[shown.label] = @quantity
+  }
+
+  finding
+}
+
+// For one search, which asks about serial numbers in order. `latest` is by part and depth, and has
+// only the tallies that hold in any assembly, so that mechanisms can share them.
 pub type Tallies {
   changes: Changes,
   latest: Map<(Name, Int), Tally> = Map(),
@@ -87,13 +103,14 @@ pub fn Tallies.new(catalog: Catalog, sought: Sought, first: Serial, last: Serial
   Tallies { changes: Changes(catalog, sought, first, last) }
 }
 
-pub fn Tallies.sample(
+// The mechanism's stretch that begins at `serial`.
+pub fn Tallies.stretch_from(
   edit self,
   catalog: Catalog,
   sought: Sought,
   mechanism: Name,
   serial: Serial,
-) -> Sample {
+) -> Stretch {
   claim @last() == (old self).last()
   claim if (old self).are_ready(catalog, sought, serial) and serial <= @last() {
     @are_ready(catalog, sought, serial)
@@ -101,26 +118,16 @@ pub fn Tallies.sample(
       and holds_throughout(catalog, sought, mechanism, result.finding.value, serial, result.last)
   }
 
-  // One that's too large may take more lines to count, but costs a search no more than its walk
-  // would.
-  most_lines = @lines_read + max_pieces
   tally = @count(catalog, sought, serial, mechanism, [])
-  @lines_read = min(@lines_read, most_lines)
+  finding = tally.finding(catalog, sought, serial)
 
-  var last = tally.last, finding = Finding(sought, :too_large)
-  if not tally.is_too_large {
-    finding = Finding { quantity: tally.quantity, is_uncertain: tally.doubts > 0 }
-  }
-
-  if not tally.is_too_large and tally.quantity > 0 {
-    shown = catalog.history(sought.part).in_effect(serial) else panic("what's counted is in effect")
-    finding.by_label[shown.label] = tally.quantity
-    last = min(last, @changes.last_alike(sought.part, serial))
-  }
+  // The finding names the revision that it shows, and the tally doesn't.
+  var last = tally.last
+  if finding.quantity > 0 { last = min(last, @changes.last_alike(sought.part, serial)) }
 
   spec is_ready = (old self).are_ready(catalog, sought, serial) and serial <= @last()
   prove every later: Serial {
-    if is_ready and serial <= later <= last and not tally.is_too_large and tally.quantity > 0 {
+    if is_ready and serial <= later <= last and finding.quantity > 0 {
       looks_alike(catalog, sought, sought.part, serial, later)
     }
   } by {
@@ -137,7 +144,7 @@ pub fn Tallies.sample(
     finding_is_true(catalog, sought, mechanism, serial, later, tally, finding, evidence)
   }
 
-  Sample { last, finding: Frozen.of(finding) }
+  Stretch { last, finding: Frozen.of(finding) }
 }
 
 // `assemblies` has the parts that this one is inside, outermost first.

@@ -5,7 +5,7 @@ fn ends(catalog: Catalog, part: Text, label: Text, last: Serial = 999) -> List<I
   sought = Sought(catalog, part, [label])
   var tallies = Tallies(catalog, sought, 100, last), found = List<Int>(), serial = 100
   while serial <= last {
-    end = tallies.sample(catalog, sought, "rocker", serial).last
+    end = tallies.stretch_from(catalog, sought, "rocker", serial).last
     found.push(end)
     serial = end + 1
   }
@@ -37,7 +37,7 @@ fn find_links(catalog: Catalog, mechanisms: [Name]) -> (Text, Int) {
   sought = Sought(catalog, "link", ["A"])
   var tallies = Tallies(catalog, sought, 100, 100), found = List<Text>()
   for mechanism in mechanisms {
-    finding = tallies.sample(catalog, sought, mechanism, 100).finding
+    finding = tallies.stretch_from(catalog, sought, mechanism, 100).finding
     found.push("{finding.quantity}{if finding.is_uncertain { "?" } else { "" }}")
   }
 
@@ -67,13 +67,4 @@ test "a loop is cut in a different place in each mechanism that enters it at ano
   file(edit catalog, "hen", "A", 0, [line("link", "link", 10), line("egg", "egg")])
   file(edit catalog, "coop", "A", 0, [line("hen", "hen")])
   expect find_links(catalog, ["egg", "coop", "hen"]).0 == "21? 11? 11?"
-}
-
-test "a chair never counts as more than 10,000 lines, however many loops it has" {
-  var catalog = rocker_catalog()
-  for i in 0..12 {
-    file(edit catalog, "p{i}", "A", 0, List.filled_by(12, j => line("line{j}", "p{j}")))
-  }
-
-  expect find_links(catalog, ["p0"]) == ("0?", 10_000)
 }
