@@ -4,8 +4,6 @@ import server/store
 import ./catalog { Catalog }
 import ./history { Name, Serial }
 import ./refusal { Refusal }
-import ./spans { Span }
-import ./swapped_contents
 import ./swaps { Swap, is_at_or_inside }
 import ./walk
 
@@ -65,41 +63,6 @@ pub spec fn ServiceLog.is_covered_by(self, catalog: Catalog) -> Bool {
     and every key: (Text, Text) {
       if @brought_in.row(key) is not none { catalog.contents.row(key) is not none }
     }
-}
-
-// Whether any repair put this revision in a chair, by itself or inside an assembly.
-pub fn ServiceLog.has_fitted(self, catalog: Catalog, part: Name, label: Name) -> Bool {
-  @repairs.count_by(it => it.fitted, (part, label)) > 0
-    or @brought_in.has((part, label))
-    or swapped_contents.has(catalog, self, part, label)
-}
-
-// The first of these serial numbers that's any repair's `contents_serial`.
-pub fn ServiceLog.first_contents_serial(self, serials: Span) -> Int? {
-  for row in @repairs.all_by(it => it.contents_serials).from(serials.start).before(serials.end) {
-    return row.walk_key()
-  }
-
-  none
-}
-
-// Whether this revision was swapped in with one of these as its `contents_serial`.
-pub fn ServiceLog.has_swapped(self, part: Str, label: Str, serials: Span) -> Bool {
-  swapped = @repairs
-    .all_by(it => it.assemblies)
-    .from((part, label, serials.start))
-    .before((part, label, serials.end))
-  swapped.count() > 0
-}
-
-// The next part and label that was swapped in with a `contents_serial`, however many times.
-pub fn ServiceLog.swapped_after(self, part: Str, label: Str) -> (Text, Text)? {
-  for row in @repairs.all_by(it => it.assemblies).from((part, label, Int.max_value())) {
-    (next_part, next_label, _) = row.walk_key()
-    return (next_part, next_label)
-  }
-
-  none
 }
 
 // One chair's repairs, oldest first, each with its key.

@@ -1,3 +1,4 @@
+import ./fitted { has_fitted }
 import ./samples { broken_by, file, line, mistake, repair_of, rocker_catalog }
 import ./state { State }
 
@@ -92,8 +93,8 @@ test "a late revision is found in the one swapped assembly that holds it, among 
   file(edit catalog, "rivet", "before", 0)
   file(edit catalog, "rivet", "inside", 15)
   file(edit catalog, "rivet", "after", 21)
-  expect log.has_fitted(catalog, "rivet", "inside")
-  expect not log.has_fitted(catalog, "rivet", each("before", "after"))
+  expect has_fitted(catalog, log, "rivet", "inside")
+  expect not has_fitted(catalog, log, "rivet", each("before", "after"))
 }
 
 test "a late revision counts as fitted just if it's in effect at the swap's contents_serial" {
@@ -101,8 +102,8 @@ test "a late revision counts as fitted just if it's in effect at the swap's cont
   fit(edit log, catalog, "/side:1", "side", "B", 20)
   for serial in 19..=21 { file(edit catalog, "strip", "from-{serial}", serial) }
 
-  expect log.has_fitted(catalog, "strip", "from-20")
-  expect not log.has_fitted(catalog, "strip", each("from-19", "from-21"))
+  expect has_fitted(catalog, log, "strip", "from-20")
+  expect not has_fitted(catalog, log, "strip", each("from-19", "from-21"))
 }
 
 // ## Voiding

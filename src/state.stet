@@ -4,6 +4,7 @@ import server/saved_state { Tx }
 import server/store
 import ./access
 import ./catalog { Catalog }
+import ./fitted { has_fitted }
 import ./history { History, Name, Serial }
 import ./production { Production }
 import ./refusal { Refusal }
@@ -27,7 +28,7 @@ pub fn State.mechanism_of(self, serial: Serial) -> Name {
 pub fn State.withdraw(edit self, part: Name, label: Name) {
   claim if fails { identical(self, old self) }
 
-  if @service_log.has_fitted(@catalog, part, label) { fail Refusal.revision_was_fitted }
+  if has_fitted(@catalog, @service_log, part, label) { fail Refusal.revision_was_fitted }
 
   @catalog.withdraw(part, label)
 }
@@ -141,7 +142,7 @@ pub State is saved_state.Stored {
       and contents.all_changes(
         before.catalog.contents,
         ((part, label), _, now) => now is not none
-          or not after.service_log.has_fitted(before.catalog, part, label),
+          or not has_fitted(before.catalog, after.service_log, part, label),
       )
 
     tx.guard_rule("a revision that a repair fitted is on file", fitted_revisions_exist)

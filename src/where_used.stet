@@ -1,39 +1,5 @@
-// Which assemblies hold a part, at any depth, and at which serial numbers.
+// Which assemblies could hold a part, so that a recall knows which gaps could hide it.
 import ./catalog { Catalog }
-import ./spans { Span, common, merged }
-
-// Some of the design's lines: for a part, the assemblies that list it, and when each does.
-pub type Listings { by_part: Map<Text, Map<Text, List<Span>>> = Map() }
-
-pub fn Listings.new() -> Listings { Listings {} }
-
-pub fn Listings.add(edit self, part: Str, assembly: Str, serials: Span) {
-  @by_part.get_or_insert(part, Map()).get_or_insert(assembly, []).push(serials)
-}
-
-// At which of these serial numbers each assembly holds the part, by these lines alone. The part
-// counts as holding itself.
-pub fn Listings.holders_of(self, part: Text, serials: Span) -> Map<Text, List<Span>> {
-  var holding = Map<Text, List<Span>>(), changed = Set.of([part])
-  holding[part] = [serials]
-
-  // A part is looked at again only if it has gained serial numbers, so a cycle ends.
-  while not changed.is_empty() {
-    for inner in replace(edit changed, Set()) {
-      for assembly, listing in @by_part.get(inner) else continue {
-        found = common(holding[inner], merged(listing))
-        edit known = holding.get_or_insert(assembly, [])
-        both = merged(found + copy known)
-        if both != known {
-          known = both
-          changed.add(assembly)
-        }
-      }
-    }
-  }
-
-  holding
-}
 
 spec fn has_holders_of(catalog: Catalog, parts: Set<Text>, inner: Text) -> Bool {
   every key: (Text, Text) {
