@@ -39,12 +39,14 @@ fn is_held(catalog: Catalog, log: ServiceLog, lines: Listings, part: Name, seria
 // The revisions that are in effect at any repair's `contents_serial` among these serial numbers.
 // Each has its span from the first such on.
 fn at_contents_serials(history: History, log: ServiceLog, serials: Span) -> List<(Name, Span)> {
-  var found = List<(Name, Span)>(), next = serials.start
+  earliest = history.revisions.first() else return []
+  var found = List<(Name, Span)>(), next: Int = max(serials.start, earliest.from_serial)
   while next < serials.end
       and first_contents_serial(log, Span { ..serials, start: next }) is some(start) {
-    (label, span) = history.first_during(Span { ..serials, start }) else break
-    if span.start == start { found.push((label, span)) }
-    next = if span.start == start { span.end } else { span.start }
+    (label, span) = history.first_during(Span { ..serials, start })
+      else panic("from the earliest revision on, one is always in effect")
+    found.push((label, span))
+    next = span.end
   }
 
   found
@@ -130,9 +132,9 @@ fn Upward.step(edit self, catalog: Catalog, log: ServiceLog) -> Bool {
 // read.
 type Downward {
   serials: Span,
-  last_swapped: (Text, Text) = ("", ""),
-  parts: List<Name> = [],
-  revisions: List<(Text, Text)> = [],
+  last_swapped: (Text, Text)? = none,
+  waiting_parts: List<Name> = [],
+  waiting_revisions: List<(Text, Text)> = [],
   seen: Set<Name> = Set(),
   found: Listings = Listings {},
   cost: Int = 0,
@@ -141,23 +143,37 @@ type Downward {
 // Returns false once it has finished.
 fn Downward.step(edit self, catalog: Catalog, log: ServiceLog) -> Bool {
   @cost += 1
-  if @revisions.pop() is some((assembly, label)) {
-    serials = span_of(catalog, assembly, label)
-    for line in catalog.contents_of(assembly, label).components {
-      @cost += 1
-      @found.add(line.part, assembly, serials)
-      if @seen.add(line.part) { @parts.push(line.part) }
-    }
-  } else if @parts.pop() is some(part) {
-    for (label, _) in at_contents_serials(catalog.history(part), log, @serials) {
-      @revisions.push((part, label))
-    }
+  if @waiting_revisions.pop() is some((assembly, label)) {
+    @read_list(catalog, assembly, label)
+  } else if @waiting_parts.pop() is some(part) {
+    @queue_revisions_of(catalog, log, part)
   } else {
-    (part, label) = swapped_after(log, @last_swapped.0, @last_swapped.1) else return false
-    if has_swapped(log, part, label, @serials) { @revisions.push((part, label)) }
-    @last_swapped = (part, label)
+    return @queue_next_swapped(log)
   }
 
+  true
+}
+
+fn Downward.read_list(edit self, catalog: Catalog, assembly: Text, label: Text) {
+  serials = span_of(catalog, assembly, label)
+  for line in catalog.contents_of(assembly, label).components {
+    @cost += 1
+    @found.add(line.part, assembly, serials)
+    if @seen.add(line.part) { @waiting_parts.push(line.part) }
+  }
+}
+
+fn Downward.queue_revisions_of(edit self, catalog: Catalog, log: ServiceLog, part: Name) {
+  for (label, _) in at_contents_serials(catalog.history(part), log, @serials) {
+    @waiting_revisions.push((part, label))
+  }
+}
+
+// Returns false if there are no more.
+fn Downward.queue_next_swapped(edit self, log: ServiceLog) -> Bool {
+  (part, label) = swapped_after(log, @last_swapped) else return false
+  if has_swapped(log, part, label, @serials) { @waiting_revisions.push((part, label)) }
+  @last_swapped = (part, label)
   true
 }
 
@@ -182,8 +198,11 @@ fn has_swapped(log: ServiceLog, part: Str, label: Str, serials: Span) -> Bool {
 }
 
 // The next part and label that was swapped in with a `contents_serial`, however many times.
-fn swapped_after(log: ServiceLog, part: Str, label: Str) -> (Text, Text)? {
-  for row in log.repairs.all_by(it => it.assemblies).from((part, label, Int.max_value())) {
+fn swapped_after(log: ServiceLog, previous: (Text, Text)?) -> (Text, Text)? {
+  var rows = log.repairs.all_by(it => it.assemblies)
+  if previous is some((part, label)) { rows = rows.from((part, label, Int.max_value())) }
+
+  for row in take rows {
     (next_part, next_label, _) = row.walk_key()
     return (next_part, next_label)
   }
