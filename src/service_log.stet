@@ -4,7 +4,7 @@ import server/store
 import ./catalog { Catalog }
 import ./history { Name, Serial }
 import ./refusal { Refusal }
-import ./swaps { Swap, is_at_or_inside }
+import ./swaps { Swap, is_at_or_inside, takes_out }
 import ./walk
 
 const max_repairs_per_chair = 1_000
@@ -139,11 +139,11 @@ pub fn ServiceLog.taken_out_by(self, serial: Serial, position: Str) -> List<Int>
       }
     }
 
-    if @voidings.has(key) or not is_at_or_inside(repair.swap.position, position) { continue }
+    if @voidings.has(key) or not takes_out(position, repair.swap.position) { continue }
 
     is_out = rows.any(((later_key, later)) => {
       key.1 < later_key.1
-        and is_at_or_inside(repair.swap.position, later.swap.position)
+        and takes_out(later.swap.position, repair.swap.position)
         and not @voidings.has(later_key)
     })
 

@@ -46,11 +46,15 @@ pub spec fn is_inside(position: [u8], assembly: [u8]) -> Bool {
   position.starts_with(assembly + "/")
 }
 
-// Whether a swap at `swapped` takes out what was at `position`.
-pub fn is_at_or_inside(position: Str, swapped: Str) -> Bool {
-  claim result == (position == swapped or is_inside(position, swapped))
+pub spec fn is_at_or_inside(position: Str, outer: Str) -> Bool {
+  position == outer or is_inside(position, outer)
+}
 
-  position.starts_with(swapped) and position.get(swapped.size) is none | some('/')
+// Whether a swap at the position `later` takes out one that was made at the position `earlier`.
+pub fn takes_out(later: Str, earlier: Str) -> Bool {
+  claim result == is_at_or_inside(earlier, later)
+
+  earlier.starts_with(later) and earlier.get(later.size) is none | some('/')
 }
 
 // No later swap took this one out, either by itself or with an assembly.
@@ -83,8 +87,10 @@ pub fn still_fitted(swaps: [Swap]) -> Map<Text, Swap> {
         and any i in 0..done { identical(swaps[i], kept) and is_still_in(swaps[..done], i) }
     }
 
-    inside = "{swap.position}/"
-    fitted.retain((position, _) => not position.starts_with(inside))
+    // One at the same position is overwritten instead, so that it keeps its place among the gaps.
+    fitted.retain(
+      (position, _) => not takes_out(swap.position, position) or position == swap.position
+    )
     fitted[swap.position] = swap
   }
 
