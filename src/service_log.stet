@@ -208,7 +208,7 @@ pub fn ServiceLog.record(
 
 // This takes no catalog, since a repair can be voided whatever the design says.
 pub fn ServiceLog.void(edit self, serial: Serial, number: Int, take voiding: Voiding) {
-  require @repairs.has((serial, number))
+  proved require @repairs.row((serial, number)) is not none
   claim succeeds == ((old @voidings).row((serial, number)) is none)
   claim if succeeds { @voidings.row((serial, number)) == voiding }
   claim @voidings.differs_only_at(old @voidings, (serial, number))
