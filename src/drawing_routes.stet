@@ -1,12 +1,12 @@
 // Uploading and downloading the files of drawings.
 import error
-import json { Json }
 import server/attachments
 import server/http { Created, Reply, Request, Response, SignedIn }
 import server/rules
 import server/verbs { Verbs }
 import ./access { Designer }
 import ./catalog { Drawing, FileName }
+import ./drawing_view { DrawingView }
 import ./state { database }
 
 const max_drawing_bytes = 256 << 20
@@ -16,14 +16,6 @@ pub fn add_routes(edit router: http.Router<Text>) {
   router.with(uploads, group => group.write_stream("POST /drawings", upload))
   router.stream("GET /drawings/:id", download)
   router.write("DELETE /drawings/:id", remove)
-}
-
-pub data DrawingView { id: Text, name: Text, size: Int, sha256: Text, url: Text }
-pub DrawingView is Json
-
-pub fn DrawingView.new(id: Str, drawing: Drawing) -> DrawingView {
-  Drawing { name, file } = drawing
-  DrawingView { id, name, size: file.blob.size, sha256: file.sha256, url: "/drawings/{id}" }
 }
 
 data Upload is http.Query { name: FileName }

@@ -2,7 +2,7 @@
 import format
 import json { Json }
 import ./catalog { Catalog }
-import ./drawing_routes { DrawingView }
+import ./drawing_view { DrawingView }
 import ./history { Serial }
 import ./walk { Gap, Piece, Slot }
 

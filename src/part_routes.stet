@@ -5,7 +5,7 @@ import server/http { Created, Reply, Request, Response, SignedIn }
 import server/verbs { Verbs }
 import ./access { Designer }
 import ./catalog { Catalog, Component, Components, Contents, DrawingIds }
-import ./drawing_routes { DrawingView }
+import ./drawing_view { DrawingView }
 import ./history { Name, Revision, Serial }
 import ./paging { Paging }
 import ./state { database }
