@@ -24,66 +24,51 @@
     `over_cpu` when the catalog and the swapped assemblies are both as large as README.md says.
 
 ## Other rules
-- A production run is a range of serial numbers with its top assembly, and gives those chairs their
-  mechanism. Serial numbers are whole numbers, in one sequence for all mechanisms.
-- Everyone signs in and may read every drawing, file set and repair. Admins manage the accounts.
+- Serial numbers are whole numbers, in one sequence for all mechanisms. One that's in no run has no file
+  sets, and gets 404, and no recall lists it. Its repairs can still be listed.
 - A revision can be backdated, moved or withdrawn, and as-built follows. Earlier answers aren't kept.
-- A repair may fit a revision that isn't interchangeable, or an older one, since it records what was
-  done. Spares then follow from that revision. It can't fit another part number.
-- Spares list one for each position that the chair has now, so a spare assembly isn't opened up.
-- A file set is a list of links and hashes, with a download for each. There's no archive.
-- A revision is in effect from its serial number until the next revision's. No two of a part's
-  revisions share a serial number or a label. "Newest" goes by serial number, even one not built yet.
-- `replaces` has to name the revision just before. The earliest may name one that isn't on file yet.
-  Without it a revision isn't interchangeable, and a correction that leaves it out clears it.
+- "Newest" goes by serial number, even one that isn't built yet.
+- A part's earliest revision may say that it replaces one that isn't on file yet. A correction that leaves
+  out `replaces` clears it.
 - Filing a revision between two others breaks the later one's link, until a designer corrects that.
-- A revision can't be withdrawn if a repair fitted it, even one that's since been voided or taken out. It
-  counts as fitted for good if the repair named it, or if it was inside the swapped assembly when the
-  repair was recorded. One that the design puts there later counts until it's moved out again, even if
-  it shows as a gap. So does one inside a repair that was saved by a version before 2027-01-08.
-- A withdrawal frees the label and closes up the history. If the next revision replaced the withdrawn
-  one, and that replaced the one just before it, the next now replaces that one. Every other `replaces`
-  that named the withdrawn one is cleared.
+- A list or a run may name a part that has no revisions yet.
 - A drawing can't be removed while a revision has it.
-- A list or a run may name a part that has no revisions yet. That's the gap `no_revision_in_effect`.
-  An assembly that's inside itself is the gap `contains_itself`.
-- A serial number that's in no run has no file sets, and gets 404. Its repairs can still be listed.
-- A position is a path from `mechanism`. A line whose quantity is over 1 has `name:1`, `name:2` and so
-  on, which are swapped one at a time. Positions are listed level by level.
-- Repairs apply in the order that they're recorded.
-- A repair can be voided whatever the design says, even if the chair is in no run, or is or becomes too
-  large. That's final: a second voiding gets 409 `already_voided`, and an unknown repair gets 404. The
-  repair keeps its number and counts toward the chair's 1,000, but file sets and the checks on a new
-  repair's position go as if it had never been recorded. Earlier repairs that it took out come back, and
-  later ones stay, with the usual gaps if they no longer agree.
+- A withdrawal frees the label. Only the next revision can inherit the withdrawn one's `replaces`, and only
+  if that named the revision just before. Every other `replaces` that named the withdrawn one is cleared.
+- A revision counts as fitted for good if a repair named it, or if it was inside the swapped assembly when
+  the repair was recorded, even once that's voided or taken out. One that the design puts there later
+  counts until it's moved out again, even if it shows as a gap.
+- Positions are listed level by level. Only a line whose quantity is over 1 has numbered positions, which
+  are swapped one at a time.
+- Spares list one for each position that the chair has now, so a spare assembly isn't opened up.
+- A repair may fit a revision that isn't interchangeable, or an older one, since it records what was
+  done. Spares then follow from that revision. It can't fit another part number, or an assembly whose
+  revision isn't in effect at its `contents_serial`.
 - A swap that would make a chair too large is refused. A chair that's too large already, as after a
   change to the design, still takes repairs, so that it can be put right.
-- Swapping an assembly takes out earlier repairs inside it. It holds what the line was fitting at its
-  `contents_serial`, at which its revision has to be in effect when the repair is recorded.
-- If the design is changed so that a repair no longer agrees with it, as-repaired and spares report
-  the gap `repair_fitted_another_part` or `repaired_position_is_unlisted`. A swapped assembly that's no
-  longer in effect at its `contents_serial` is the gap `repair_contents_are_unknown`. No gap is opened
-  up, so a later repair inside one is reported as unlisted.
-- If a repair brought in one revision of a part, at any depth, and the design now gives another at its
-  `contents_serial`, each position of that part inside that assembly is the gap
-  `repair_contents_changed`, even if the two are interchangeable. It goes when the design agrees again,
-  or a later repair is recorded at that position or around it. A position that's `no_revision_in_effect`
-  or `contains_itself` keeps that reason.
-- A part of which the repair brought in no revision follows the design. So does all that's inside an
-  assembly whose repair was saved by a version before 2027-01-08.
+- A repair can be voided whatever the design says, even if the chair is in no run, or is or becomes too
+  large. That's final: a second voiding gets 409 `already_voided`, and an unknown repair gets 404. The
+  repair keeps its number and counts toward the chair's 1,000, but the checks on a new repair's position
+  go as if it had never been recorded. Earlier repairs that it took out come back, and later ones stay,
+  with the usual gaps if they no longer agree.
+- `repair_contents_changed` is at each position of that part inside the swapped assembly, at any depth, even
+  if the two revisions are interchangeable. It goes when the design agrees again, or a later repair is
+  recorded at that position or around it. `no_revision_in_effect` and `contains_itself` come before it.
+- Inside a swapped assembly, a part of which the repair brought in no revision follows the design. So do all
+  the parts if the repair was saved by a version before 2027-01-08, and their revisions count as fitted only
+  while the design puts them there.
 - A gap could hide a recalled part if its own part is that one, or lists it at any depth through any
   revisions on file, whatever their serial numbers. For `repair_fitted_another_part`, the part that the
   repair fitted is tried too.
-- A recall never lists a serial number that's in no run. A chair that's too large for the file set is
-  uncertain, with quantity 0, whatever is sought. So is one whose mechanism has no revisions on file.
+- In a recall, a chair that's too large or whose mechanism isn't on file has quantity 0, whatever is sought.
 - A recall gets 400 for no labels, an empty or repeated label, an empty or bad serial number, or a
   backward pair. Otherwise a part or label that isn't on file gets 404, even if it couldn't be a name.
 - Part numbers, labels and lines' names are case-sensitive: 1 to 40 letters, digits, `-`, `_` or `.`,
   with no leading dot. A file's name has up to 200 bytes, with no slash or leading dot.
-- An owner is an admin who can remove admins. Nobody can remove an owner, and adding one gets 403,
-  whoever asks. To change someone's role or replace a forgotten password, remove the account and add it
-  again.
+- Adding an owner gets 403, whoever asks. To change someone's role or replace a forgotten password, remove
+  the account and add it again.
 - Limits: 15 digits in a serial number; 256 MiB in a drawing; 1 TiB and a million drawings for each
   designer; 10 drawings and 500 lines in a revision; a quantity of 1,000; 500 revisions of a part;
-  10,000 pieces in a chair, inside at most 20 assemblies; 1,000 repairs to a chair; 2,000 bytes in a
-  note. A chair with too many pieces or levels gets 409 `too_large`, and never part of a set.
+  10,000 pieces in a list or a chair, inside at most 20 assemblies; 1,000 repairs to a chair; 2,000 bytes in a
+  note; 1 to 1,000 runs or parts in a page. A chair with too many pieces or levels gets 409 `too_large`,
+  and never part of a set.

@@ -1,21 +1,36 @@
 # Drawings by Serial Number
 
-An HTTP store of recliner mechanism drawings. Designers publish revisions of parts and assemblies,
-each from a serial number on, and service staff record swaps. For any chair, it lists the drawings as
-built, as repaired, and for the newest spares that would fit. For a recall, it finds every chair that
-has a revision. NOTES.md has the finer rules.
+Recliner mechanisms change while the production line keeps running, and chairs get repaired, so two
+chairs of one model may need different drawings. This HTTP service keeps the drawings. Given a chair's
+serial number, it lists them as the chair was built, as it's been repaired, and for the newest spares that
+would fit. For a recall, it finds every chair that has a certain revision of a part.
 
-## Running it
+## How it describes a chair
 
-    stet build
-    OWNER_NAME=olive OWNER_PASSWORD='a long password' tmp/main
+- A **part** has **revisions**, each with a label, such as A, and its drawings. A revision is in effect
+  from a serial number until the next revision's. It may say that it `replaces` the one just before,
+  which means that it fits in that one's place.
+- An **assembly** is a part whose revision lists other parts. The list names no revisions, since each
+  part's depends on the serial number. A chair's outermost assembly is its **mechanism**.
+- A **run** is a range of serial numbers that the line built with one mechanism.
+- A **position** is one place in a chair, written as a path. `mechanism/side/link:2` is the second of
+  the links in the side. What's at a position is a **piece**.
+- A **repair** records that a revision was fitted at a position. If that's an assembly, the repair also
+  gives a **`contents_serial`**, which is a serial number at which the line was building that assembly.
+  It tells the service which revisions came inside it.
+- A **spare** is the newest revision that an unbroken chain of `replaces` leads to from the one that's
+  fitted.
+- A **file set** is the list of one chair's drawings. Where the service can't tell which revision is at a
+  position, it doesn't guess, and reports a **gap**.
 
-Those two settings make the first account. It listens on `HOST` (127.0.0.1) and `PORT` (8080), and
-saves to the folder `DATA` (data). If callers reach it by a domain name, put that in `HOSTS`.
+## Trying it
 
-The first account is the firm's, and has the role `owner`, which can remove admins and can't be removed.
-People should be admins, with accounts of their own. When the first account's keeper leaves, change its
-password with `PUT /me/password`, which also ends its sessions. Changing `OWNER_PASSWORD` doesn't do that.
+Build the server and start it. The two settings make the first account.
+
+```sh
+stet build
+OWNER_NAME=olive OWNER_PASSWORD='a long password' tmp/main
+```
 
 In another shell, design a rocker whose link changes at chair 200, and repair chair 150:
 
@@ -33,15 +48,32 @@ api /parts/rocker/revisions --json '{"label":"A","from_serial":100,"components":
 api /runs --json '{"first_serial":100,"last_serial":999,"mechanism":"rocker"}'
 api /units/150/repairs --json '{"position":"mechanism/link:2","part":"link","revision":"B"}'
 
-api /units/150/as-built      # link-A.txt, and a gap for the spring
+api /units/150/as-built      # link-A.txt, and a gap for the spring, which has no revisions
 api /units/150/as-repaired   # link-A.txt and link-B.txt
 api /units/150/spares        # link-B.txt
-api /drawings/$b
+api /drawings/$b             # a thicker link
 api '/parts/link/units/as-repaired?revisions=A'   # chairs 100 to 199, 199 pieces, and the spare B
 ```
 
-A file set has `parts` (the revision at each position), `gaps` (each position without one, and why),
-`complete`, and `files` (each of those revisions' drawings, with its `url`, `size` and `sha256`).
+## Reading a file set
+
+A file set's `parts` has the revision at each position, and its `files` has each of those revisions'
+drawings, with its `url`, `size` and `sha256`. Its `gaps` has each position that has no revision, with the
+`reason`, and it's `complete` if there are none. An assembly that's a gap isn't opened up.
+
+There are six reasons. The last four arise when the design no longer agrees with a repair, so they never
+appear as built.
+
+| Reason | What it means | What to do |
+|-|-|-|
+| `no_revision_in_effect` | The part has no revision that starts early enough. | File one, or move one to an earlier serial number. If the part's name was mistyped, put its list or its run right. |
+| `contains_itself` | The assembly is listed inside itself, perhaps through others. | Withdraw the revision whose list is wrong, and file it again. |
+| `repair_fitted_another_part` | A repair fitted one part, and the design now has another at that position. | Correct the design, void the repair, or record a repair with the right part. |
+| `repair_contents_are_unknown` | The swapped assembly's revision is no longer in effect at the repair's `contents_serial`. | Correct the design, or record the repair again with a `contents_serial` at which it is. |
+| `repair_contents_changed` | This part came inside a swapped assembly, and the design now gives another revision of it at that `contents_serial`. | Correct the design, or see what the chair has and record that as a repair. |
+| `repaired_position_is_unlisted` | A repair's position is no longer in the chair, or is inside a gap. | Close that gap or correct the design. Otherwise void the repair, and record it at the position's new name if it has one. |
+
+## Routes
 
 | Route | Who | What it takes |
 |-|-|-|
@@ -61,46 +93,63 @@ A file set has `parts` (the revision at each position), `gaps` (each position wi
 | `POST /login` | anyone | `name`, `password` |
 | `PUT /me/password` | any member | `password`, `new_password` |
 | `POST /logout` | any member | |
+| `GET /healthz` | anyone | |
 
-A swapped assembly holds what the design had at its `contents_serial` when the repair was recorded. If
-the design later gives another revision there, that part is the gap `repair_contents_changed`. Correct
-the design, or see what the chair has and record that as a repair. Each repair keeps its own list of
-revisions, which takes 120 to 200 bytes of memory for each different part in the assembly.
+An admin may also do what designers and service staff do. An error is `{"error": code, "message": text}`.
+To retry a write safely, send it with an `Idempotency-Key` header. NOTES.md has the finer rules, and the
+limits on names and sizes.
+
+## Recording repairs
 
 Repairs count in the order that they're recorded, and not the order of the work. A new one takes out the
 chair's earlier repairs at its position or inside it, even if it's only a correction or late paperwork.
 Its reply has their numbers in `takes_out`, ascending, without those that are voided or already taken
 out. **Record again any of them that are still in the chair,** or its file sets and recalls will miss them.
 
-To take back a mistaken or stranded repair, void it. It then has no effect on any file set. It stays in
-the chair's list of repairs, where its `voided` has the `reason`, `by` and `at`.
+A swapped assembly holds what the design had at its `contents_serial` when the repair was recorded. Each
+such repair keeps its own list of revisions, which takes 120 to 200 bytes of memory for each different part
+in the assembly.
 
-Withdraw a revision only if it was never built. Its chairs then show the one before it, and are offered
+To take back a mistaken repair, or one that has become a gap, void it. It then has no effect on any file
+set. It stays in the chair's list of repairs, where its `voided` has the `reason`, `by` and `at`.
+
+## Withdrawing a revision
+
+**Withdraw a revision only if it was never built.** Its chairs then show the one before it, and are offered
 that one's spares. If B replaces A and C replaces B, withdrawing B has C replace A. If B didn't replace
 A, C is left with no `replaces`, since nobody has said that it fits in A's place. If it does, correct C's
 effectivity to say so.
 
-A withdrawal has to check that no swapped assembly holds the revision. It looks at the lists above the part
+**The order of two withdrawals can decide the spare.** In that history, say that X is filed between A and
+B, replacing A, and then both X and B are cancelled. If you withdraw X first, a chair with A is offered C.
+If you withdraw B first, C is left with no `replaces`, and the chair is offered A. Both orders succeed, so
+look at the part's history afterward. Correcting C to replace A puts it right.
+
+A revision that a repair fitted, by itself or inside an assembly, gets 409 `revision_was_fitted`, even if
+the repair is voided. **So a mistyped `contents_serial` can block a withdrawal.** If a side was recorded
+with 6500 for 650 and then voided, a link that's filed later from 2000 counts as being inside it. Move that
+revision to 6501, and it can be withdrawn. That doesn't free one that was in effect at 6500 when the repair
+was recorded.
+
+To check that no swapped assembly holds the revision, a withdrawal looks at the lists above the part
 or at those inside the swapped assemblies, whichever are fewer, and at none if no repair has a
 `contents_serial` at which the revision is in effect. If both come to over a million lines, it may get 422
 `over_cpu`, and change nothing. With 9,000 different revisions of 100 lines swapped in, it took 0.4 s, and
 with 30,000 it was refused.
 
-An error is `{"error": code, "message": text}`. To retry a write safely, send it with an
-`Idempotency-Key` header.
-
 ## Recalls
 
 A recall judges each chair by its own file set, as built or as repaired. The reply is whole, and shows
-the store at one moment. It has:
-- `part`.
-- `ranges`: the chairs that have a `quantity` or are `uncertain`, in order, each range with its
+the store at one moment. Besides the `part`, it has these fields:
+- `ranges` lists, in order, the chairs that have a `quantity` or are `uncertain`. Each range has its
   `first_serial`, `last_serial` and `mechanism`. The quantity is how many of one chair's positions show
-  a revision sought. A chair is uncertain if one of its gaps could hide the part, if it's too large, or
-  if its mechanism has no revisions on file, as when a run's was mistyped.
-- `chairs`, which have a quantity, and `uncertain_chairs`. A chair may count in both.
-- `revisions`: each `revision` sought, oldest first, with its `pieces` in all those chairs and its
-  `spare`. There's no `spare` if that would itself be a revision sought.
+  a revision sought. A chair is uncertain if one of its gaps could hide the part, if it's too large to have
+  a file set, or if its mechanism has no revisions on file, as when a run's was mistyped.
+- `chairs` counts those that have a quantity, and `uncertain_chairs` those that are uncertain. A chair may
+  count in both.
+- `revisions` lists each `revision` sought, oldest first, with its `pieces` in all those chairs and its
+  `spare`. There's no `spare` if that would itself be a revision sought. A chair's own `/spares` may still
+  offer one that's being recalled.
 
 **Inside a mechanism, a part with no revisions is taken to hold nothing.** If a motor has links in it, but
 no list of the motor's is on file, a recall of links doesn't list its chairs for that, even as uncertain.
@@ -123,110 +172,81 @@ A search of one serial number is never too large. A million chairs of 600 pieces
 changes and 5,000 chairs repaired, took 1 to 2 s, with one mechanism or 40, and with 100 old revisions of
 each part. With 25,000 chairs repaired it took 5 s. Repairs go on meanwhile.
 
-## What's proved
+## Running it for a firm
 
-The proofs trust the store library. They say what's true of an answer or a saved change, and not that a
-request will succeed or finish in time. Most are about one step of a request. That a route hands each step
-the right values is only tested.
+The server listens on `HOST` (127.0.0.1) and `PORT` (8080), and saves to the folder `DATA` (data). If
+callers reach it by a domain name, put that in `HOSTS`.
 
-**Of each step in making a file set:**
-- As built, each position has the one revision that's in effect at the serial number. It's a gap only
-  if there's no such revision, or the assembly contains itself.
-- As repaired, each position shows the last swap that no later one took out, or else what the line
-  fitted. Inside a swapped assembly, that goes by its `contents_serial`.
-- Whatever the design says now, a part that a repair saved as being inside its assembly shows that
-  revision or a gap, unless it or an assembly around it has been swapped since. It's
-  `repair_contents_changed` only if the design gives another revision.
-- A swap that's still in the chair is never dropped. It shows its revision if the design agrees with
-  it, and otherwise a gap with a reason that's true.
-- The swaps come from all of that chair's stored repairs that aren't voided, and no others, in the order
-  of their numbers.
-- As built and as repaired, an assembly that isn't a gap has every part that it lists, in its quantity.
-  Nothing else is added, apart from the gaps for repairs whose positions are unlisted.
-- A spare is the newest revision that an unbroken chain reaches from the one that's fitted, and a gap
-  gets no spare.
-- Each position that was found is in the reply's `parts` or its `gaps`. Its `files` are all of those
-  revisions' drawings and no others, each with its link and its stored name, size and hash. It's called
-  complete exactly when it has no gap.
-- A serial number in a run gets that run's mechanism, and one that's in no run gets none.
+**The folder `DATA` is the only record.** To back it up, stop the server with SIGTERM, wait for it to exit,
+and copy the whole folder. Don't copy it while the server is running, since an unfinished copy may open
+with repairs missing. To restore it, start the server with `DATA` set to the copy.
 
-**Of a recall,** which is held to the walk that makes a chair's file set. That the proof gives this walk the
-chair's repairs, just as `/units/:serial/as-repaired` does, is only tested.
-- Each chair searched is in exactly one range if its file set shows a revision sought, has a gap that
-  could hide the part, or is too large, or if its mechanism isn't on file. No other serial number is in any.
-- A range's mechanism, quantity and `uncertain` are true of each of its chairs. One whose mechanism isn't
-  on file is uncertain, with quantity 0. Ranges are in order, and no two could be joined.
-- The list of parts whose gaps could hide the one sought has that part and all that list it, at any depth
-  and through any revisions. That it has no others, and that a recall uses that list, are only tested.
-- A revision's `pieces` is the number of positions that show it, in all the chairs searched.
-- A recall never offers a revision that it seeks as a spare. A chair's own `/spares` still may.
-- The limits on batches, lines and pieces never refuse a search of one serial number.
+**`/healthz` doesn't show whether writes are being saved.** It only shows that the server is answering, so
+watch for writes that get 503 or 507 as well.
 
-**Of each change:**
-- A revision is filed with just the serial number, `replaces`, drawings and list that it was given.
-- Filing or correcting a revision alters no other.
-- Withdrawing one alters only each `replaces` that named it. In a history of A, B and C, if C replaces B
-  and B replaces A, withdrawing B has C replace A. Every other `replaces` that named B is cleared. So no
-  revision comes to replace one that it didn't already, directly or through B.
-- No `replaces` stands in the way of a withdrawal, and one that's refused changes nothing. That it's
-  refused as fitted only when a repair fitted the revision is only tested.
-- A part's history takes a filing or a correction with no `replaces` whenever no other revision has its
-  label or serial number, and the part stays within 500 revisions. Which `replaces` it takes is only tested.
-- A run is refused as overlapping only if it shares a serial number with another. Adding or removing
-  one alters no other.
-- A repair is saved as it was given, with every revision that its assembly holds then, at any depth.
-  An assembly is accepted only with a `contents_serial` at which its revision is in effect.
-- The repairs that a new one is said to take out are just that chair's at its position or inside it that
-  aren't voided or taken out already, in ascending order.
-- A recorded repair can be voided just if it hasn't been already. That saves the voiding as it was
-  given, and changes nothing else.
+The first account is the firm's, and has the role `owner`, which can remove admins and can't be removed.
+People should be admins, with accounts of their own. When the first account's keeper leaves, change its
+password with `PUT /me/password`, which also ends its sessions. Changing `OWNER_PASSWORD` doesn't do that,
+and starting with a new `OWNER_NAME` adds a second owner, who can't be removed either.
 
-**Of the stored data, whichever route is called:**
-- No two runs overlap, and no two of a part's revisions share a label or a serial number.
-- Each revision in a part's history has its list and its drawings on file. No list is kept for any other.
-- A revision stays on file if a repair named it, or saved it as being inside its assembly.
-- Recording or voiding a repair changes no drawing, revision or run, which are all that as-built is
-  made from.
-- No repair or voiding is edited or removed, and only a recorded repair is voided.
-- A change that withdraws a revision leaves none of that part's saying that it replaces it.
-- No stored drawing is edited, nor a revision's drawings or list. But a withdrawn label may be filed
-  again with other drawings.
+## What's proved, and what's only tested
 
-The first three of those are proved for a store that starts empty, and rows from an earlier version
-are taken to obey them. Stored rules also check them on each change, except that a history's labels and
-serial numbers are checked when it's read from disk.
+`stet prove` checks the proofs, which cover every input. They trust the store library, and say what's true
+of an answer or a saved change, not that a request will succeed or finish in time. Most are about one step
+of a request, and it's only tested that each route hands those steps the right values.
+`stet prove --list-claims` gives their exact wording.
 
-**Of accounts:** no route sets an account's role to `owner`. Starting the server with a new `OWNER_NAME`
-does add another owner, and neither can be removed.
+These things are proved:
+- **As built,** a chair gets its run's mechanism, and each assembly has just the parts that it lists. Each
+  position has the one revision that's in effect at the serial number, and is a gap only if there's none
+  or the assembly contains itself.
+- **As repaired,** each position shows the last repair that's neither voided nor taken out, or else what
+  the line fitted, going by `contents_serial` inside a swapped assembly. Whatever the design says later, what a
+  repair fitted, or saved as being inside its assembly, never shows as another revision. A repair that the
+  design disagrees with becomes a gap with a true reason, and is never dropped.
+- **A spare** is the newest revision that an unbroken chain reaches, and a gap gets none.
+- **A file set** has every position that was found, and just those revisions' drawings, each with its
+  stored name, size and hash. It's complete exactly when it has no gap.
+- **A recall** lists a chair, exactly once, just if its file set shows a revision sought or has a gap that
+  could hide the part, or if it's too large or its mechanism isn't on file. Its ranges and `pieces` agree
+  with the file sets, it never offers a revision sought, and its limits on batches, lines and pieces
+  never refuse a single chair. The list of parts that could hide the one sought leaves none out. It's only
+  tested that the list has no others, that a recall uses it, and that the proof's file set is the one that
+  the chair's own route gives.
+- **A change to the design** saves what it was given, and alters no other revision or run, except that a
+  withdrawal closes up `replaces` as described above. A refused withdrawal changes nothing.
+- **A repair** is saved as it was given, with every revision that its assembly holds then. Its `takes_out`
+  has just the repairs that it takes out, and it can be voided just once.
+- **No route** edits a drawing or a revision's list, edits or removes a repair or a voiding, changes the
+  design while it records or voids a repair, or makes anyone an owner. A withdrawn label may be filed again
+  with other drawings.
+- **In the stored data,** runs never overlap, a part's revisions never share a label or a serial number,
+  and each revision has its list and drawings on file. A revision stays on file if a repair named it or
+  saved it as being inside its assembly. These are proved for a store that starts empty, and rows from an
+  earlier version are taken to obey them.
 
-**Checked at run time, and not proved:** the writer's role; that a revision isn't withdrawn while the
-design puts it inside a swapped assembly; and that a swap doesn't make a chair too large. Finding
-those assemblies and counting the chair's pieces are only tested.
+These rules are checked on every change, and aren't proved:
+- The writer has the right role.
+- A swap doesn't make a chair too large. Counting its pieces is only tested.
+- A revision isn't withdrawn while the design puts it inside a swapped assembly. It's proved that no route
+  skips that check, but finding those assemblies is only tested.
 
-**Only tested:**
-- Against a model chair whose design changes between repairs: the steps above working together, that
-  positions have the right names and no two share one, that a file is listed once, that a new repair
-  gets the next number, and which repairs and withdrawals are refused, with voidings among them.
-- Against a slow recall that reads each chair's file set, in generated factories: a recall's steps working
-  together, and its `chairs` and `uncertain_chairs`.
-- By generated cases: that the parts which a repair first showed never show as other revisions, whatever
-  designers do; that a chair with voided repairs has the file sets of one that never had them; that a
-  repair's `takes_out` has just the repairs that vanish from the chair's file set; that a revision is found
-  in a swapped assembly just if the design puts it there; and that no withdrawal leads to a spare that
-  doesn't fit, or to an older one while the newer is still on file.
-- By examples: that a chair within the limits gets its file sets, that one over them can be put right by
-  repairs and have its repairs voided, and that voided repairs count toward the 1,000. Also which spare
-  a recall offers, and when one is too large.
-- Through the server: that each handler passes on the right values, and its JSON; the other refusals;
-  sign-in, and shutting out someone who leaves; that a download is the uploaded bytes; races, crashes
-  and disk faults; the largest sizes; that other chairs' repairs don't slow down any request but a
-  recall, in a design of 200 parts; that long histories, and mechanisms that take turns, don't slow down a
-  recall; that assemblies which were never swapped don't slow down a withdrawal; and that large recalls are
-  answered in time, while repairs are recorded.
+The rest is only tested, by `stet test --scripts`:
+- Generated designs and repairs are compared with a model chair and a slow recall. That covers the steps
+  working together, the names of positions, that a file is listed once, a recall's counts of chairs, and
+  which repairs and withdrawals are refused.
+- Generated cases also check that a chair with voided repairs has the file sets of one that never had them,
+  and that no withdrawal leads to a spare that doesn't fit.
+- Examples check the limits, which `replaces` a revision may have, and which spare a recall offers.
+- Tests of the whole server check the JSON, the other refusals, signing in, that a download is the uploaded
+  bytes, and what survives races, crashes and disk faults.
+- The scripts in test/ check a backup, the largest sizes, and that requests don't slow down with long
+  histories, many mechanisms or other chairs' repairs.
 
-The full-sized factories take minutes to set up, so the gate has only small ones, in test/speed.py. After
-`stet build`:
+The full-sized factories take minutes to set up, so they're in slow/. Run them after `stet build`:
 
-    for script in slow/*.py; do
-      PROGRAM=tmp/main PORT=8081 URL=http://127.0.0.1:8081 $script
-    done
+```sh
+for script in slow/*.py; do
+  PROGRAM=tmp/main PORT=8081 URL=http://127.0.0.1:8081 $script
+done
+```

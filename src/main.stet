@@ -1,5 +1,5 @@
 // A store of mechanism drawings, which finds the file set for any serial number. NOTES.md lists the
-// rules that must always hold, and README.md says what checks each of them.
+// rules that must always hold, and README.md says what's proved and what's tested.
 
 import cores
 import settings
