@@ -87,10 +87,12 @@ pub fn still_fitted(swaps: [Swap]) -> Map<Text, Swap> {
         and any i in 0..done { identical(swaps[i], kept) and is_still_in(swaps[..done], i) }
     }
 
-    // One at the same position is overwritten instead, so that it keeps its place among the gaps.
-    fitted.retain(
-      (position, _) => not takes_out(swap.position, position) or position == swap.position
-    )
+    // This removes only longer positions. A swap at the same one is overwritten instead, so that it
+    // keeps its place among the gaps.
+    fitted.retain((position, _) => {
+      position.size <= swap.position.size or not takes_out(swap.position, position)
+    })
+
     fitted[swap.position] = swap
   }
 
