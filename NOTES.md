@@ -69,6 +69,6 @@
   the account and add it again.
 - Limits: 15 digits in a serial number; 256 MiB in a drawing; 1 TiB and a million drawings for each
   designer; 10 drawings and 500 lines in a revision; a quantity of 1,000; 500 revisions of a part;
-  10,000 pieces in a list or a chair, inside at most 20 assemblies; 1,000 repairs to a chair; 2,000 bytes in a
-  note; 1 to 1,000 runs or parts in a page. A chair with too many pieces or levels gets 409 `too_large`,
-  and never part of a set.
+  10,000 pieces in a list or a chair, inside at most 20 assemblies; 1,000 repairs to a chair; 2,000 bytes
+  in a note; 1 to 1,000 runs or parts in a page. A chair with too many pieces or levels gets 409
+  `too_large`, and never part of a set.
